@@ -1,0 +1,45 @@
+// Chord symbols, and the notes that they stand for.
+import ./notes { Naming, Note }
+
+// A chord's tones, in semitones above its root. Higher extensions don't matter to the bass.
+pub table Quality | third: Int? | fifth: Int | seventh: Int? | suffixes: Str {
+  major           | 4           | 7          | none          | "M maj 6 69 add9 add2 2"
+  minor           | 3           | 7          | none          | "m min - m6 madd9"
+  dominant        | 4           | 7          | 10            | "7 9 11 13 7b9 7#9"
+  major_seventh   | 4           | 7          | 11            | "maj7 M7 maj9 M9"
+  minor_seventh   | 3           | 7          | 10            | "m7 min7 -7 m9 m11"
+  minor_major     | 3           | 7          | 11            | "mmaj7 mM7"
+  diminished      | 3           | 6          | none          | "dim ° º"
+  full_diminished | 3           | 6          | 9             | "dim7 °7 º7"
+  half_diminished | 3           | 6          | 10            | "m7b5 ø ø7"
+  flat_fifth      | 4           | 6          | 10            | "7b5"
+  augmented       | 4           | 8          | none          | "aug +"
+  sharp_fifth     | 4           | 8          | 10            | "7#5 aug7 +7 7+"
+  no_third        | none        | 7          | none          | "sus sus2 sus4 5"
+  suspended       | none        | 7          | 10            | "7sus 7sus4"
+}
+
+// The naming is the one that the chart used for this chord, which its bass notes follow.
+pub data Chord { root: Note, quality: Quality, naming: Naming }
+
+pub fn Chord.fifth(self) -> Note { @root.up(4, @quality.fifth) }
+
+// Reads a symbol such as G, F#m7(b5), Re7 or G/B.
+pub fn parse(symbol: Str) -> Chord? {
+  (name, bass) = symbol.cut('/')
+  if bass is some(written) and notes.parse(written) is none { return none }
+
+  // Both namings are tried, because Fadd9 starts like Fa, and Do like D.
+  for naming in Naming.all {
+    (root, suffix) = notes.parse_start(name, naming) else continue
+    if parse_quality(suffix) is some(quality) { return Chord { root, quality, naming } }
+  }
+
+  none
+}
+
+fn parse_quality(suffix: Str) -> Quality? {
+  if suffix.is_empty() { return :major }
+  plain = suffix.replace("(", "").replace(")", "").replace("♭", "b").replace("♯", "#")
+  Quality.all.first_where(quality => quality.suffixes.words().has(plain))
+}
