@@ -1,0 +1,61 @@
+// The teacher's rhythm patterns for a song style.
+import ./rhythm { Length, Meter }
+
+pub type Role = root | fifth | rest
+
+// One note or rest of a pattern.
+pub data Stroke { role: Role, length: Length }
+
+pub spec fn total(strokes: [Stroke]) -> Int { strokes.sum(stroke => stroke.length) }
+
+pub type Style {
+  pub readonly name: Text,
+  pub readonly meter: Meter,
+  pub readonly pattern: List<List<Stroke>>,  // Bars that are played in turn.
+}
+  claim @pattern.size > 0
+  claim every bar in @pattern { total(bar) == @meter.bar_length() }
+
+// A style that can't be played, and why, in words for the teacher.
+pub data Invalid { reason: Text }
+
+// Reads a pattern such as "root:q rest:h | fifth:q rest:h".
+pub fn Style.new(name: Str, meter: Meter, pattern: Str) -> Style {
+  var bars = List<List<Stroke>>()
+  for text in pattern.trim_chars("|").split('|') {
+    invariant every bar in bars { total(bar) == meter.bar_length() }
+
+    strokes = text.words().map(word => parse_stroke(word))
+    if strokes.is_empty() {
+      fail Invalid { reason: "bar {bars.size + 1} of the pattern is empty" }
+    }
+
+    length = strokes.sum(stroke => stroke.length)
+    if length != meter.bar_length() {
+      fail Invalid { reason: wrong_length("bar {bars.size + 1} of the pattern", length, meter) }
+    }
+
+    bars.push(strokes)
+  }
+
+  Style { name, meter, pattern: bars }
+}
+
+fn wrong_length(what: Str, length: Int, meter: Meter) -> Text {
+  bar = "a bar of {meter.name()} has {meter.bar_length()}"
+  "{what} lasts {length.with_noun("sixteenth", "sixteenths")}, but {bar}"
+}
+
+fn parse_stroke(word: Str) -> Stroke {
+  (name, length) = split_length(word)
+  role = Role.from_name(name) else fail Invalid { reason: "\"{name}\" isn't root, fifth or rest" }
+  Stroke { role, length }
+}
+
+fn split_length(word: Str) -> (Str, Length) {
+  (name, written) = word.cut(':')
+  length = rhythm.parse_length(written else "")
+    else fail Invalid { reason: "\"{word}\" needs a length such as :h, :q, :q. or :e" }
+
+  (name, length)
+}

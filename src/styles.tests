@@ -1,0 +1,22 @@
+const waltz = Meter { beats: 3, unit: 4 }
+
+fn refusal(pattern: Str) -> Text {
+  _ = Style("vals", waltz, pattern) catch e { return e.reason }
+  "accepted"
+}
+
+test "a pattern is read bar by bar, with or without its outer bar lines" {
+  style = Style("vals", waltz, each("root:q rest:h | fifth:h.", "| root:q rest:h | fifth:h. |"))
+  expect style.pattern == [
+    [Stroke { role: :root, length: 4 }, Stroke { role: :rest, length: 8 }],
+    [Stroke { role: :fifth, length: 12 }],
+  ]
+}
+
+expect refusal("root:h. | root:h")
+  == "bar 2 of the pattern lasts 8 sixteenths, but a bar of 3/4 has 12"
+
+expect refusal("root:w") == "bar 1 of the pattern lasts 16 sixteenths, but a bar of 3/4 has 12"
+expect refusal("") == "bar 1 of the pattern is empty"
+expect refusal("third:h.") == "\"third\" isn't root, fifth or rest"
+expect refusal("root") == "\"root\" needs a length such as :h, :q, :q. or :e"
