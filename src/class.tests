@@ -1,0 +1,39 @@
+const sample = """
+  # Tuesday's class
+  Style: Ranchera Valseada
+  meter: 3/4
+  pattern: root:q rest:h | fifth:q rest:h
+
+  student: José
+  knows: G, D
+  knows: Fa# Gb
+
+  student: Ana
+  """
+
+test "styles and students are found by name, in any case" {
+  class = parse(sample)
+  expect class.style("ranchera valseada")?.pattern.size == 2
+  expect class.student("JOSE\u{301}") == Student { name: "José", known: [7, 2, 6] }
+  expect class.student("ana") == Student { name: "Ana", known: [] }
+  expect class.student("Luz") is none
+  expect class.no_such_student("Luz") == "the class file has no student \"Luz\" (it has José, Ana)"
+}
+
+fn refusal(text: Str) -> Text {
+  _ = parse(text) catch e { return "{e.line}: {e.reason}" }
+  "accepted"
+}
+
+expect refusal("\nvals") == "2: expected a line such as \"style: vals\""
+expect refusal("knows: G") == "1: a style or a student has to come first"
+expect refusal("student:") == "1: the student needs a name"
+expect refusal("student: Ana\nstudent: ANA") == "2: there's already a student \"ANA\""
+expect refusal("student: Ana\nknows: G H") == "2: \"H\" isn't a note such as F# or Sol"
+expect refusal("student: Ana\nmeter: 3/4") == "2: a student has no \"meter\" (it has knows)"
+expect refusal("style: vals\nmeter: 3/4") == "1: the style needs a \"pattern:\" line"
+expect refusal("style: vals\nmeter: 3/4\nmeter: 2/4") == "3: the meter is given twice"
+expect refusal("style: vals\nmeter: 3") == "2: \"3\" isn't a meter such as 3/4 or 6/8"
+
+expect refusal("style: vals\nmeter: 3/4\npattern: root:h")
+  == "3: bar 1 of the pattern lasts 8 sixteenths, but a bar of 3/4 has 12"
