@@ -1,0 +1,20 @@
+import ./chords
+import ./samples { sample_style }
+
+fn lengths(style: Str, symbols: Str) -> List<Int>? {
+  slots = symbols.words().map(symbol => Slot { chord: chords.parse(symbol) })
+  divide(sample_style(style), slots)?.spans.map(span => Int(span.length))
+}
+
+expect lengths("vals", "G") == [12]
+expect lengths("vals", "G G D7") == [8, 4]
+expect lengths("son", "G D7") == [6, 6]
+expect lengths("polka", "G G G D7") == [6, 2]
+expect lengths("vals", each("", "G D7", "G G G D7")) is none
+expect lengths("polka", "G G G G G D7") is none
+
+test "a break splits a chord that goes on" {
+  chord = chords.parse("G")
+  bar = divide(sample_style("polka"), [Slot { chord }, Slot { chord, is_after_break: true }])
+  expect bar?.spans.map(span => span.is_after_break) == [false, true]
+}
