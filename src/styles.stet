@@ -59,3 +59,20 @@ fn split_length(word: Str) -> (Str, Length) {
 
   (name, length)
 }
+
+// Returns the strokes that fall in a stretch of the bar, cutting any that cross its ends.
+pub fn excerpt(bar: [Stroke], from: Int, to: Int) -> List<Stroke> {
+  claim if 0 <= from <= to <= total(bar) { total(result) == to - from }
+
+  var strokes = List<Stroke>(), start = 0
+  for at, stroke in bar {
+    invariant start == total(bar[..at]) and start >= 0
+    invariant if 0 <= from <= to { total(strokes) == max(min(start, to) - from, 0) }
+
+    length = min(start + stroke.length, to) - max(start, from)
+    if length > 0 { strokes.push(Stroke { role: stroke.role, length }) }
+    start += stroke.length
+  }
+
+  strokes
+}

@@ -1,0 +1,97 @@
+// Works out the bass line for a song.
+import ./bars { Bar, Span }
+import ./notes { Pitch }
+import ./parts { Event, Part }
+import ./styles { Stroke }
+
+// Each bar has a part for each of its spans.
+pub type Line = List<List<Part>>
+
+// The part fills its span exactly, with sounds that suit the chord and the student.
+pub spec fn is_part_for(part: Part, span: Span, known: [Pitch]) -> Bool {
+  part.span == span
+    and parts.total(part.events) == span.length
+    and every event in part.events { parts.is_playable(event.sound, span.chord, known) }
+}
+
+pub spec fn is_bar_for(played: [Part], bar: Bar, known: [Pitch]) -> Bool {
+  played.size == bar.spans.size
+    and every at, span in bar.spans { is_part_for(played[at], span, known) }
+}
+
+pub fn arrange(song: [Bar], known: [Pitch]) -> Line {
+  claim result.size == song.size
+  claim every at, bar in song { is_bar_for(result[at], bar, known) }
+
+  var line: Line = [], player = Player {}
+  for at, bar in song {
+    invariant line.size == at
+    invariant every done in 0..at { is_bar_for(line[done], song[done], known) }
+
+    line.push(player.play_bar(bar, known, is_last: at == song.size - 1))
+  }
+
+  line
+}
+
+// What the player remembers from one bar to the next.
+type Player {
+  style: Text = "",
+  root: Pitch? = none,
+  turn: Size = 0,           // The bar of the pattern that comes next.
+  owes_root: Bool = false,  // No note has been played since the chord changed.
+}
+
+fn Player.play_bar(edit self, bar: Bar, known: [Pitch], is_last: Bool) -> List<Part> {
+  claim is_bar_for(result, bar, known)
+
+  if @style != bar.style.name or @is_change(bar.spans[0]) { @turn = 0 }
+  @style = bar.style.name
+  pattern = bar.style.pattern[@turn]
+  @turn = (@turn + 1) % bar.style.pattern.size
+
+  var played = List<Part>(), start = 0
+  for at, span in bar.spans {
+    invariant played.size == at and start == bar.spans[..at].sum(each => each.length)
+    invariant every done in 0..at { is_part_for(played[done], bar.spans[done], known) }
+
+    // After a change in the middle of a bar, the pattern starts over at the next bar line.
+    if at > 0 and @is_change(span) { @turn = 0 }
+
+    strokes = styles.excerpt(pattern, start, start + span.length)
+    is_ending = is_last and at == bar.spans.size - 1
+    played.push(Part { span, events: @play_span(span, strokes, known, is_ending) })
+    start += span.length
+  }
+
+  played
+}
+
+// G to G7 isn't a change for the bass, but the same chord after a break is.
+fn Player.is_change(self, span: Span) -> Bool {
+  span.is_after_break or span.chord?.root.pitch != @root
+}
+
+fn Player.play_span(
+  edit self,
+  span: Span,
+  take strokes: List<Stroke>,
+  known: [Pitch],
+  is_ending: Bool,
+) -> List<Event> {
+  claim if styles.total(old strokes) == span.length { parts.total(result) == span.length }
+  claim every event in result { parts.is_playable(event.sound, span.chord, known) }
+
+  if @is_change(span) { @owes_root = true }
+  @root = span.chord?.root.pitch
+  chord = span.chord else return [Event { sound: :rest, length: span.length }]
+
+  // A chord's first note is its root, and a song ends on the root, whatever the pattern has there.
+  for edit stroke in strokes {
+    if stroke.role is :rest { continue }
+    if @owes_root or is_ending { stroke.role = :root }
+    @owes_root = false
+  }
+
+  parts.play(strokes, chord, known)
+}

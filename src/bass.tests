@@ -1,0 +1,54 @@
+import ./bars { Slot }
+import ./chords
+import ./samples { sample_class, sample_style }
+
+// Every word is a chord, or N.C. One that starts with // comes after a break.
+fn song_of(style: Str, text: Str) -> List<Bar> {
+  text.split('|').map(bar => {
+    slots = bar.words().map(word => Slot {
+      chord: chords.parse(word.trim_prefix("//")),
+      is_after_break: word.starts_with("//"),
+    })
+
+    bars.divide(sample_style(style), slots) else panic("the test's bars divide evenly")
+  })
+}
+
+fn played(style: Str, text: Str, student: Str = "Luz") -> Text {
+  known = sample_class().student(student)?.known else panic("the sample class has this student")
+  arrange(song_of(style, text), known)
+    .map(bar => bar.flat_map(part => part.events.map(event => event.text(:english))).join(" "))
+    .join(" | ")
+}
+
+test "the pattern's bars take turns, and start over at a change or a break" {
+  expect played("vals", "G | G | G | C | C | C")
+    == "G:q -:h | D:q -:h | G:q -:h | C:q -:h | G:q -:h | C:q -:h"
+  expect played("vals", "G | //G | G | G") == "G:q -:h | G:q -:h | D:q -:h | G:q -:h"
+  expect played("vals", "G | G7 | C") == "G:q -:h | D:q -:h | C:q -:h"
+}
+
+test "a new style starts at its first bar" {
+  song = song_of("vals", "G") + song_of("polka", "G") + song_of("vals", "G | G")
+  expect arrange(song, [7, 2]).map(bar => bar[0].events[0].text(:english))
+    == ["G:q", "G:e", "G:q", "G:q"]
+}
+
+test "a chord's first note is its root" {
+  expect played("polka", "G C | C | C") == "G:e -:e C:e -:e | C:e -:e G:e -:e | C:e -:e C:e -:e"
+  expect played("son", "G | G | G") == "-:q G:q G:q | -:q D:q G:q | -:q G:q G:q"
+  expect played("vals", "G G D7 | D7 | D7 | G") == "G:q -:q -:q | D:q -:h | A:q -:h | G:q -:h"
+}
+
+test "a song ends on the root" { expect played("vals", "G | G") == "G:q -:h | G:q -:h" }
+
+test "a change cuts a long note" { expect played("slow", "G G G D7") == "G:h. D:q" }
+
+test "N.C. is silent" { expect played("bolero", "G N.C. | N.C.") == "G:h -:h | -:w" }
+
+test "an unknown fifth gives way to the root, and an unknown root is marked" {
+  expect played("bolero", "Am | Em | F#m | G", student: "Ana")
+    == "A:h A:q A:q | ??:h B:q ??:q | ??:h ??:q ??:q | G:h G:q G:q"
+}
+
+expect arrange([], []).is_empty()

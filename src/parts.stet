@@ -1,0 +1,65 @@
+// What the student plays under one chord.
+import ./bars { Span }
+import ./chords { Chord }
+import ./notes { Naming, Note, Pitch }
+import ./rhythm { Length }
+import ./styles { Role, Stroke }
+
+pub type Sound =
+  | note(Note)  // The chord's root or fifth.
+  | rest
+  | impossible  // The pattern has a note here, but the student knows none that will do.
+
+pub data Event { sound: Sound, length: Length }
+
+pub data Part { span: Span, events: List<Event> }
+
+pub spec fn total(events: [Event]) -> Int { events.sum(event => event.length) }
+
+// The sound is a rest, a mark, or a note that the student knows. Under N.C. it's a rest.
+pub spec fn is_playable(sound: Sound, chord: Chord?, known: [Pitch]) -> Bool {
+  match sound {
+    :note(note) => known.has(note.pitch)
+      and chord is some(above)
+      and (note == above.root or note.pitch == (above.root.pitch + above.quality.fifth) % 12)
+    :rest => true
+    :impossible => chord is some(above) and not known.has(above.root.pitch)
+  }
+}
+
+// An unknown fifth gives way to the root, but nothing stands in for the root.
+fn choose(role: Role, chord: Chord, known: [Pitch]) -> Sound {
+  claim is_playable(result, chord, known)
+  claim (result is :rest) == (role is :rest)
+  claim if role is :root and known.has(chord.root.pitch) { result == :note(chord.root) }
+
+  match role {
+    :rest => :rest
+    :fifth if known.has(chord.fifth().pitch) => :note(chord.fifth())
+    :root | :fifth => if known.has(chord.root.pitch) { :note(chord.root) } else { :impossible }
+  }
+}
+
+pub fn play(strokes: [Stroke], chord: Chord, known: [Pitch]) -> List<Event> {
+  claim total(result) == styles.total(strokes)
+  claim every event in result { is_playable(event.sound, chord, known) }
+
+  // The rhythm is the teacher's, so a note that can't be played never turns into a rest.
+  claim result.size == strokes.size
+  claim every at, stroke in strokes {
+    result[at].length == stroke.length and (result[at].sound is :rest) == (stroke.role is :rest)
+  }
+
+  strokes.map(stroke => Event { sound: choose(stroke.role, chord, known), length: stroke.length })
+}
+
+// Writes the event as it's printed, as in G:q.
+pub fn Event.text(self, naming: Naming) -> Text {
+  name = match @sound {
+    :note(note) => note.name(naming)
+    :rest => "-"
+    :impossible => "??"
+  }
+
+  "{name}:{rhythm.length_name(@length)}"
+}
