@@ -1,0 +1,199 @@
+// Reads a chord chart into songs, and keeps how it was written so that it can be printed again.
+import unicode
+import ./bars { Bar, Slot }
+import ./chords { Chord }
+import ./class { Class }
+import ./lines { Mistake }
+import ./rhythm
+import ./styles { Style }
+import ./tokens { Token }
+
+pub data Chart { blocks: List<Block> = [], songs: List<Song> = [] }
+
+pub data Song { bars: List<Bar> = [] }
+
+pub type Block = text(Text) | system(System)
+
+// A line of bars, with the lyrics below it.
+pub data System {
+  line: Int,
+  tokens: List<Token>,
+  symbol_counts: List<Size>,  // How many of the symbols belong to each bar.
+  lyrics: List<Text> = [],
+}
+
+table Heading | names: Str {
+  title       | "title título titulo"
+  style       | "style estilo"
+  meter       | "meter time compás compas"
+}
+
+// `default_style` is for songs that don't name one.
+pub fn parse(text: Str, class: Class, default_style: Style?) -> Chart {
+  var reader = Reader { default_style: default_style.map(style => Frozen.of(style)) }
+  for line in text.lines() {
+    reader.line += 1
+    reader.read_line(line, class)
+  }
+
+  if reader.chart.songs.all(song => song.bars.is_empty()) {
+    fail Mistake { line: 1, reason: "the chart has no bars, such as | G | D7 |" }
+  }
+
+  take reader.chart
+}
+
+// The headings since the last line of bars. They apply together at the next one, so that their
+// order doesn't matter.
+type Headings { has_title: Bool = false, style: Frozen<Style>? = none, meter: rhythm.Meter? = none }
+
+// What carries over from one bar of a song to the next.
+type Progress {
+  style: Frozen<Style>?,
+  last_bar: List<Token> = [],
+  last_slot: Slot? = none,
+  has_break: Bool = false,  // A break has been written since the last slot.
+}
+
+type Reader {
+  default_style: Frozen<Style>?,
+  chart: Chart = Chart {},
+  line: Int = 0,
+  headings: Headings = Headings { has_title: true },
+  song: Progress = Progress { style: none },
+}
+
+fn Reader.mistake(self, reason: Str) -> Mistake { Mistake { line: @line, reason } }
+
+fn Reader.read_line(edit self, line: Str, class: Class) {
+  words = unicode.words(line)
+  if heading_of(line) is some((heading, value)) {
+    @read_heading(heading, value, class)
+  } else if words == ["//"] {
+    @song.has_break = true
+  } else if not words.is_empty() and not lines.is_comment(line) {
+    if line.has('|') { return @read_system(tokens.split(line)) }
+
+    // To pass these on as words would drop music unnoticed. "La La La" is sung, though.
+    if words.all(word => chords.parse(word) is not none)
+        and words.any(word => word.lower_ascii() != "la") {
+      fail @mistake("these chords need bar lines (a heading goes in brackets, as in [A])")
+    }
+
+    if not words[0].starts_with("[") and edit @chart.blocks.last() is some(:system(system)) {
+      return system.lyrics.push(tokens.expand_tabs(line))
+    }
+  }
+
+  @chart.blocks.push(:text(line))
+}
+
+fn heading_of(line: Str) -> (Heading, Str)? {
+  (name, value) = try lines.field(line)
+  (try Heading.all.first_where(heading => heading.names.words().has(name)), value)
+}
+
+fn Reader.read_heading(edit self, heading: Heading, value: Str, class: Class) {
+  match heading {
+    :title => @headings.has_title = true
+    :style => {
+      style = class.style(value) else fail @mistake(class.no_such_style(value))
+      @headings.style = Frozen.of(style)
+    }
+    :meter => {
+      meter = rhythm.parse_meter(value) else fail @mistake("\"{value}\" isn't a meter such as 3/4")
+      @headings.meter = meter
+    }
+  }
+}
+
+// Returns the style for the bars that follow.
+fn Reader.apply_headings(edit self) -> Frozen<Style> {
+  headings = replace(edit @headings, Headings {})
+  if headings.has_title {
+    @chart.songs.push(Song {})
+    @song = Progress { style: @default_style }
+  }
+
+  style = headings.style
+    else @song.style
+    else fail @mistake("these bars have no style: add a \"style:\" line above them, or use --style")
+
+  if headings.meter is some(meter) and meter != style.meter {
+    fail @mistake("these bars are in {meter.name()}, but {style.name} is in {style.meter.name()}")
+  }
+
+  @song.style = style
+  style
+}
+
+fn Reader.read_system(edit self, take written: List<Token>) {
+  style = @apply_headings()
+  var symbol_counts = List<Size>(), bar = List<Token>(), is_open = false
+  for at, token in written {
+    is_bar_line = token.kind is :bar_line | :stop_line
+    if token.kind is :symbol | :break_sign { bar.push(token) }
+    if not is_bar_line and at < written.size - 1 { continue }
+
+    // The bar lines at the ends of a line are optional, so there may be no bar outside them.
+    symbol_count = bar.count(each => each.kind is :symbol)
+    if symbol_count > 0 {
+      @read_bar(bar, style)
+      symbol_counts.push(symbol_count)
+    } else if is_open and is_bar_line {
+      fail @mistake("a bar is empty: write % to repeat the one before, or N.C. for silence")
+    } else if not bar.is_empty() {
+      @song.has_break = true
+    }
+
+    if token.kind is :stop_line { @song.has_break = true }
+    bar.clear()
+    is_open = true
+  }
+
+  @chart.blocks.push(:system(System { line: @line, tokens: written, symbol_counts }))
+}
+
+// Returns the bar as it's written, or with the bar before it in place of a %.
+fn Reader.spell_out(edit self, written: [Token]) -> List<Token> {
+  symbols = written.filter(token => token.kind is :symbol)
+  if symbols.size > 1 or symbols[0].text != "%" {
+    @song.last_bar = written
+    return written
+  }
+
+  if @song.last_bar.is_empty() { fail @mistake("% has no bar before it to repeat") }
+  written.flat_map(token => if token.kind is :symbol { @song.last_bar } else { [token] })
+}
+
+fn Reader.read_bar(edit self, written: [Token], style: Frozen<Style>) {
+  var slots = List<Slot>()
+  for token in @spell_out(written) {
+    if token.kind is :break_sign {
+      @song.has_break = true
+    } else {
+      slot = Slot { chord: @chord_for(token.text), is_after_break: @song.has_break }
+      @song.last_slot = slot
+      @song.has_break = false
+      slots.push(slot)
+    }
+  }
+
+  bar = bars.divide(style, slots) else {
+    uneven = "{slots.size} symbols don't divide a bar of {style.meter.name()}"
+    fail @mistake("{uneven}: write one for each beat, with a dot to hold a chord, as in G . D7")
+  }
+
+  edit song = @chart.songs.last() else panic("the first line of bars starts a song")
+  song.bars.push(bar)
+}
+
+// Returns none for silence.
+fn Reader.chord_for(self, symbol: Str) -> Chord? {
+  match symbol {
+    "N.C." | "N.C" | "NC" => none
+    "." => (@song.last_slot else fail @mistake("a dot has no chord before it to hold")).chord
+    "%" => fail @mistake("% repeats a whole bar, so it has to stand alone")
+    else => chords.parse(symbol) else fail @mistake("\"{symbol}\" isn't a chord")
+  }
+}

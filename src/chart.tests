@@ -1,0 +1,80 @@
+import ./samples { sample_class }
+
+fn read(text: Str) -> Chart { parse(text, sample_class(), sample_class().style("vals")) }
+
+// Gives each span's root and length, with // before one that follows a break.
+fn music(text: Str) -> List<Text> {
+  read(text).songs.map(
+    song => song.bars
+      .map(
+        bar => bar.spans
+          .map(span => {
+            root = span.chord?.root.name(:english) else "NC"
+            "{if span.is_after_break { "//" } else { "" }}{root}{span.length}"
+          })
+          .join(" ")
+      )
+      .join(" | ")
+  )
+}
+
+expect music(each("| G | D7 |", "G|D7", "Intro: | G | D7", "|: G |\n\n[B]\n| D7 |"))
+  == ["G12 | D12"]
+
+expect music("| G . D7 | . | N.C. . G |") == ["G8 D4 | D12 | NC8 G4"]
+expect music("| G . D7 | % |\n| % |") == ["G8 D4 | G8 D4 | G8 D4"]
+
+test "every way of writing a break" {
+  text = each(
+    "| G // | C |",
+    "| G | // C |",
+    "| G | //\n| C |",
+    "| G |\n// | C |",
+    "| G |\n//\n| C |",
+    "| G || C |",
+    "| G |]\n| C |",
+    "| G |\n||: C |",
+    "|: G :| C |",
+  )
+  expect music(text) == ["G12 | //C12"]
+}
+
+expect music("| G // . . | % // | C |") == ["G4 //G8 | G4 //G8 | //C12"]
+
+test "a style lasts until the next one, and a title starts a new song" {
+  expect music("style: polka\n| G |\n| G |\nEstilo: slow\n| C |\ntitle: Two\n| D |")
+    == ["G8 | G8 | C16", "D12"]
+  expect music("| G |\nstyle: polka\ntitle: Two\nmeter: 2/4\n| D |") == ["G12", "D8"]
+}
+
+test "lyrics are the lines right below the bars" {
+  blocks = read("words\n| G |\nLa La\n\tdos\n[Coro]\n# a | b\n| C |\n\nfin").blocks
+  expect blocks.map(block => match block {
+    :text(text) => text
+    :system(system) => "{system.line}: {system.lyrics.join("/")}"
+  }) == ["words", "2: La La/        dos", "[Coro]", "# a | b", "7: ", "", "fin"]
+}
+
+fn refusal(text: Str) -> Text {
+  _ = read(text) catch e { return "{e.line}: {e.reason}" }
+  "accepted"
+}
+
+expect refusal("\n| G | H7 |") == "2: \"H7\" isn't a chord"
+expect refusal(each("", "only words", "||")) == "1: the chart has no bars, such as | G | D7 |"
+
+expect refusal(each("| G |\n\nC  D7", "| G |\nwords\nSol"))
+  .starts_with("3: these chords need bar lines")
+
+expect refusal(each("| G |  | C |", "| G | // | C |")).starts_with("1: a bar is empty")
+expect refusal("| G D7 |").starts_with("1: 2 symbols don't divide a bar of 3/4")
+expect refusal("| G |\ntitle: Two\n| % |") == "3: % has no bar before it to repeat"
+expect refusal("| G | G % G |") == "1: % repeats a whole bar, so it has to stand alone"
+expect refusal("| . |") == "1: a dot has no chord before it to hold"
+
+expect refusal("style: tango")
+  .starts_with("1: the class file has no style \"tango\" (it has vals, ")
+
+expect refusal("meter: 2/4\n| G |") == "2: these bars are in 2/4, but vals is in 3/4"
+expect refusal("meter: waltz") == "1: \"waltz\" isn't a meter such as 3/4"
+expect parse("| G |", sample_class(), none) fails Mistake { line: 1, .. }
