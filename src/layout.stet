@@ -81,11 +81,11 @@ fn stretch(line: Str, gaps: [Gap]) -> Text {
     under_chord = glyphs.partition_point(glyph => glyph.column < gap.chord_column)
     if under_chord >= glyphs.size { break }
 
-    // A word is only split if it reaches from before the bar line to the chord.
-    var at = under_chord
-    while at > first and is_inside_word(glyphs, at) { at -= 1 }
+    // A word that starts under the bar line or after it moves with its bar. A word is only split
+    // if it reaches from before the bar line to the chord.
+    var at = first
+    while at < under_chord and is_inside_word(glyphs, at) { at += 1 }
     is_split = is_inside_word(glyphs, at)
-    if is_split { at = under_chord }
 
     for glyph in glyphs[done..at] { stretched.add(glyph.text) }
     stretched.add((if is_split { "-" } else { " " }).repeat(gap.width))
