@@ -13,6 +13,8 @@ pub table Letter | natural: Pitch | english: Str | solfege: Str {
   b              | 11             | "B"          | "Si"
 }
 
+pub fn Letter.steps_up_to(self, other: Letter) -> Int { (Int(other) - Int(self)).floor_mod(7) }
+
 pub type Naming = solfege | english
 
 // The pitch is what's played. The letter only spells it, as F# or as Gb.

@@ -1,0 +1,89 @@
+// The notes that a run passes through.
+import ./chords { Chord }
+import ./notes { Letter, Note }
+
+pub data Key { tonic: Note, is_minor: Bool }
+
+pub fn key_of(chord: Chord) -> Key {
+  Key { tonic: chord.root, is_minor: chord.quality.third == 3 }
+}
+
+// Reads a key such as G, Am or Sol.
+pub fn parse_key(text: Str) -> Key? {
+  chord = try chords.parse(text)
+  if chord.quality is :major | :minor { key_of(chord) } else { none }
+}
+
+const major = [0, 2, 4, 5, 7, 9, 11]
+const natural_minor = [0, 2, 3, 5, 7, 8, 10]
+
+fn Key.note(self, letter: Letter) -> Note {
+  degree = @tonic.letter.steps_up_to(letter)
+  @tonic.up(degree, if @is_minor { natural_minor[degree] } else { major[degree] })
+}
+
+fn chord_tone(chord: Chord, letter: Letter) -> Note? {
+  degree = chord.root.letter.steps_up_to(letter)
+  semitones = try match degree {
+    0 => 0
+    2 => chord.quality.third
+    4 => chord.quality.fifth
+    6 => chord.quality.seventh
+    else => none
+  }
+
+  chord.root.up(degree, semitones)
+}
+
+pub table Direction | sign: Int {
+  rising            | 1
+  falling           | -1
+}
+
+// The pitches are a half step or a whole step apart, in that direction.
+pub spec fn is_step(from: Note, to: Note, direction: Direction) -> Bool {
+  ((to.pitch - from.pitch) * direction.sign).floor_mod(12) is 1 | 2
+}
+
+// Returns the note that leads to `next` while `chord` sounds, or none if there'd be a leap.
+fn note_before(next: Note, direction: Direction, chord: Chord, key: Key) -> Note? {
+  claim if result is some(note) { is_step(note, next, direction) }
+
+  letter = next.up(-direction.sign, 0).letter
+  own = chord_tone(chord, letter)
+  note = own else key.note(letter)
+  match ((next.pitch - note.pitch) * direction.sign).floor_mod(12) {
+    1 | 2 => note
+
+    // The key's note bends to close the gap, as F does in E F# G# A.
+    3 if own is none => note.up(0, direction.sign)
+    else => none
+  }
+}
+
+// Returns `count` notes that walk to the target, which isn't one of them. They come from the key,
+// except where the chord has its own sharp or flat.
+pub fn walk(
+  target: Note,
+  count: Size,
+  direction: Direction,
+  chord: Chord,
+  key: Key,
+) -> List<Note>? {
+  claim if result is some(notes) {
+    notes.size == count
+      and every at, note in notes { is_step(note, notes.get(at + 1) else target, direction) }
+  }
+
+  var path = List.filled(count, target)
+  for at in reverse 0..count {
+    invariant path.size == count
+    invariant every done in at..count {
+      is_step(path[done], path.get(done + 1) else target, direction)
+    }
+
+    path[at] = try note_before(path.get(at + 1) else target, direction, chord, key)
+  }
+
+  path
+}
