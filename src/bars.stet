@@ -1,6 +1,7 @@
 // A chart's bars as music, apart from how they're written.
 import ./chords { Chord }
 import ./rhythm { Length }
+import ./scales { Key }
 import ./styles { Style }
 
 // What one symbol in a bar stands for. There's no chord under N.C.
@@ -9,12 +10,16 @@ pub data Slot { chord: Chord?, is_after_break: Bool = false }
 // The time that one chord takes within one bar.
 pub data Span { chord: Chord?, is_after_break: Bool, length: Length }
 
-pub type Bar { pub readonly style: Frozen<Style>, pub readonly spans: List<Span> }
+pub type Bar {
+  pub readonly style: Frozen<Style>,
+  pub readonly spans: List<Span>,
+  pub readonly key: Key?,  // None if the chart doesn't say.
+}
   claim @spans.sum(span => span.length) == @style.meter.bar_length()
 
 // Gives each slot an equal share of the bar. Returns none unless a share is a whole number of
 // beats, or an even part of one beat: two chords in 3/4 could mean 2 + 1 or 1 + 2.
-pub fn divide(style: Frozen<Style>, slots: [Slot]) -> Bar? {
+pub fn divide(style: Frozen<Style>, slots: [Slot], key: Key? = none) -> Bar? {
   beats = Int(style.meter.beats)
   if slots.is_empty() or (beats % slots.size != 0 and slots.size % beats != 0) { return none }
 
@@ -32,5 +37,5 @@ pub fn divide(style: Frozen<Style>, slots: [Slot]) -> Bar? {
     }
   }
 
-  Bar { style, spans }
+  Bar { style, spans, key }
 }

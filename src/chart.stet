@@ -5,6 +5,7 @@ import ./chords { Chord }
 import ./class { Class }
 import ./lines { Mistake }
 import ./rhythm
+import ./scales { Key }
 import ./styles { Style }
 import ./tokens { Token }
 
@@ -25,6 +26,7 @@ pub data System {
 table Heading | names: Str {
   title       | "title título titulo"
   style       | "style estilo"
+  key         | "key tono"
   meter       | "meter time compás compas"
 }
 
@@ -45,11 +47,17 @@ pub fn parse(text: Str, class: Class, default_style: Style?) -> Chart {
 
 // The headings since the last line of bars. They apply together at the next one, so that their
 // order doesn't matter.
-type Headings { has_title: Bool = false, style: Frozen<Style>? = none, meter: rhythm.Meter? = none }
+type Headings {
+  has_title: Bool = false,
+  style: Frozen<Style>? = none,
+  key: Key? = none,
+  meter: rhythm.Meter? = none,
+}
 
 // What carries over from one bar of a song to the next.
 type Progress {
   style: Frozen<Style>?,
+  key: Key? = none,
   last_bar: List<Token> = [],
   last_slot: Slot? = none,
   has_break: Bool = false,  // A break has been written since the last slot.
@@ -100,6 +108,10 @@ fn Reader.read_heading(edit self, heading: Heading, value: Str, class: Class) {
       style = class.style(value) else fail @mistake(class.no_such_style(value))
       @headings.style = Frozen.of(style)
     }
+    :key => {
+      key = scales.parse_key(value) else fail @mistake("\"{value}\" isn't a key such as G or Am")
+      @headings.key = key
+    }
     :meter => {
       meter = rhythm.parse_meter(value) else fail @mistake("\"{value}\" isn't a meter such as 3/4")
       @headings.meter = meter
@@ -124,6 +136,7 @@ fn Reader.apply_headings(edit self) -> Frozen<Style> {
   }
 
   @song.style = style
+  @song.key = headings.key else @song.key
   style
 }
 
@@ -179,7 +192,7 @@ fn Reader.read_bar(edit self, written: [Token], style: Frozen<Style>) {
     }
   }
 
-  bar = bars.divide(style, slots) else {
+  bar = bars.divide(style, slots, @song.key) else {
     uneven = "{slots.size} symbols don't divide a bar of {style.meter.name()}"
     fail @mistake("{uneven}: write one for each beat, with a dot to hold a chord, as in G . D7")
   }

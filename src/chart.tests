@@ -47,6 +47,12 @@ test "a style lasts until the next one, and a title starts a new song" {
   expect music("| G |\nstyle: polka\ntitle: Two\nmeter: 2/4\n| D |") == ["G12", "D8"]
 }
 
+test "a key lasts until the next one, or the end of the song" {
+  songs = read("key: G\n| G |\n| C |\ntono: Lam\n| Am |\ntitle: Two\n| D |").songs
+  expect songs.map(song => song.bars.map(bar => bar.key?.tonic.name(:english) else "none"))
+    == [["G", "G", "A"], ["none"]]
+}
+
 test "lyrics are the lines right below the bars" {
   blocks = read("words\n| G |\nLa La\n\tdos\n[Coro]\n# a | b\n| C |\n\nfin").blocks
   expect blocks.map(block => match block {
@@ -76,5 +82,6 @@ expect refusal("style: tango")
   .starts_with("1: the class file has no style \"tango\" (it has vals, ")
 
 expect refusal("meter: 2/4\n| G |") == "2: these bars are in 2/4, but vals is in 3/4"
+expect refusal("key: G7") == "1: \"G7\" isn't a key such as G or Am"
 expect refusal("meter: waltz") == "1: \"waltz\" isn't a meter such as 3/4"
 expect parse("| G |", sample_class(), none) fails Mistake { line: 1, .. }

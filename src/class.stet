@@ -76,13 +76,23 @@ fn split_entries(text: Str) -> List<Entry> {
 }
 
 fn parse_style(entry: Entry) -> Style {
-  entry.allow_only(["meter", "pattern"])
+  entry.allow_only(["meter", "pattern", "run"])
   written = entry.single("meter")
   meter = rhythm.parse_meter(written.value)
     else fail written.mistake("\"{written.value}\" isn't a meter such as 3/4 or 6/8")
 
   pattern = entry.single("pattern")
-  Style(entry.heading.value, meter, pattern.value) catch e { fail pattern.mistake(e.reason) }
+  var style = Style(entry.heading.value, meter, pattern.value) catch e {
+    fail pattern.mistake(e.reason)
+  }
+
+  for field in entry.fields {
+    if field.name == "run" {
+      style.add_run(field.value) catch e { fail field.mistake(e.reason) }
+    }
+  }
+
+  style
 }
 
 // A student may have any number of "knows:" lines, such as one for each lesson.

@@ -3,6 +3,8 @@ const sample = """
   Style: Ranchera Valseada
   meter: 3/4
   pattern: root:q rest:h | fifth:q rest:h
+  run: step:q step:q
+  run: step:q
 
   student: José
   knows: G, D
@@ -14,6 +16,7 @@ const sample = """
 test "styles and students are found by name, in any case" {
   class = parse(sample)
   expect class.style("ranchera valseada")?.pattern.size == 2
+  expect class.style("RANCHERA VALSEADA")?.runs.size == 2
   expect class.student("JOSE\u{301}") == Student { name: "José", known: [7, 2, 6] }
   expect class.student("ana") == Student { name: "Ana", known: [] }
   expect class.student("Luz") is none
@@ -37,3 +40,6 @@ expect refusal("style: vals\nmeter: 3") == "2: \"3\" isn't a meter such as 3/4 o
 
 expect refusal("style: vals\nmeter: 3/4\npattern: root:h")
   == "3: bar 1 of the pattern lasts 8 sixteenths, but a bar of 3/4 has 12"
+
+expect refusal("style: vals\nrun: root:q\nmeter: 3/4\npattern: root:h.")
+  == "2: a run needs a step, such as step:q"

@@ -8,10 +8,20 @@ pub data Stroke { role: Role, length: Length }
 
 pub spec fn total(strokes: [Stroke]) -> Int { strokes.sum(stroke => stroke.length) }
 
+// The rhythm of a run, which ends at a chord change: some notes of the old chord, and then steps.
+pub data Run { lead: List<Stroke>, steps: List<Length> }
+
+pub fn Run.length(self) -> Int {
+  claim result == total(@lead) + @steps.sum()
+
+  @lead.sum(stroke => stroke.length) + @steps.sum(length => Int(length))
+}
+
 pub type Style {
   pub readonly name: Text,
   pub readonly meter: Meter,
   pub readonly pattern: List<List<Stroke>>,  // Bars that are played in turn.
+  pub readonly runs: List<Run> = [],         // In the teacher's order of preference.
 }
   claim @pattern.size > 0
   claim every bar in @pattern { total(bar) == @meter.bar_length() }
@@ -39,6 +49,35 @@ pub fn Style.new(name: Str, meter: Meter, pattern: Str) -> Style {
   }
 
   Style { name, meter, pattern: bars }
+}
+
+// Reads a run such as "root:q step:q step:q".
+pub fn Style.add_run(edit self, text: Str) {
+  var run = Run { lead: [], steps: [] }
+  for word in text.words() {
+    if word.cut(':').0 == "step" {
+      run.steps.push(split_length(word).1)
+    } else if run.steps.is_empty() {
+      run.lead.push(parse_stroke(word))
+    } else {
+      fail Invalid { reason: "nothing may come between a run's steps and the next chord" }
+    }
+  }
+
+  if run.steps.is_empty() {
+    fail Invalid { reason: "a run needs a step, such as step:q" }
+  }
+
+  // The run may open a chord, whose first note has to be its root.
+  if run.lead.first() is some(first) and first.role is not :root {
+    fail Invalid { reason: "a run has to start with a root or a step" }
+  }
+
+  if run.length() > @meter.bar_length() {
+    fail Invalid { reason: wrong_length("the run", run.length(), @meter) }
+  }
+
+  @runs.push(run)
 }
 
 fn wrong_length(what: Str, length: Int, meter: Meter) -> Text {

@@ -20,3 +20,22 @@ expect refusal("root:w") == "bar 1 of the pattern lasts 16 sixteenths, but a bar
 expect refusal("") == "bar 1 of the pattern is empty"
 expect refusal("third:h.") == "\"third\" isn't root, fifth or rest"
 expect refusal("root") == "\"root\" needs a length such as :h, :q, :q. or :e"
+
+fn with_run(text: Str) -> Style {
+  var style = Style("vals", waltz, "root:h.")
+  style.add_run(text)
+  style
+}
+
+fn run_refusal(text: Str) -> Text {
+  _ = with_run(text) catch e { return e.reason }
+  "accepted"
+}
+
+expect with_run("root:q step:q step:e").runs
+  == [Run { lead: [Stroke { role: :root, length: 4 }], steps: [4, 2] }]
+
+expect run_refusal(each("", "root:q")) == "a run needs a step, such as step:q"
+expect run_refusal("step:q rest:q") == "nothing may come between a run's steps and the next chord"
+expect run_refusal("fifth:q step:q") == "a run has to start with a root or a step"
+expect run_refusal("step:h step:h") == "the run lasts 16 sixteenths, but a bar of 3/4 has 12"
