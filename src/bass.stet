@@ -2,24 +2,51 @@
 import ./bars { Bar, Span }
 import ./notes { Pitch }
 import ./parts { Event, Part }
+import ./runs
+import ./scales { Key }
 import ./styles { Stroke }
 
 // Each bar has a part for each of its spans.
 pub type Line = List<List<Part>>
 
-// The part fills its span exactly, with sounds that suit the chord and the student.
-pub spec fn is_part_for(part: Part, span: Span, known: [Pitch]) -> Bool {
-  part.span == span
-    and parts.total(part.events) == span.length
-    and every event in part.events { parts.is_playable(event.sound, span.chord, known) }
-}
-
 pub spec fn is_bar_for(played: [Part], bar: Bar, known: [Pitch]) -> Bool {
   played.size == bar.spans.size
-    and every at, span in bar.spans { is_part_for(played[at], span, known) }
+    and every at, span in bar.spans { parts.is_part_for(played[at], span, known) }
 }
 
 pub fn arrange(song: [Bar], known: [Pitch]) -> Line {
+  var line = follow_patterns(song, known)
+  home = home_key(song) else return line
+
+  // Going backward, each run is chosen against the notes that will really follow it.
+  for at in reverse 0..song.size {
+    next = line.get(at + 1)?.first()
+    bar = song[at]
+    connect_bar(edit line[at], next, bar, bar.key else home, known)
+  }
+
+  line
+}
+
+// The key for a song that doesn't give one is that of its last chord. It's none if there's none.
+fn home_key(song: [Bar]) -> Key? {
+  for _, bar in reverse song {
+    for _, span in reverse bar.spans {
+      if span.chord is some(chord) { return scales.key_of(chord) }
+    }
+  }
+
+  none
+}
+
+fn connect_bar(edit played: List<Part>, next_bar: Part?, bar: Bar, key: Key, known: [Pitch]) {
+  for at in reverse 0..played.size {
+    next = played.get(at + 1) else next_bar
+    runs.connect(edit played[at], next, bar.style.runs, key, known)
+  }
+}
+
+fn follow_patterns(song: [Bar], known: [Pitch]) -> Line {
   claim result.size == song.size
   claim every at, bar in song { is_bar_for(result[at], bar, known) }
 
@@ -53,7 +80,7 @@ fn Player.play_bar(edit self, bar: Bar, known: [Pitch], is_last: Bool) -> List<P
   var played = List<Part>(), start = 0
   for at, span in bar.spans {
     invariant played.size == at and start == bar.spans[..at].sum(each => each.length)
-    invariant every done in 0..at { is_part_for(played[done], bar.spans[done], known) }
+    invariant every done in 0..at { parts.is_part_for(played[done], bar.spans[done], known) }
 
     // After a change in the middle of a bar, the pattern starts over at the next bar line.
     if at > 0 and @is_change(span) { @turn = 0 }

@@ -52,3 +52,34 @@ test "an unknown fifth gives way to the root, and an unknown root is marked" {
 }
 
 expect arrange([], []).is_empty()
+
+test "a run walks from one root to the next" {
+  expect played("walking vals", "G | G | C | G | D7 | G")
+    == "G:q -:h | G:q >A:q >B:q | C:q >B:q >A:q | G:q >F#:q >E:q | D:q >E:q >F#:q | G:q -:h"
+  expect played("walking vals", "Am | E7 | Am") == "A:q >G:q >F:q | E:q >F#:q >G#:q | A:q -:h"
+}
+
+test "the run that fills the gap between the roots is preferred" {
+  expect played("walking vals", "G | Em") == "G:q -:q >F#:q | E:q -:h"
+}
+
+test "a run takes the other way, or fewer steps, to stay within the student's notes" {
+  expect played("walking vals", "D7 | G", student: "Ana") == "D:q >B:q >A:q | G:q -:h"
+  expect played("walking vals", "G | D7", student: "Ana") == "G:q >B:q >C:q | D:q -:h"
+  expect played("walking vals", "Bm | Am | G", student: "Ana").starts_with("B:q >C:q >B:q | A:q")
+  expect played("walking vals", "G | A7", student: "Ana") == "G:q -:q >G:q | A:q -:h"
+}
+
+test "a run cuts into the pattern, even in the middle of a bar" {
+  expect played("walking bolero", "G C | G") == "G:q >A:e >B:e C:q >B:e >A:e | G:h G:q G:q"
+}
+
+test "there's no run where it doesn't fit" {
+  expect played("walking vals", "G | //C") == "G:q -:h | C:q -:h"
+  expect played("walking vals", "G | N.C. | C") == "G:q -:h | -:h. | C:q -:h"
+  expect played("walking vals", "G | G7") == "G:q -:h | G:q -:h"
+  expect played("walking vals", "G | Em", student: "Ana") == "G:q -:h | ??:q -:h"
+  expect played("walking vals", "G G C") == "G:q -:q -:q"
+  expect played("walking bolero", "G C C C") == "G:q C:q C:q C:q"
+  expect played("walking son", "G | C") == "-:q G:q G:q | -:q C:q C:q"
+}

@@ -9,8 +9,8 @@ import ./sheet
 import ./styles { Style }
 
 // Prints chord charts with a guitarrón line beneath the chords. With no CHART, it reads standard
-// input. In the line, G:q is a quarter note, -:h is a half rest, and ?? is a spot that the student
-// can't play yet.
+// input. In the line, G:q is a quarter note, -:h is a half rest, >A:q is a step of a run, and
+// ?? is a spot that the student can't play yet.
 data Options {
   charts: List<cli.FileOrDash>,
   class: cli.File,  // the file of song styles and students

@@ -80,9 +80,10 @@ test "a mistake in the options, the class file or a file's name exits with 2" wi
     expect_refused("-c class -s Ana x", "x: no such file or folder")
     expect_refused("-c class -s Ana latin", "latin: save this file as UTF-8")
     expect_refused("-c class -s Eva", "the class file has no student \"Eva\" (it has Ana, Luz)")
+    names = "vals, polka, bolero, son, slow, walking vals, walking bolero, walking son"
     expect_refused(
       "-c class -s Ana --style x",
-      "the class file has no style \"x\" (it has vals, polka, bolero, son, slow)",
+      "the class file has no style \"x\" (it has {names})",
     )
     expect_refused("-c bad -s Ana", "bad:2: expected a line such as \"style: vals\"")
     expect run_command("song").exit_code == 2

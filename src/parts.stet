@@ -7,6 +7,7 @@ import ./styles { Role, Stroke }
 
 pub type Sound =
   | note(Note)  // The chord's root or fifth.
+  | step(Note)  // A note of a connecting run.
   | rest
   | impossible  // The pattern has a note here, but the student knows none that will do.
 
@@ -22,9 +23,21 @@ pub spec fn is_playable(sound: Sound, chord: Chord?, known: [Pitch]) -> Bool {
     :note(note) => known.has(note.pitch)
       and chord is some(above)
       and (note == above.root or note.pitch == (above.root.pitch + above.quality.fifth) % 12)
+    :step(note) => known.has(note.pitch) and chord is not none
     :rest => true
     :impossible => chord is some(above) and not known.has(above.root.pitch)
   }
+}
+
+// The part fills its span exactly, with sounds that suit the chord and the student.
+pub spec fn is_part_for(part: Part, span: Span, known: [Pitch]) -> Bool {
+  part.span == span
+    and total(part.events) == span.length
+    and every event in part.events { is_playable(event.sound, span.chord, known) }
+}
+
+pub spec fn has_no_run(events: [Event]) -> Bool {
+  every event in events { event.sound is not :step(_) }
 }
 
 // An unknown fifth gives way to the root, but nothing stands in for the root.
@@ -53,10 +66,23 @@ pub fn play(strokes: [Stroke], chord: Chord, known: [Pitch]) -> List<Event> {
   strokes.map(stroke => Event { sound: choose(stroke.role, chord, known), length: stroke.length })
 }
 
+// Returns the events up to a time, cutting one that goes past it.
+pub fn shortened(events: [Event], end: Int) -> List<Event> {
+  var kept = List<Event>(), start = 0
+  for event in events {
+    length = min(event.length, end - start)
+    if length > 0 { kept.push(Event { sound: event.sound, length }) }
+    start += event.length
+  }
+
+  kept
+}
+
 // Writes the event as it's printed, as in G:q.
 pub fn Event.text(self, naming: Naming) -> Text {
   name = match @sound {
     :note(note) => note.name(naming)
+    :step(note) => ">{note.name(naming)}"
     :rest => "-"
     :impossible => "??"
   }

@@ -23,6 +23,22 @@ pub const class_file = """
   meter: 4/4
   pattern: root:w
 
+  style: walking vals
+  meter: 3/4
+  pattern: root:q rest:h | fifth:q rest:h
+  run: root:q step:q step:q
+  run: root:q rest:q step:q
+
+  style: walking bolero
+  meter: 4/4
+  pattern: root:h fifth:q root:q
+  run: step:e step:e
+
+  style: walking son
+  meter: 6/8
+  pattern: rest:q fifth:q root:q
+  run: step:e step:e
+
   student: Ana
   knows: G A B C D
 

@@ -4,7 +4,10 @@ import ./notes { Letter, Note }
 
 pub data Key { tonic: Note, is_minor: Bool }
 
+// Returns the key that a song is in if it ends on this chord. A dominant seventh is never home, so
+// it stands for the key that it leads to.
 pub fn key_of(chord: Chord) -> Key {
+  if chord.quality is :dominant { return Key { tonic: chord.root.up(3, 5), is_minor: false } }
   Key { tonic: chord.root, is_minor: chord.quality.third == 3 }
 }
 

@@ -1,0 +1,98 @@
+// Connecting runs: whether one fits before a chord change, and which.
+import ./chords { Chord }
+import ./notes { Note, Pitch }
+import ./parts { Event, Part }
+import ./scales { Direction, Key }
+import ./styles { Run }
+
+spec fn is_neighbor(a: Note, b: Note) -> Bool { (a.pitch - b.pitch).abs() is 1 | 2 | 10 | 11 }
+
+// Each step of a run is followed at once by a neighboring note. That's the run's next step, or
+// else the root of the next chord, played on the change with no break before it.
+pub spec fn lands(part: Part, next: Part?) -> Bool {
+  every at, event in part.events {
+    if event.sound is :step(note) {
+      if at + 1 < part.events.size {
+        part.events[at + 1].sound is :step(after) and is_neighbor(note, after)
+      } else {
+        next is some(landing)
+          and not landing.span.is_after_break
+          and landing.span.chord is some(chord)
+          and landing.events.size > 0
+          and landing.events[0].sound == :note(chord.root)
+          and is_neighbor(note, chord.root)
+      }
+    }
+  }
+}
+
+// Ends the part with a run into the next one, if any of `runs` fits.
+pub fn connect(edit part: Part, next: Part?, runs: [Run], key: Key, known: [Pitch]) {
+  proved require parts.is_part_for(part, part.span, known) and parts.has_no_run(part.events)
+  claim parts.is_part_for(part, (old part).span, known)
+  claim lands(part, next)
+
+  chord = part.span.chord else return
+  target = landing_note(next else return) else return
+  if target.pitch == chord.root.pitch { return }
+
+  for (run, direction) in by_preference(runs, chord.root, target) {
+    invariant part == old part
+
+    if with_run(part, run, target, direction, chord, key, known) is some(events) {
+      part.events = events
+      return
+    }
+  }
+}
+
+// Returns the part's root, if a run may land on it.
+fn landing_note(part: Part) -> Note? {
+  root = try part.span.chord?.root
+  if not part.span.is_after_break and part.events.first()?.sound == :note(root) {
+    root
+  } else {
+    none
+  }
+}
+
+// A run that fills the gap between the two roots exactly comes first. The others keep the
+// teacher's order, and each tries the shorter way around before the longer.
+fn by_preference(runs: [Run], from: Note, to: Note) -> List<(Run, Direction)> {
+  above = from.letter.steps_up_to(to.letter)
+  directions: List<Direction> = if above <= 3 { [:rising, :falling] } else { [:falling, :rising] }
+  var choices = List<(Run, Direction)>()
+  for run in runs {
+    for direction in directions { choices.push((run, direction)) }
+  }
+
+  choices.sort_by(((run, direction)) => run.steps.size + 1 != (above * direction.sign).floor_mod(7))
+  choices
+}
+
+// Returns the part's events with the run at their end, or none if it doesn't fit.
+fn with_run(
+  part: Part,
+  run: Run,
+  target: Note,
+  direction: Direction,
+  chord: Chord,
+  key: Key,
+  known: [Pitch],
+) -> List<Event>? {
+  if run.length() > part.span.length { return none }
+  path = try scales.walk(target, run.steps.size, direction, chord, key)
+  if not path.all(note => known.has(note.pitch)) { return none }
+
+  var events = parts.shortened(part.events, part.span.length - run.length())
+  events.append(parts.play(run.lead, chord, known))
+
+  // The old chord has to be heard before the run leaves it.
+  if events.all(event => event.sound is :rest) { return none }
+
+  for at, note in path {
+    events.push(Event { sound: :step(note), length: run.steps[at] })
+  }
+
+  events
+}
