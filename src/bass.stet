@@ -14,12 +14,35 @@ pub spec fn is_bar_for(played: [Part], bar: Bar, known: [Pitch]) -> Bool {
     and every at, span in bar.spans { parts.is_part_for(played[at], span, known) }
 }
 
+// Every run in the bar lands, either within the bar or on the part that follows it.
+spec fn runs_land(played: [Part], next_bar: Part?) -> Bool {
+  every at, part in played { runs.lands(part, played.get(at + 1) else next_bar) }
+}
+
+spec fn has_no_runs(played: [Part]) -> Bool {
+  every part in played { parts.has_no_run(part.events) }
+}
+
 pub fn arrange(song: [Bar], known: [Pitch]) -> Line {
+  claim result.size == song.size
+  claim every at, bar in song { is_bar_for(result[at], bar, known) }
+  claim every at, played in result { runs_land(played, result.get(at + 1)?.first()) }
+
+  // What the student reads in a bar adds up to its meter.
+  claim every at, bar in song {
+    result[at].sum(part => parts.total(part.events)) == bar.style.meter.bar_length()
+  }
+
   var line = follow_patterns(song, known)
   home = home_key(song) else return line
 
   // Going backward, each run is chosen against the notes that will really follow it.
   for at in reverse 0..song.size {
+    invariant line.size == song.size
+    invariant every each, bar in song { is_bar_for(line[each], bar, known) }
+    invariant every left in 0..at { has_no_runs(line[left]) }
+    invariant every done in at..song.size { runs_land(line[done], line.get(done + 1)?.first()) }
+
     next = line.get(at + 1)?.first()
     bar = song[at]
     connect_bar(edit line[at], next, bar, bar.key else home, known)
@@ -40,7 +63,16 @@ fn home_key(song: [Bar]) -> Key? {
 }
 
 fn connect_bar(edit played: List<Part>, next_bar: Part?, bar: Bar, key: Key, known: [Pitch]) {
+  proved require is_bar_for(played, bar, known) and has_no_runs(played)
+  claim is_bar_for(played, bar, known) and runs_land(played, next_bar)
+
   for at in reverse 0..played.size {
+    invariant is_bar_for(played, bar, known)
+    invariant every left in 0..at { parts.has_no_run(played[left].events) }
+    invariant every done in at..played.size {
+      runs.lands(played[done], played.get(done + 1) else next_bar)
+    }
+
     next = played.get(at + 1) else next_bar
     runs.connect(edit played[at], next, bar.style.runs, key, known)
   }
@@ -48,12 +80,16 @@ fn connect_bar(edit played: List<Part>, next_bar: Part?, bar: Bar, key: Key, kno
 
 fn follow_patterns(song: [Bar], known: [Pitch]) -> Line {
   claim result.size == song.size
-  claim every at, bar in song { is_bar_for(result[at], bar, known) }
+  claim every at, bar in song {
+    is_bar_for(result[at], bar, known) and has_no_runs(result[at])
+  }
 
   var line: Line = [], player = Player {}
   for at, bar in song {
     invariant line.size == at
-    invariant every done in 0..at { is_bar_for(line[done], song[done], known) }
+    invariant every done in 0..at {
+      is_bar_for(line[done], song[done], known) and has_no_runs(line[done])
+    }
 
     line.push(player.play_bar(bar, known, is_last: at == song.size - 1))
   }
@@ -70,7 +106,7 @@ type Player {
 }
 
 fn Player.play_bar(edit self, bar: Bar, known: [Pitch], is_last: Bool) -> List<Part> {
-  claim is_bar_for(result, bar, known)
+  claim is_bar_for(result, bar, known) and has_no_runs(result)
 
   if @style != bar.style.name or @is_change(bar.spans[0]) { @turn = 0 }
   @style = bar.style.name
@@ -81,6 +117,7 @@ fn Player.play_bar(edit self, bar: Bar, known: [Pitch], is_last: Bool) -> List<P
   for at, span in bar.spans {
     invariant played.size == at and start == bar.spans[..at].sum(each => each.length)
     invariant every done in 0..at { parts.is_part_for(played[done], bar.spans[done], known) }
+    invariant has_no_runs(played)
 
     // After a change in the middle of a bar, the pattern starts over at the next bar line.
     if at > 0 and @is_change(span) { @turn = 0 }
@@ -108,6 +145,7 @@ fn Player.play_span(
 ) -> List<Event> {
   claim if styles.total(old strokes) == span.length { parts.total(result) == span.length }
   claim every event in result { parts.is_playable(event.sound, span.chord, known) }
+  claim parts.has_no_run(result)
 
   if @is_change(span) { @owes_root = true }
   @root = span.chord?.root.pitch

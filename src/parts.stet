@@ -42,7 +42,7 @@ pub spec fn has_no_run(events: [Event]) -> Bool {
 
 // An unknown fifth gives way to the root, but nothing stands in for the root.
 fn choose(role: Role, chord: Chord, known: [Pitch]) -> Sound {
-  claim is_playable(result, chord, known)
+  claim is_playable(result, chord, known) and result is not :step(_)
   claim (result is :rest) == (role is :rest)
   claim if role is :root and known.has(chord.root.pitch) { result == :note(chord.root) }
 
@@ -56,6 +56,7 @@ fn choose(role: Role, chord: Chord, known: [Pitch]) -> Sound {
 pub fn play(strokes: [Stroke], chord: Chord, known: [Pitch]) -> List<Event> {
   claim total(result) == styles.total(strokes)
   claim every event in result { is_playable(event.sound, chord, known) }
+  claim has_no_run(result)
 
   // The rhythm is the teacher's, so a note that can't be played never turns into a rest.
   claim result.size == strokes.size
@@ -68,10 +69,17 @@ pub fn play(strokes: [Stroke], chord: Chord, known: [Pitch]) -> List<Event> {
 
 // Returns the events up to a time, cutting one that goes past it.
 pub fn shortened(events: [Event], end: Int) -> List<Event> {
+  claim if 0 <= end <= total(events) { total(result) == end }
+  claim result.size <= events.size and every at, event in result { event.sound == events[at].sound }
+
   var kept = List<Event>(), start = 0
-  for event in events {
-    length = min(event.length, end - start)
-    if length > 0 { kept.push(Event { sound: event.sound, length }) }
+  for at, event in events {
+    invariant start == total(events[..at]) and kept.size == at
+    invariant total(kept) == min(start, max(end, 0))
+    invariant every done in 0..at { kept[done].sound == events[done].sound }
+
+    if start >= end { return kept }
+    kept.push(Event { sound: event.sound, length: min(event.length, end - start) })
     start += event.length
   }
 

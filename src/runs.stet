@@ -2,28 +2,35 @@
 import ./chords { Chord }
 import ./notes { Note, Pitch }
 import ./parts { Event, Part }
+import ./rhythm { Length }
 import ./scales { Direction, Key }
 import ./styles { Run }
 
 spec fn is_neighbor(a: Note, b: Note) -> Bool { (a.pitch - b.pitch).abs() is 1 | 2 | 10 | 11 }
 
-// Each step of a run is followed at once by a neighboring note. That's the run's next step, or
-// else the root of the next chord, played on the change with no break before it.
-pub spec fn lands(part: Part, next: Part?) -> Bool {
-  every at, event in part.events {
+// Each step is followed at once by a neighboring note: the next step, or at the end, the target.
+spec fn leads_to(events: [Event], target: Note) -> Bool {
+  every at, event in events {
     if event.sound is :step(note) {
-      if at + 1 < part.events.size {
-        part.events[at + 1].sound is :step(after) and is_neighbor(note, after)
+      if at + 1 < events.size {
+        events[at + 1].sound is :step(after) and is_neighbor(note, after)
       } else {
-        next is some(landing)
-          and not landing.span.is_after_break
-          and landing.span.chord is some(chord)
-          and landing.events.size > 0
-          and landing.events[0].sound == :note(chord.root)
-          and is_neighbor(note, chord.root)
+        is_neighbor(note, target)
       }
     }
   }
+}
+
+// If the part has a run, it leads to the next chord's root, which is played right on the change,
+// with no break before it.
+pub spec fn lands(part: Part, next: Part?) -> Bool {
+  parts.has_no_run(part.events)
+    or (next is some(landing)
+      and not landing.span.is_after_break
+      and landing.span.chord is some(chord)
+      and landing.events.size > 0
+      and landing.events[0].sound == :note(chord.root)
+      and leads_to(part.events, chord.root))
 }
 
 // Ends the part with a run into the next one, if any of `runs` fits.
@@ -80,6 +87,14 @@ fn with_run(
   key: Key,
   known: [Pitch],
 ) -> List<Event>? {
+  proved require parts.is_part_for(part, part.span, known) and parts.has_no_run(part.events)
+  proved require part.span.chord == chord
+  claim if result is some(events) {
+    parts.total(events) == part.span.length
+      and leads_to(events, target)
+      and every event in events { parts.is_playable(event.sound, chord, known) }
+  }
+
   if run.length() > part.span.length { return none }
   path = try scales.walk(target, run.steps.size, direction, chord, key)
   if not path.all(note => known.has(note.pitch)) { return none }
@@ -90,9 +105,13 @@ fn with_run(
   // The old chord has to be heard before the run leaves it.
   if events.all(event => event.sound is :rest) { return none }
 
-  for at, note in path {
-    events.push(Event { sound: :step(note), length: run.steps[at] })
-  }
+  events + steps(path, run.steps)
+}
 
-  events
+fn steps(path: [Note], lengths: [Length]) -> List<Event> {
+  require path.size == lengths.size
+  claim parts.total(result) == lengths.sum() and result.size == path.size
+  claim every at, note in path { result[at].sound == :step(note) }
+
+  List.filled_by(path.size, at => Event { sound: :step(path[at]), length: lengths[at] })
 }
