@@ -67,7 +67,12 @@ test "a run takes the other way, or fewer steps, to stay within the student's no
   expect played("walking vals", "D7 | G", student: "Ana") == "D:q >B:q >A:q | G:q -:h"
   expect played("walking vals", "G | D7", student: "Ana") == "G:q >B:q >C:q | D:q -:h"
   expect played("walking vals", "Bm | Am | G", student: "Ana").starts_with("B:q >C:q >B:q | A:q")
-  expect played("walking vals", "G | A7", student: "Ana") == "G:q -:q >G:q | A:q -:h"
+  expect played("walking vals", "G | A7", student: "Ana") == "G:q -:q >B:q | A:q -:h"
+}
+
+test "a run doesn't start by repeating the old root" {
+  expect played("walking vals", "C | D7", student: "Ana") == "C:q >B:q >C:q | D:q -:h"
+  expect played("walking vals", "C | Dm", student: "Ana") == "C:q -:h | D:q -:h"
 }
 
 test "a run cuts into the pattern, even in the middle of a bar" {

@@ -99,6 +99,9 @@ fn with_run(
   path = try scales.walk(target, run.steps.size, direction, chord, key)
   if not path.all(note => known.has(note.pitch)) { return none }
 
+  // To strike the old root again isn't a step away from it.
+  if path.first()?.pitch == chord.root.pitch { return none }
+
   var events = parts.shortened(part.events, part.span.length - run.length())
   events.append(parts.play(run.lead, chord, known))
 
