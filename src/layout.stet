@@ -79,12 +79,18 @@ fn stretch(line: Str, gaps: [Gap]) -> Text {
   for gap in gaps {
     first = glyphs.partition_point(glyph => glyph.column < gap.from)
     under_chord = glyphs.partition_point(glyph => glyph.column < gap.chord_column)
-    if under_chord >= glyphs.size { break }
 
     // A word that starts under the bar line or after it moves with its bar. A word is only split
     // if it reaches from before the bar line to the chord.
-    var at = first
-    while at < under_chord and is_inside_word(glyphs, at) { at += 1 }
+    var at = max(first, done)
+    while at < glyphs.size
+        and is_inside_word(glyphs, at)
+        and (at < under_chord or ends_word(glyphs[at])) {
+      at += 1
+    }
+
+    if max(at, under_chord) >= glyphs.size { break }
+
     is_split = is_inside_word(glyphs, at)
 
     for glyph in glyphs[done..at] { stretched.add(glyph.text) }
@@ -103,5 +109,8 @@ fn is_inside_word(glyphs: [Glyph], at: Int) -> Bool {
     and glyphs[at - 1].text != "-"
     and not is_blank(glyphs[at])
 }
+
+// Punctuation stays with its word, even if a chord is written right above it.
+fn ends_word(glyph: Glyph) -> Bool { ",.;:!?…)".contains(glyph.text) }
 
 fn is_blank(glyph: Glyph) -> Bool { unicode.trim(glyph.text).is_empty() }

@@ -32,6 +32,19 @@ test "a word that's split gets hyphens, and keeps its accents" {
     """
 }
 
+test "punctuation stays with its word" {
+  expect laid_out("|G |C |D", " Ay,,, ay!") == """
+    |G       |C       |D
+    |X:q Y:h |X:q Y:h |X:q Y:h
+     Ay,,,             ay!
+    """
+  expect laid_out("G C D", "ay!!!") == """
+    G       C       D
+    X:q Y:h X:q Y:h X:q Y:h
+    ay!!!
+    """
+}
+
 test "a label has nothing below it, and short lyrics get no padding" {
   expect laid_out("Intro: G | C |", "ay") == """
     Intro: G       | C       |
