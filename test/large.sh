@@ -1,0 +1,33 @@
+#!/bin/sh
+# Runs a whole songbook, and one very long line, through the built program.
+set -eu
+
+cat > class <<'END'
+style: vals
+meter: 3/4
+pattern: root:q rest:h | fifth:q rest:h
+run: root:q step:q step:q
+student: Ana
+knows: G A B C D E F#
+END
+
+awk 'BEGIN {
+  for (song = 0; song < 5000; song++) {
+    print "title: Song " song "\nstyle: vals"
+    for (line = 0; line < 16; line++) print "| G | C | D7 | G |\n  la  ra  la   ra"
+  }
+}' > book
+"$PROGRAM" --class class --student Ana book > out
+row='| G:q >A:q >B:q | C:q >B:q >C:q | D:q >E:q >F#:q | G:q -:h |'
+test "$(grep -cxF -- "$row" out)" = 80000
+test "$(wc -l < out)" -eq 250000
+
+awk 'BEGIN {
+  for (pair = 0; pair < 50000; pair++) printf "| G | C "
+  print "|"
+  for (pair = 0; pair < 50000; pair++) printf "cantando"
+  print ""
+}' > wide
+"$PROGRAM" --class class --student Ana --style vals wide > out
+test "$(sed -n 2p out | tr -cd '>' | wc -c)" -eq 199998
+test "$(sed -n 3p out | tr -d -- -)" = "$(sed -n 2p wide)"
