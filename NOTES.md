@@ -14,3 +14,17 @@
 5. A run never crosses a written break.
 6. Outside a run, the bass plays only the root or the fifth of the chord above it, and nothing under N.C.
 7. No chord or word of my chart is lost, and each chord stays over its syllable, with its first note beneath it.
+
+## Other rules that a user would notice
+- A pattern starts over at the first bar line on or after a new root, a break or a new style. G to G7 isn't a new root.
+- The first note after a new root or a break is the root, and a song's last chord has no fifths in its last bar, whatever the pattern has there.
+- A change in the middle of a bar cuts a long note, and the new chord takes the rest of it. A chord that falls wholly on the pattern's rests gets no note.
+- A run fits if it lies within the old chord's part of one bar, leaves that chord a note (or a mark) of its own, has only steps that the student knows, and doesn't start its steps on the old root.
+- There's no run between chords with the same root, or where the pattern rests on the change. So a style that rests on beat 1 has no runs into a bar line.
+- A run that fills the gap between the two roots exactly is chosen first. Otherwise the teacher's first that fits is, by the shorter way around if it can be.
+- A run's notes come from the key, except where the old chord has its own sharp or flat. A note of the key bends to avoid a step and a half, as F does in E F# G# A.
+- With no `key:`, the key is the song's last chord, or the major key that it leads to if it's a dominant seventh.
+- A bar is refused, and not guessed at, if it's empty or its symbols don't divide its beats, like two chords in 3/4. So is a line of chords with no bar lines (apart from a sung "La La"), and a chart with no bars.
+- Repeats aren't written out, and a run may lead into `|:`.
+- Where the notes need more room, chords and lyrics are widened together, and a word that's split gets hyphens. Tabs there stop every 8 columns. Long lines aren't wrapped.
+- The names of styles and students match in any case, but accents count.
