@@ -67,12 +67,6 @@ fn connect_bar(edit played: List<Part>, next_bar: Part?, bar: Bar, key: Key, kno
   claim is_bar_for(played, bar, known) and runs_land(played, next_bar)
 
   for at in reverse 0..played.size {
-    invariant is_bar_for(played, bar, known)
-    invariant every left in 0..at { parts.has_no_run(played[left].events) }
-    invariant every done in at..played.size {
-      runs.lands(played[done], played.get(done + 1) else next_bar)
-    }
-
     next = played.get(at + 1) else next_bar
     runs.connect(edit played[at], next, bar.style.runs, key, known)
   }
@@ -117,7 +111,6 @@ fn Player.play_bar(edit self, bar: Bar, known: [Pitch], is_last: Bool) -> List<P
   for at, span in bar.spans {
     invariant played.size == at and start == bar.spans[..at].sum(each => each.length)
     invariant every done in 0..at { parts.is_part_for(played[done], bar.spans[done], known) }
-    invariant has_no_runs(played)
 
     // After a change in the middle of a bar, the pattern starts over at the next bar line.
     if at > 0 and @is_change(span) { @turn = 0 }

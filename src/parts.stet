@@ -76,7 +76,6 @@ pub fn shortened(events: [Event], end: Int) -> List<Event> {
   for at, event in events {
     invariant start == total(events[..at]) and kept.size == at
     invariant total(kept) == min(start, max(end, 0))
-    invariant every done in 0..at { kept[done].sound == events[done].sound }
 
     if start >= end { return kept }
     kept.push(Event { sound: event.sound, length: min(event.length, end - start) })

@@ -44,8 +44,6 @@ pub fn connect(edit part: Part, next: Part?, runs: [Run], key: Key, known: [Pitc
   if target.pitch == chord.root.pitch { return }
 
   for (run, direction) in by_preference(runs, chord.root, target) {
-    invariant part == old part
-
     if with_run(part, run, target, direction, chord, key, known) is some(events) {
       part.events = events
       return

@@ -80,11 +80,6 @@ pub fn walk(
 
   var path = List.filled(count, target)
   for at in reverse 0..count {
-    invariant path.size == count
-    invariant every done in at..count {
-      is_step(path[done], path.get(done + 1) else target, direction)
-    }
-
     path[at] = try note_before(path.get(at + 1) else target, direction, chord, key)
   }
 

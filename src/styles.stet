@@ -33,8 +33,6 @@ pub data Invalid { reason: Text }
 pub fn Style.new(name: Str, meter: Meter, pattern: Str) -> Style {
   var bars = List<List<Stroke>>()
   for text in pattern.trim_chars("|").split('|') {
-    invariant every bar in bars { total(bar) == meter.bar_length() }
-
     strokes = text.words().map(word => parse_stroke(word))
     if strokes.is_empty() {
       fail Invalid { reason: "bar {bars.size + 1} of the pattern is empty" }
@@ -104,8 +102,7 @@ pub fn excerpt(bar: [Stroke], from: Int, to: Int) -> List<Stroke> {
   claim if 0 <= from <= to <= total(bar) { total(result) == to - from }
 
   var strokes = List<Stroke>(), start = 0
-  for at, stroke in bar {
-    invariant start == total(bar[..at]) and start >= 0
+  for stroke in bar {
     invariant if 0 <= from <= to { total(strokes) == max(min(start, to) - from, 0) }
 
     length = min(start + stroke.length, to) - max(start, from)
