@@ -97,3 +97,51 @@ test "a reader that goes away ends the tool with 141" with scenarios {
     expect process.wait_for_exit(1m) == 141
   })
 }
+
+fn play_for_beto(text: Str) -> CommandResult {
+  scenarios.write_file("beto", class_file + "\nstudent: Beto\nknows: G A B C D E F#\n")
+  run_command("-c beto -s Beto --style 'walking vals'", input: text)
+}
+
+test "music with no bar lines is refused, with its line's number" with scenarios {
+  (text, line) = each(
+    ("| G | D7 |\nN.C.\nPero sigo siendo el\n| G |\n", 2),
+    ("Intro: G D7 G\n\n| G | D7 | G |\n", 1),
+    ("| G | C |\n  ay  ay\nD7 . G //\n| G |\n", 3),
+    ("| Sol | Do |\n\n[Puente] Re7 % NC\n| Sol |\n", 3),
+  )
+  reason = "these chords need bar lines (a heading goes in brackets, as in [A])"
+  with_tool(() => {
+    expect play_for_beto(text)
+      == CommandResult { exit_code: 1, stderr: "bassline: stdin:{line}: {reason}\n" }
+  })
+}
+
+test "no run crosses a labeled break, or a bar of N.C." with scenarios {
+  with_tool(() => {
+    expect play_for_beto("| G | D7 |\nCorte: //\n| G |\n") == CommandResult {
+      stdout: """
+        | G              | D7      |
+        | G:q >F#:q >E:q | D:q -:h |
+        Corte: //
+        | G       |
+        | G:q -:h |
+
+        """,
+    }
+
+    expect play_for_beto("| D7 | N.C. |\n| G |\n") == CommandResult {
+      stdout: "| D7      | N.C. |\n| D:q -:h | -:h. |\n| G       |\n| G:q -:h |\n",
+    }
+  })
+}
+
+test "comments, labels and words that look like music are printed" with scenarios {
+  above = "# Intro: G D7 G\n[A]\n| D7                 |\n"
+  lyrics = "  // Ay, mi amor //\nCoro: La La La\n  . . .\n"
+  with_tool(() => {
+    expect play_for_beto("{above}{lyrics}| G |\n") == CommandResult {
+      stdout: "{above}| D:q  >E:q  >F#:q   |\n{lyrics}| G       |\n| G:q -:h |\n",
+    }
+  })
+}
