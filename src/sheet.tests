@@ -1,6 +1,8 @@
 // Checks the rules on the printed sheet, as a student would read it. The notes, lengths and chords
 // are spelled out here again, so that a slip in the program's own tables can't hide.
+import sim
 import tasks
+import unicode
 import ./samples { sample_class }
 
 table Symbol | text: Str | root: Int? | fifth: Int? {
@@ -189,4 +191,84 @@ test "a damaged chart is printed or refused" (position: u16, new_char: Char?) {
     limits: tasks.Limits { cpu: :total(1s), memory: 1 << 28 },
     () => printed(text, [0, 2, 4, 7, 9, 11]).size catch _ { 0 },
   )
+}
+
+// What a teacher might write on a line that has no bar lines.
+type Meaning = music | sung | hold | stop | other
+
+table Scribble | text: Str | meaning: Meaning {
+  chord        | "G"       | :music
+  slash_chord  | "D7/F#"   | :music
+  solfege      | "Re7"     | :music
+  la_minor     | "Lam"     | :music
+  silence      | "N.C."    | :music
+  one_dot      | "N.C"     | :music
+  no_dots      | "NC"      | :music
+  repeat       | "%"       | :music
+  la           | "La"      | :sung
+  loud_la      | "LA"      | :sung
+  dot          | "."       | :hold
+  slashes      | "//"      | :stop
+  word         | "amor"    | :other
+  small_la     | "la"      | :other
+}
+
+const labels: List<Text> = [
+  "", "  ", "Intro: ", "Intro:", "\tCanción 2:\t", "[A] ", " [Puente: 2 veces]", "[Intro]: ",
+]
+
+const spaces: List<Text> = [" ", "\t", " \u{a0}"]
+
+type Reading = refused | as_break | as_words
+
+fn right_reading(scribbles: [Scribble]) -> Reading {
+  meanings = scribbles.map(scribble => scribble.meaning)
+  if meanings.has(:other) { return :as_words }
+  if meanings.has(:music) { return :refused }
+  if Set.of(meanings).keys() == [:stop] { :as_break } else { :as_words }
+}
+
+// Puts the line between two chords that a run would join, and tells from the sheet how it was read.
+fn reading_of(line: Str) -> Reading {
+  rows = printed("style: walking vals\n| D7                 |\n{line}\n| G |", [
+    2, 4, 6, 7,
+  ]) catch e {
+    expect e.line == 3 and e.reason.starts_with("these chords need bar lines")
+    return :refused
+  }
+
+  if rows[2].has('>') {
+    expect unicode.words(rows[3]) == unicode.words(line)
+    return :as_words
+  }
+
+  expect rows[3] == line
+  :as_break
+}
+
+fn expect_read_rightly(label: Str, scribbles: [Scribble], space: Str) {
+  line = label + scribbles.map(scribble => scribble.text).join(space)
+  expect (line, reading_of(line)) == (line, right_reading(scribbles))
+}
+
+test "every short line with no bar lines is music, a break or words" {
+  label = each(labels)
+  expect_read_rightly(label, [], " ")
+  for first in Scribble.all {
+    expect_read_rightly(label, [first], " ")
+    for second in Scribble.all { expect_read_rightly(label, [first, second], " ") }
+  }
+}
+
+test "any line with no bar lines is music, a break or words" (scribbles: List<Scribble>) {
+  expect_read_rightly(sim.one_of(labels), scribbles, sim.one_of(spaces))
+}
+
+test "a row of chords that has lost its bar lines is always reported" (
+  first: Measure,
+  others: List<Measure>,
+  feel: Feel,
+) {
+  row = chord_row([first] + others, feel).replace("|", " ")
+  expect reading_of(sim.one_of(labels) + row) == :refused
 }
