@@ -74,26 +74,32 @@ type Reader {
 fn Reader.mistake(self, reason: Str) -> Mistake { Mistake { line: @line, reason } }
 
 fn Reader.read_line(edit self, line: Str, class: Class) {
-  words = unicode.words(line)
   if heading_of(line) is some((heading, value)) {
     @read_heading(heading, value, class)
-  } else if words == ["//"] {
-    @song.has_break = true
-  } else if not words.is_empty() and not lines.is_comment(line) {
+  } else if not unicode.trim(line).is_empty() and not lines.is_comment(line) {
     if line.has('|') { return @read_system(tokens.split(line)) }
 
-    // To pass these on as words would drop music unnoticed. "La La La" is sung, though.
-    if words.all(word => chords.parse(word) is not none)
-        and words.any(word => word.lower_ascii() != "la") {
+    words = unicode.words(tokens.without_label(line))
+    if needs_bar_lines(words) {
       fail @mistake("these chords need bar lines (a heading goes in brackets, as in [A])")
     }
 
-    if not words[0].starts_with("[") and edit @chart.blocks.last() is some(:system(system)) {
+    if not words.is_empty() and words.all(word => word == "//") {
+      @song.has_break = true
+    } else if not unicode.trim(line).starts_with("[")
+        and edit @chart.blocks.last() is some(:system(system)) {
       return system.lyrics.push(tokens.expand_tabs(line))
     }
   }
 
   @chart.blocks.push(:text(line))
+}
+
+// Says whether to pass these on as words would drop music unnoticed. "La La La" is sung, though,
+// and dots and slashes alone have nothing to play.
+fn needs_bar_lines(words: [Str]) -> Bool {
+  words.all(word => word == "//" or parse_symbol(word) is not none)
+    and words.any(word => word.lower_ascii() is not "la" | "." | "//")
 }
 
 fn heading_of(line: Str) -> (Heading, Str)? {
@@ -202,11 +208,24 @@ fn Reader.read_bar(edit self, written: [Token], style: Frozen<Style>) {
 }
 
 // Returns none for silence.
-fn Reader.chord_for(self, symbol: Str) -> Chord? {
+fn Reader.chord_for(self, text: Str) -> Chord? {
+  symbol = parse_symbol(text) else fail @mistake("\"{text}\" isn't a chord")
   match symbol {
-    "N.C." | "N.C" | "NC" => none
-    "." => (@song.last_slot else fail @mistake("a dot has no chord before it to hold")).chord
-    "%" => fail @mistake("% repeats a whole bar, so it has to stand alone")
-    else => chords.parse(symbol) else fail @mistake("\"{symbol}\" isn't a chord")
+    :chord(chord) => chord
+    :silence => none
+    :hold => (@song.last_slot else fail @mistake("a dot has no chord before it to hold")).chord
+    :repeat => fail @mistake("% repeats a whole bar, so it has to stand alone")
+  }
+}
+
+// Whatever takes time in a bar.
+type Symbol = chord(Chord) | silence | hold | repeat
+
+fn parse_symbol(text: Str) -> Symbol? {
+  match text {
+    "N.C." | "N.C" | "NC" => :silence
+    "." => :hold
+    "%" => :repeat
+    else => :chord(try chords.parse(text))
   }
 }

@@ -31,6 +31,7 @@ test "every way of writing a break" {
     "| G | //\n| C |",
     "| G |\n// | C |",
     "| G |\n//\n| C |",
+    "| G |\nay\n\n[Corte] //\nay\n| C |",
     "| G || C |",
     "| G |]\n| C |",
     "| G |\n||: C |",
@@ -39,6 +40,7 @@ test "every way of writing a break" {
   expect music(text) == ["G12 | //C12"]
 }
 
+expect music("| G |\n# Corte: //\n# Tonalidad: G\n| C |") == ["G12 | C12"]
 expect music("| G // . . | % // | C |") == ["G4 //G8 | G4 //G8 | //C12"]
 
 test "a style lasts until the next one, and a title starts a new song" {

@@ -51,6 +51,13 @@ fn label_at(text: Str) -> Str? {
   text[..end + 1]
 }
 
+// For a line with no bar lines. A colon there can't be part of :|, so it needs no space after it.
+pub fn without_label(line: Str) -> Str {
+  text = unicode.trim(line)
+  after = if text.starts_with("[") { text.cut(']').1 } else { text.cut(':').1 }
+  after?.trim_prefix(":") else text
+}
+
 // A bar line needs no spaces around it.
 fn word_at(text: Str) -> Str {
   is_bar_line = is_in_bar_line(Char(text[0]))
