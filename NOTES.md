@@ -1,10 +1,7 @@
 # Notes
 
 ## Open questions about the spec
-- **What is a "written break"?** All of these are taken as one: `//`, `N.C.`, a double or final bar line, a closing repeat sign, and the end of a song. A new line, a blank line or a heading such as `[Coro]` isn't, so a run can lead into the next verse.
-- **What is an "impossible spot"?** An unknown fifth gives way to the root, as a beginner would play it. An unknown root has no stand-in, even if the student knows the fifth: it's marked, so that the teacher sees it.
-- **Does a known note have an octave?** No. The guitarrón plucks each note in octaves, so a student who knows G knows every G, and one who knows F# knows Gb.
-- **Should G/B put B in the bass?** The spec asks for roots and fifths, and for runs that land on the root, so G/B is played as G.
+None.
 
 ## Rules that must always hold
 1. Every bar's notes and rests add up exactly to its meter.
@@ -14,8 +11,13 @@
 5. A run never crosses a written break.
 6. Outside a run, the bass plays only the root or the fifth of the chord above it, and nothing under N.C.
 7. No chord or word of my chart is lost, and each chord stays over its syllable, with its first note beneath it.
+8. A line that holds only chart symbols, with a chord or N.C. among them, is never passed off as words, apart from a sung "La".
 
 ## Other rules that a user would notice
+- A written break is `//`, `N.C.`, a double or final bar line, a closing repeat sign, or the end of a song. A new line, a blank line or a heading such as `[Coro]` isn't one, so a run can lead into the next verse.
+- An unknown fifth gives way to the root. An unknown root is marked, even if the student knows the fifth.
+- Notes have no octave: a student who knows G knows every G, and one who knows F# knows Gb.
+- G/B is played as G.
 - A pattern starts over at the first bar line on or after a new root, a break or a new style. G to G7 isn't a new root.
 - The first note after a new root or a break is the root, and a song's last chord has no fifths in its last bar, whatever the pattern has there.
 - A change in the middle of a bar cuts a long note, and the new chord takes the rest of it. A chord that falls wholly on the pattern's rests gets no note.
@@ -24,7 +26,8 @@
 - A run that fills the gap between the two roots exactly is chosen first. Otherwise the teacher's first that fits is, by the shorter way around if it can be.
 - A run's notes come from the key, except where the old chord has its own sharp or flat. A note of the key bends to avoid a step and a half, as F does in E F# G# A.
 - With no `key:`, the key is the song's last chord, or the major key that it leads to if it's a dominant seventh.
-- A bar is refused, and not guessed at, if it's empty or its symbols don't divide its beats, like two chords in 3/4. So is a line of chords with no bar lines (apart from a sung "La La"), and a chart with no bars.
+- A bar is refused, and not guessed at, if it's empty or its symbols don't divide its beats, like two chords in 3/4. So is a chart with no bars.
+- On a line with no bar lines, the label is what's in brackets at its start, with or without a colon after them, or else all up to its first colon. So `Intro:G D7` is refused too. `// //` is a break, as `//` is.
 - Repeats aren't written out, and a run may lead into `|:`.
 - Where the notes need more room, chords and lyrics are widened together, and a word that's split gets hyphens. Tabs there stop every 8 columns. Long lines aren't wrapped.
 - The names of styles and students match in any case, but accents count.

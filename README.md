@@ -54,13 +54,26 @@ gets no runs. examples/class.txt has more styles.
       Ay,   ay,   ay,      ay,
 
 - Any line with a `|` is a line of bars, and may start with a label such as `Intro:`. The lines right
-  below it are its lyrics. Other lines, and comments that start with `#`, are printed as they are.
+  below it are its lyrics. Other words, and comments that start with `#`, are printed as they are.
 - `title:` starts a new song. `style:` and `key:` may change in the middle of one. `key:` is optional,
   and so is `meter:`, which is checked against the style. `título`, `estilo`, `tono` and `compás` work too.
 - Chords are written `G`, `F#m`, `Bb7`, `Bdim` or `Sol`, `Fa#m`, `Sib7`. Notes are named as their chord is.
 - The symbols in a bar share it equally. `.` holds the chord before it, so `C . D7` is two beats of C and
   one of D7. `%` repeats the bar before, and `N.C.` is silence.
 - `//` is a break, which takes no time. No run crosses it, nor `N.C.`, `||`, `|]` or `:|`.
+
+A line with no `|`, unless it's a comment or a heading such as `key: G`, is read by what's left after
+any label at its start, such as `Intro:` or `[Intro]`:
+
+| What's left | Examples | The line is |
+|-|-|-|
+| only `//` | `//`, `Corte: //` | a break, and prints as written |
+| only chords, `N.C.`, `%`, `.` and `//`, with at least one `N.C.`, `%` or chord other than a sung "La" | `N.C.`, `Intro: G D7 G`, `D7 . G //` | refused: "these chords need bar lines" |
+| anything else | `Coro: La La La`, `. . .`, `La //` | words |
+
+Any other word makes the line words. So a `//` or `N.C.` among words, as in `// Ay, mi amor //`, isn't a
+break, and `G D7 G x2` isn't refused. A remark such as `Tonalidad: G` looks like a label and a chord, so
+it needs a `#`.
 
 NOTES.md has the finer rules, such as when a run fits.
 
@@ -74,7 +87,7 @@ For any song's bars, any style and any student, it's proved of the bass line tha
 - No run leads into a chord that comes after a break, into silence or off the end of the song.
 - Outside a run, every note is its chord's root or fifth, and there's none under N.C.
 
-The rest is only tested: reading the files (which includes finding the breaks, and which fifth a chord
-has), following the pattern's rhythm, that a run is added where one fits and which one, and printing and
-aligning the sheet. The tests also read the printed sheets of generated charts, and check the bars, notes,
-runs, breaks and alignment there.
+The rest is only tested: reading the files (which includes finding the breaks, refusing music that has no
+bar lines, and which fifth a chord has), following the pattern's rhythm, that a run is added where one fits
+and which one, and printing and aligning the sheet. The tests also read the printed sheets of generated
+charts, and check the bars, notes, runs, breaks and alignment there.
