@@ -54,12 +54,15 @@ type Headings {
   meter: rhythm.Meter? = none,
 }
 
+// What a bar holds, once its dots and any % are spelled out. There's no chord under N.C.
+type Sign = share(Chord?) | stop
+
 // What carries over from one bar of a song to the next.
 type Progress {
   style: Frozen<Style>?,
   key: Key? = none,
-  last_bar: List<Token> = [],
-  last_slot: Slot? = none,
+  last_bar: List<Sign> = [],
+  held: Sign? = none,       // What a dot would hold.
   has_break: Bool = false,  // A break has been written since the last slot.
 }
 
@@ -173,29 +176,27 @@ fn Reader.read_system(edit self, take written: List<Token>) {
   @chart.blocks.push(:system(System { line: @line, tokens: written, symbol_counts }))
 }
 
-// Returns the bar as it's written, or with the bar before it in place of a %.
-fn Reader.spell_out(edit self, written: [Token]) -> List<Token> {
+fn Reader.spell_out(edit self, written: [Token]) -> List<Sign> {
   symbols = written.filter(token => token.kind is :symbol)
-  if symbols.size > 1 or symbols[0].text != "%" {
-    @song.last_bar = written
-    return written
+  if symbols.size == 1 and symbols[0].text == "%" {
+    if @song.last_bar.is_empty() { fail @mistake("% has no bar before it to repeat") }
+    return written.flat_map(token => if token.kind is :symbol { @song.last_bar } else { [:stop] })
   }
 
-  if @song.last_bar.is_empty() { fail @mistake("% has no bar before it to repeat") }
-  written.flat_map(token => if token.kind is :symbol { @song.last_bar } else { [token] })
+  var signs = List<Sign>()
+  for token in written {
+    signs.push(if token.kind is :symbol { @read_share(token.text) } else { :stop })
+  }
+
+  @song.last_bar = signs
+  signs
 }
 
 fn Reader.read_bar(edit self, written: [Token], style: Frozen<Style>) {
   var slots = List<Slot>()
-  for token in @spell_out(written) {
-    if token.kind is :break_sign {
-      @song.has_break = true
-    } else {
-      slot = Slot { chord: @chord_for(token.text), is_after_break: @song.has_break }
-      @song.last_slot = slot
-      @song.has_break = false
-      slots.push(slot)
-    }
+  for sign in @spell_out(written) {
+    if sign is :share(chord) { slots.push(Slot { chord, is_after_break: @song.has_break }) }
+    @song.has_break = sign is :stop
   }
 
   bar = bars.divide(style, slots, @song.key) else {
@@ -207,15 +208,16 @@ fn Reader.read_bar(edit self, written: [Token], style: Frozen<Style>) {
   song.bars.push(bar)
 }
 
-// Returns none for silence.
-fn Reader.chord_for(self, text: Str) -> Chord? {
+fn Reader.read_share(edit self, text: Str) -> Sign {
   symbol = parse_symbol(text) else fail @mistake("\"{text}\" isn't a chord")
   match symbol {
-    :chord(chord) => chord
-    :silence => none
-    :hold => (@song.last_slot else fail @mistake("a dot has no chord before it to hold")).chord
+    :chord(chord) => @song.held = :share(chord)
+    :silence => @song.held = :share(none)
+    :hold => {}
     :repeat => fail @mistake("% repeats a whole bar, so it has to stand alone")
   }
+
+  @song.held else fail @mistake("a dot has no chord before it to hold")
 }
 
 // Whatever takes time in a bar.

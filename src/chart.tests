@@ -24,6 +24,11 @@ expect music(each("| G | D7 |", "G|D7", "Intro: | G | D7", "|: G |\n\n[B]\n| D7 
 expect music("| G . D7 | . | N.C. . G |") == ["G8 D4 | D12 | NC8 G4"]
 expect music("| G . D7 | % |\n| % |") == ["G8 D4 | G8 D4 | G8 D4"]
 
+test "% repeats the chord that a dot held in the bar before" {
+  expect music("| G | . . D7 | % | . |") == ["G12 | G8 D4 | G8 D4 | D12"]
+  expect music("| N.C. | . . G | % |") == ["NC12 | NC8 G4 | NC8 G4"]
+}
+
 test "every way of writing a break" {
   text = each(
     "| G // | C |",
