@@ -154,6 +154,7 @@ fn Reader.read_system(edit self, take written: List<Token>) {
   var symbol_counts = List<Size>(), bar = List<Token>(), is_open = false
   for at, token in written {
     is_bar_line = token.kind is :bar_line | :stop_line
+    if token.kind is :label and holds_break(token.text) { @song.has_break = true }
     if token.kind is :symbol | :break_sign { bar.push(token) }
     if not is_bar_line and at < written.size - 1 { continue }
 
@@ -174,6 +175,12 @@ fn Reader.read_system(edit self, take written: List<Token>) {
   }
 
   @chart.blocks.push(:system(System { line: @line, tokens: written, symbol_counts }))
+}
+
+// A label is all that comes before its colon, so in "// Coro: | G |" it has taken in a break.
+fn holds_break(label: Str) -> Bool {
+  words = unicode.words(label.trim_chars(ascii_set("[]:")))
+  words.any(word => word == "//" or parse_symbol(word) is :silence)
 }
 
 fn Reader.spell_out(edit self, written: [Token]) -> List<Sign> {

@@ -41,6 +41,10 @@ test "every way of writing a break" {
     "| G |]\n| C |",
     "| G |\n||: C |",
     "|: G :| C |",
+    "| G |\n// Coro: | C |",
+    "| G |\nCorte //: | C |",
+    "| G |\nN.C. Coro: | C |",
+    "| G |\n[N.C.] | C |",
   )
   expect music(text) == ["G12 | //C12"]
 }
