@@ -78,6 +78,7 @@ fn follow_patterns(song: [Bar], known: [Pitch]) -> Line {
     is_bar_for(result[at], bar, known) and has_no_runs(result[at])
   }
 
+  last = song.find_last_where(bar => bar.spans.any(span => span.chord is not none))
   var line: Line = [], player = Player {}
   for at, bar in song {
     invariant line.size == at
@@ -85,7 +86,7 @@ fn follow_patterns(song: [Bar], known: [Pitch]) -> Line {
       is_bar_for(line[done], song[done], known) and has_no_runs(line[done])
     }
 
-    line.push(player.play_bar(bar, known, is_last: at == song.size - 1))
+    line.push(player.play_bar(bar, known, is_last: at == last))
   }
 
   line
@@ -99,6 +100,7 @@ type Player {
   owes_root: Bool = false,  // No note has been played since the chord changed.
 }
 
+// `is_last` is for the bar with the song's last chord, which only N.C. may follow.
 fn Player.play_bar(edit self, bar: Bar, known: [Pitch], is_last: Bool) -> List<Part> {
   claim is_bar_for(result, bar, known) and has_no_runs(result)
 
@@ -107,6 +109,7 @@ fn Player.play_bar(edit self, bar: Bar, known: [Pitch], is_last: Bool) -> List<P
   pattern = bar.style.pattern[@turn]
   @turn = (@turn + 1) % bar.style.pattern.size
 
+  ending = if is_last { bar.spans.find_last_where(span => span.chord is not none) } else { none }
   var played = List<Part>(), start = 0
   for at, span in bar.spans {
     invariant played.size == at and start == bar.spans[..at].sum(each => each.length)
@@ -116,8 +119,7 @@ fn Player.play_bar(edit self, bar: Bar, known: [Pitch], is_last: Bool) -> List<P
     if at > 0 and @is_change(span) { @turn = 0 }
 
     strokes = styles.excerpt(pattern, start, start + span.length)
-    is_ending = is_last and at == bar.spans.size - 1
-    played.push(Part { span, events: @play_span(span, strokes, known, is_ending) })
+    played.push(Part { span, events: @play_span(span, strokes, known, is_ending: at == ending) })
     start += span.length
   }
 

@@ -40,7 +40,12 @@ test "a chord's first note is its root" {
   expect played("vals", "G G D7 | D7 | D7 | G") == "G:q -:q -:q | D:q -:h | A:q -:h | G:q -:h"
 }
 
-test "a song ends on the root" { expect played("vals", "G | G") == "G:q -:h | G:q -:h" }
+test "a song ends on the root" {
+  expect played("vals", "G | G") == "G:q -:h | G:q -:h"
+  expect played("vals", "G | G | N.C. | N.C.") == "G:q -:h | G:q -:h | -:h. | -:h."
+  expect played("bolero", "G G G N.C.") == "G:h G:q -:q"
+  expect played("vals", "G | G | N.C. | G") == "G:q -:h | D:q -:h | -:h. | G:q -:h"
+}
 
 test "a change cuts a long note" { expect played("slow", "G G G D7") == "G:h. D:q" }
 
