@@ -1,3 +1,6 @@
+import ./drawn_class { Hit, Job, draw_class }
+import ./styles { Stroke }
+
 const sample = """
   # Tuesday's class
   Style: Ranchera Valseada
@@ -21,6 +24,27 @@ test "styles and students are found by name, in any case" {
   expect class.student("ana") == Student { name: "Ana", known: [] }
   expect class.student("Luz") is none
   expect class.no_such_student("Luz") == "the class file has no student \"Luz\" (it has José, Ana)"
+}
+
+fn hits_of(strokes: [Stroke]) -> List<Hit> {
+  strokes.map(stroke => Hit {
+    job: Job.from_name(stroke.role.name) else panic("every role is a job"),
+    sixteenths: stroke.length,
+  })
+}
+
+test "any class file is read as it's meant" (unknown: List<Pitch>) {
+  drawn = draw_class(unknown.map(pitch => Int(pitch)))
+  class = parse(drawn.text)
+  expect class.student("Eva")?.known.map(pitch => Int(pitch)) == drawn.known
+  for feel in drawn.feels {
+    style = class.style(feel.name) else panic("every style is read")
+    expect style.meter.bar_length() == feel.sixteenths()
+    expect style.pattern.map(bar => hits_of(bar)) == feel.pattern
+    expect feel.runs == style.runs.map(
+      run => hits_of(run.lead) + run.steps.map(sixteenths => Hit { job: :step, sixteenths })
+    )
+  }
 }
 
 fn refusal(text: Str) -> Text {
