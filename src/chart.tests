@@ -1,3 +1,6 @@
+import ./drawn_chart { Harmony, Scale, Share, draw_chart }
+import ./drawn_class { Tone, draw_class }
+import ./notes { Note, Pitch }
 import ./samples { sample_class }
 
 fn read(text: Str) -> Chart { parse(text, sample_class(), sample_class().style("vals")) }
@@ -70,6 +73,44 @@ test "lyrics are the lines right below the bars" {
     :text(text) => text
     :system(system) => "{system.line}: {system.lyrics.join("/")}"
   }) == ["words", "2: La La/        dos", "[Coro]", "# a | b", "7: ", "", "fin"]
+}
+
+fn tone_of(note: Note) -> Tone { Tone { letter: Int(note.letter), pitch: note.pitch } }
+
+fn is_read_as(chord: Chord?, meant: Harmony?) -> Bool {
+  (some(found), some(harmony)) = (chord, meant) else return chord is none and meant is none
+  tone_of(found.root) == harmony.root
+    and (found.naming is :solfege) == harmony.is_solfege
+    and (found.quality.third, found.quality.fifth, found.quality.seventh)
+      == (harmony.color.third, harmony.color.fifth, harmony.color.seventh)
+}
+
+test "every chord, break, style and key of any chart is found" (unknown: List<Pitch>) {
+  drawn = draw_class(unknown)
+  meant = draw_chart(drawn.feels)
+  text = meant.lines.join("\n")
+  styles = class.parse(drawn.text)
+  songs = parse(text, styles, styles.style(drawn.feels[0].name)).songs
+  expect songs.map(song => song.bars.size) == meant.songs.map(song => song.size)
+
+  measures = meant.songs.flat_map(song => song)
+  for at, bar in songs.flat_map(song => song.bars) {
+    measure = measures[at]
+    expect bar.style.name == measure.feel.name
+    expect measure.key
+      == bar.key.map(key => Scale { tonic: tone_of(key.tonic), is_minor: key.is_minor })
+
+    var time = 0
+    for span in bar.spans {
+      for passed in 0..span.length {
+        share = measure.at(time + passed)
+        expect is_read_as(span.chord, share.chord)
+        expect (text, at, span.is_after_break and passed == 0) == (text, at, share.is_after_break)
+      }
+
+      time += span.length
+    }
+  }
 }
 
 fn refusal(text: Str) -> Text {

@@ -34,7 +34,7 @@ fn hits_of(strokes: [Stroke]) -> List<Hit> {
 }
 
 test "any class file is read as it's meant" (unknown: List<Pitch>) {
-  drawn = draw_class(unknown.map(pitch => Int(pitch)))
+  drawn = draw_class(unknown)
   class = parse(drawn.text)
   expect class.student("Eva")?.known.map(pitch => Int(pitch)) == drawn.known
   for feel in drawn.feels {

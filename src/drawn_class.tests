@@ -1,6 +1,7 @@
 // Draws a class file at random, and keeps what it means. The notes and lengths are spelled out here
 // again, so that a slip in the program's own tables can't hide.
 import sim
+import ./notes { Pitch }
 
 pub fn one_in(count: Int) -> Bool { Sim.below(count) == count - 1 }
 
@@ -93,7 +94,7 @@ fn draw_feel(name: Str) -> Feel {
 // The class has one student, Eva.
 pub data DrawnClass { text: Text, feels: List<Feel>, known: List<Int> }
 
-pub fn draw_class(unknown: [Int]) -> DrawnClass {
+pub fn draw_class(unknown: [Pitch]) -> DrawnClass {
   feels = ["vals", "son jalisciense", "danzón"].map(name => draw_feel(name))
   var text = ""
   for feel in feels {

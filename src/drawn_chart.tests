@@ -1,0 +1,181 @@
+// Draws a chart at random, with every kind of sign that README.md lists, and keeps what it means.
+import sim
+import ./drawn_class { Feel, Tone, draw_tone, one_in }
+
+// The tones are in semitones above the root.
+pub table Color | suffix: Str | third: Int? | fifth: Int | seventh: Int? {
+  major         | ""          | 4           | 7          | none
+  dominant      | "7"         | 4           | 7          | 10
+  minor         | "m"         | 3           | 7          | none
+  minor_seventh | "m7"        | 3           | 7          | 10
+  major_seventh | "maj7"      | 4           | 7          | 11
+  diminished    | "dim"       | 3           | 6          | none
+  augmented     | "aug"       | 4           | 8          | none
+  suspended     | "sus4"      | none        | 7          | none
+}
+
+pub data Harmony { root: Tone, color: Color, is_solfege: Bool }
+
+pub data Scale { tonic: Tone, is_minor: Bool }
+
+// The part of a bar that one chord, dot or N.C. takes.
+pub data Share { chord: Harmony?, is_after_break: Bool }
+
+pub data Measure { feel: Feel, key: Scale?, shares: List<Share> }
+
+// Says what's written for one sixteenth of the bar, and whether a break comes right before it.
+pub fn Measure.at(self, time: Int) -> Share {
+  length = @feel.sixteenths() / @shares.size
+  share = @shares[time / length]
+  Share { chord: share.chord, is_after_break: share.is_after_break and time % length == 0 }
+}
+
+// A line of bars. Lines count from 1.
+pub data Row { line: Int, bar_count: Int }
+
+// The first of the class's styles is for songs that don't name one.
+pub data DrawnChart {
+  lines: List<Text> = [],
+  songs: List<List<Measure>> = [],
+  rows: List<Row> = [],
+}
+
+pub fn draw_chart(feels: [Feel]) -> DrawnChart {
+  // There are few chords and fewer roots, so that they often come back.
+  roots = List.filled_by(1 + Sim.below(4), _ => draw_tone())
+  palette = List.filled_by(2 + Sim.below(4), _ => Harmony {
+    root: sim.one_of(roots),
+    color: Color.all[Sim.below(if one_in(3) { Color.all.size } else { 3 })],
+    is_solfege: one_in(3),
+  })
+
+  var chart = DrawnChart {}
+  for song in 0..1 + Sim.below(3) {
+    if song > 0 or one_in(2) {
+      chart.lines.push(sim.one_of(["title: Ay", "Título: El rey"]))
+    }
+
+    var writer = Writer { palette, feel: feels[0] }
+    for _ in 0..1 + Sim.below(3) {
+      for _ in 0..Sim.below(3) { chart.lines.push(writer.draw_other_line(feels)) }
+      bar_count = 1 + Sim.below(if one_in(8) { 16 } else { 4 })
+      chart.lines.push(writer.draw_row(bar_count))
+      chart.rows.push(Row { line: chart.lines.size, bar_count })
+    }
+
+    chart.songs.push(writer.measures)
+  }
+
+  chart
+}
+
+// What stands between two bar lines, with the dots spelled out.
+type Written { shares: List<Share> = [], ends_in_break: Bool = false }
+
+// Writes one song.
+type Writer {
+  palette: List<Harmony>,
+  feel: Feel,
+  key: Scale? = none,
+  measures: List<Measure> = [],
+  last_written: Written = Written {},
+  has_break: Bool = false,
+}
+
+const remarks: List<Text> = ["", "[Coro]", "# | G // | N.C. ||", "Canta y no llores", "// Ay //"]
+
+fn Writer.draw_other_line(edit self, feels: [Feel]) -> Text {
+  match Sim.below(5) {
+    0 | 1 => sim.one_of(remarks)
+    2 => {
+      @feel = sim.one_of(feels)
+      "{sim.one_of(["style", "Estilo"])}: {@feel.name}"
+    }
+    3 => {
+      key = Scale { tonic: draw_tone(), is_minor: one_in(2) }
+      @key = key
+      tonic = key.tonic.name(is_solfege: one_in(2))
+      "{sim.one_of(["key", "Tono"])}: {tonic}{if key.is_minor { "m" } else { "" }}"
+    }
+    else => {
+      // Before a song's first row, there's nothing to break off.
+      @has_break = not @measures.is_empty()
+      sim.one_of(["//", "Corte: //", "[Corte] // //"])
+    }
+  }
+}
+
+// Draws the usual sign most of the time, and otherwise one of the others or of the breaks.
+fn Writer.draw_sign(edit self, usual: Str, others: [Str], breaks: [Str]) -> Text {
+  if not one_in(4) { return usual }
+  at = Sim.below(others.size + breaks.size)
+  if at < others.size { return others[at] }
+  @has_break = true
+  breaks[at - others.size]
+}
+
+fn Writer.draw_row(edit self, bar_count: Int) -> Text {
+  var row: Text = sim.one_of(["", "  ", "\t"])
+  row.add(@draw_sign("", ["Intro: ", "[Canción 2] "], breaks: ["// Coro:\t"]))
+  row.add(@draw_sign("|", ["", "|:"], breaks: ["||:", "// |", "||"]))
+  for bar in 1..=bar_count {
+    row.add(draw_space() + @draw_bar() + draw_space())
+    if bar == bar_count and row.has('|') and one_in(8) { return row }
+    row.add(@draw_sign("|", ["|:"], breaks: ["||", "|]", ":|", ":|:"]))
+  }
+
+  row + @draw_sign("", [" "], breaks: [" //"])
+}
+
+// A bar line needs no space beside it.
+fn draw_space() -> Text {
+  sim.one_of([" ", " ", "", "   ", "\t", "                    "])
+}
+
+fn Writer.draw_bar(edit self) -> Text {
+  counts = [1, 2, 3, 4, 5, 6, 8].filter(count => {
+    (@feel.beats % count == 0 or count % @feel.beats == 0) and @feel.sixteenths() % count == 0
+  })
+
+  var words = List<Text>()
+  if counts.has(@last_written.shares.size) and one_in(5) {
+    words = [@draw_sign("", [""], breaks: ["//"]), "%"]
+  } else {
+    words = @write_out(if one_in(2) { sim.one_of(counts) } else { 1 })
+  }
+
+  var shares = @last_written.shares
+  if @has_break { shares[0].is_after_break = true }
+  @measures.push(Measure { feel: @feel, key: @key, shares })
+  @has_break = @last_written.ends_in_break
+  if words.has("%") { words.push(@draw_sign("", [""], breaks: ["//"])) }
+  words.join(sim.one_of([" ", "   ", "\t", "\u{a0}"]))
+}
+
+fn Writer.write_out(edit self, count: Int) -> List<Text> {
+  var words = List<Text>(), shares = List<Share>()
+  for _ in 0..count {
+    is_after_break = one_in(12)
+    if is_after_break { words.push("//") }
+
+    before = shares.last() else @last_written.shares.last()
+    var chord: Harmony? = none
+    if before is some(held) and one_in(if shares.is_empty() { 5 } else { 2 }) {
+      chord = held.chord
+      words.push(".")
+    } else if one_in(10) {
+      words.push(sim.one_of(["N.C.", "N.C", "NC"]))
+    } else {
+      drawn = sim.one_of(@palette)
+      chord = drawn
+      bass = if one_in(10) { "/" + draw_tone().name(drawn.is_solfege) } else { "" }
+      words.push("{drawn.root.name(drawn.is_solfege)}{drawn.color.suffix}{bass}")
+    }
+
+    shares.push(Share { chord, is_after_break })
+  }
+
+  @last_written = Written { shares, ends_in_break: one_in(12) }
+  if @last_written.ends_in_break { words.push("//") }
+  words
+}
