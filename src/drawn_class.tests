@@ -10,7 +10,7 @@ pub data Tone { letter: Int, pitch: Int }
 
 pub const naturals = [0, 2, 4, 5, 7, 9, 11]
 const english: List<Text> = ["C", "D", "E", "F", "G", "A", "B"]
-const solfege: List<Text> = ["Do", "Re", "Mi", "Fa", "Sol", "La", "Si"]
+pub const solfege: List<Text> = ["Do", "Re", "Mi", "Fa", "Sol", "La", "Si"]
 
 pub fn Tone.name(self, is_solfege: Bool) -> Text {
   sharps = (@pitch - naturals[@letter] + 18) % 12 - 6

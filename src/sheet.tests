@@ -3,17 +3,20 @@
 import sim
 import tasks
 import unicode
+import ./class
+import ./drawn_chart { DrawnChart, Harmony, draw_chart }
+import ./drawn_class { DrawnClass, draw_class, naturals, solfege }
 import ./samples { sample_class }
 
-table Symbol | text: Str | root: Int? | fifth: Int? {
-  g          | "G"       | 7          | 2
-  c          | "C"       | 0          | 7
-  d7         | "D7"      | 2          | 9
-  am         | "Am"      | 9          | 4
-  e7         | "E7"      | 4          | 11
-  b_flat     | "Bb"      | 10         | 5
-  f_sharp    | "F#dim"   | 6          | 0
-  silence    | "N.C."    | none       | none
+table Symbol | text: Str {
+  g          | "G"
+  c          | "C"
+  d7         | "D7"
+  am         | "Am"
+  e7         | "E7"
+  b_flat     | "Bb"
+  f_sharp    | "F#dim"
+  silence    | "N.C."
 }
 
 table Feel | style: Str       | beats: Int | sixteenths: Int {
@@ -68,74 +71,151 @@ fn read_word(text: Str) -> Word {
 }
 
 fn Word.pitch(self) -> Int? {
-  natural = try "C_D_EF_G_A_B".find(@name[0])
-  (natural + @name.count("#") - @name.count("b") + 12) % 12
+  letter = try (solfege.find_where(name => @name.starts_with(name)) else "CDEFGAB".find(@name[0]))
+  (naturals[letter] + @name.count("#") - @name.count("b") + 12) % 12
+}
+
+// A drawn class and chart, and Eva's sheet for them.
+type Handout { class: DrawnClass, chart: DrawnChart, sheet: Sheet, lines: List<Text> }
+
+fn draw_handout(unknown: [Pitch]) -> Handout {
+  drawn = draw_class(unknown)
+  meant = draw_chart(drawn.feels)
+  read = class.parse(drawn.text)
+  known = read.student("Eva")?.known else panic("the class has Eva")
+  sheet = write(chart.parse(meant.lines.join("\n"), read, read.style(drawn.feels[0].name)), known)
+  Handout { class: drawn, chart: meant, sheet, lines: sheet.text.lines().map(line => "{line}") }
+}
+
+// Each earlier row of chords has gained a bass row.
+fn Handout.bass_row(self, row: Int) -> Str { @lines[@chart.rows[row].line + row] }
+
+// Returns the words that are printed in each bar of each song.
+fn Handout.songs(self) -> List<List<Text>> {
+  var bars = Deque<Text>()
+  for at, row in @chart.rows {
+    found = @bass_row(at)
+      .split('|')
+      .map(bar => bar.words().map(word => word.trim_chars(ascii_set(":]/"))))
+      .map(words => words.filter(word => not word.is_empty()).join(" "))
+      .filter(bar => not bar.is_empty())
+    expect found.size == row.bar_count
+    for bar in found { bars.push_back(bar) }
+  }
+
+  @chart.songs.map(song => song.map(_ => bars.pop_front() else panic("the bars were counted")))
 }
 
 // A word, with what the chart has above it.
-type Placed { word: Word, chord: Symbol, is_after_break: Bool }
+type Placed {
+  word: Word,
+  chord: Harmony?,
+  is_after_break: Bool,
+  has_patterns_rest: Bool,  // One of the pattern's bars rests for all of this time.
+}
 
-fn place_words(bass_row: Str, measures: [Measure], feel: Feel) -> List<Placed> {
-  signs_out = bass_row.replace("//", "").replace("||", "|")
-  bars = signs_out.trim_chars("|").split('|').list()
-  expect bars.size == measures.size
+fn rests_during(measure: drawn_chart.Measure, from: Int, to: Int) -> Bool {
+  measure.feel.pattern.any(bar => {
+    jobs = bar.flat_map(hit => List.filled(hit.sixteenths, hit.job))
+    jobs[from..to].all(job => job is :rest)
+  })
+}
 
+fn place_words(bars: [Text], song: [drawn_chart.Measure]) -> List<Placed> {
   var placed = List<Placed>()
-  for at, measure in measures {
-    symbols = measure.symbols(feel)
+  for at, measure in song {
     var time = 0
     for text in bars[at].words() {
       word = read_word(text)
-      chord = symbols[time * symbols.size / feel.sixteenths]
-      expect chord == symbols[(time + word.sixteenths - 1) * symbols.size / feel.sixteenths]
-      is_after_break = time == 0 and at > 0 and measures[at - 1].ending.is_break
-      time += word.sixteenths
-      placed.push(Placed { word, chord, is_after_break })
+      share = measure.at(time)
+      end = time + word.sixteenths
+      for later in time + 1..end {
+        expect measure.at(later).chord == share.chord and not measure.at(later).is_after_break
+      }
+
+      placed.push(Placed {
+        word,
+        chord: share.chord,
+        is_after_break: share.is_after_break,
+        has_patterns_rest: rests_during(measure, time, end),
+      })
+
+      time = end
     }
 
-    expect time == feel.sixteenths
+    expect time == measure.feel.sixteenths()
   }
 
   placed
 }
 
-test "the printed line keeps every rule" (
-  first: Measure,
-  others: List<Measure>,
-  feel: Feel,
-  unknown: List<Pitch>,
-) {
-  measures = [first] + others
-  var known = List<Pitch>()
-  for pitch in 0..12 {
-    if not unknown.has(pitch) { known.push(pitch) }
-  }
-
-  rows = printed("style: {feel.style}\n{chord_row(measures, feel)}", known)
-  placed = place_words(rows[2], measures, feel)
+fn expect_rules_kept(placed: [Placed], known: [Int]) {
+  var owes_root = true
   for at, here in placed {
-    root = here.chord.root else {
+    if here.is_after_break
+        or (at > 0 and placed[at - 1].chord?.root.pitch != here.chord?.root.pitch) {
+      owes_root = true
+    }
+
+    chord = here.chord else {
       expect here.word.name == "-"
       continue
     }
 
+    // Under a chord, a rest is the teacher's: it's in the pattern, or just before a run's steps.
+    if here.word.name == "-" {
+      expect here.has_patterns_rest or placed[at + 1].word.is_step
+      continue
+    }
+
+    root = chord.root.pitch
+    is_first = replace(edit owes_root, false)
     pitch = here.word.pitch() else {
-      expect here.word.name == "-" or (here.word.name == "??" and not known.has(root))
+      expect here.word.name == "??" and not known.has(root)
       continue
     }
 
     expect known.has(pitch)
+    expect not is_first or (pitch == root and not here.word.is_step)
     if here.word.is_step {
       next = placed[at + 1]
       landing = next.word.pitch() else panic("a run goes on to a note")
       expect (landing - pitch).abs() is 1 | 2 | 10 | 11
       expect not next.is_after_break
       expect next.word.is_step == (next.chord == here.chord)
-      expect next.word.is_step or next.chord.root == landing
+      expect next.word.is_step or next.chord?.root.pitch == landing
     } else {
-      expect pitch == root or pitch == here.chord.fifth
+      expect pitch == root or pitch == (root + chord.color.fifth) % 12
     }
   }
+}
+
+test "the printed line keeps every rule" (unknown: List<Pitch>) {
+  handout = draw_handout(unknown)
+  for at, bars in handout.songs() {
+    expect_rules_kept(place_words(bars, handout.chart.songs[at]), handout.class.known)
+  }
+}
+
+test "every mark is reported, with its line and the root to teach" (unknown: List<Pitch>) {
+  handout = draw_handout(unknown)
+  bars = handout.songs().flat_map(song => song)
+  measures = handout.chart.songs.flat_map(song => song)
+  var spots = List<Spot>(), done = 0
+  for row in handout.chart.rows {
+    end = done + row.bar_count
+    var roots = List<Text>()
+    for here in place_words(bars[done..end], measures[done..end]) {
+      if here.word.name == "??" and here.chord is some(chord) {
+        roots.push_unique(chord.root.name(chord.is_solfege))
+      }
+    }
+
+    if not roots.is_empty() { spots.push(Spot { line: row.line, roots }) }
+    done = end
+  }
+
+  expect handout.sheet.spots == spots
 }
 
 table Syllable | text: Str {
