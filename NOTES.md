@@ -20,9 +20,9 @@ None.
 - G/B is played as G.
 - A pattern starts over at the first bar line on or after a new root, a break or a new style. G to G7 isn't a new root.
 - The first note after a new root or a break is the root, and a song's last chord has no fifths in its last bar, whatever the pattern has there.
-- A change in the middle of a bar cuts a long note, and the new chord takes the rest of it. A chord that falls wholly on the pattern's rests gets no note.
+- A change in the middle of a bar cuts a long note, and the new chord takes the rest of it. A chord that falls wholly on the pattern's rests gets no note, unless a run that starts with `root` fits under it.
 - A run fits if it lies within the old chord's part of one bar, leaves that chord a note (or a mark) of its own, has only steps that the student knows, and doesn't start its steps on the old root.
-- There's no run between chords with the same root, or where the pattern rests on the change. So a style that rests on beat 1 has no runs into a bar line.
+- There's no run between chords with the same root, or where the bass rests on the change. So a style that rests on beat 1 has no runs into a bar line, unless the new chord's own run puts its root there.
 - A run that fills the gap between the two roots exactly is chosen first. Otherwise the teacher's first that fits is, by the shorter way around if it can be.
 - A run's notes come from the key, except where the old chord has its own sharp or flat. A note of the key bends to avoid a step and a half, as F does in E F# G# A.
 - With no `key:`, the key is the song's last chord, or the major key that it leads to if it's a dominant seventh.

@@ -6,6 +6,7 @@ import unicode
 import ./class
 import ./drawn_chart { DrawnChart, Harmony, draw_chart }
 import ./drawn_class { DrawnClass, draw_class, naturals, solfege }
+import ./plain_line { plain_line }
 import ./samples { sample_class }
 
 table Symbol | text: Str {
@@ -195,6 +196,24 @@ test "the printed line keeps every rule" (unknown: List<Pitch>) {
   for at, bars in handout.songs() {
     expect_rules_kept(place_words(bars, handout.chart.songs[at]), handout.class.known)
   }
+}
+
+fn in_sixteenths(bar: Str) -> Text {
+  bar.words().map(text => "{text.cut(':').0}:{read_word(text).sixteenths}").join(" ")
+}
+
+test "the printed line is the one that the rules give, note for note" (unknown: List<Pitch>) {
+  handout = draw_handout(unknown)
+  for at, bars in handout.songs() {
+    expect bars.map(bar => in_sixteenths(bar))
+      == plain_line(handout.chart.songs[at], handout.class.known)
+  }
+}
+
+test "a run that starts on the root gives the run before it a note to land on" {
+  son = class.parse("style: son\nmeter: 3/4\npattern: rest:q root:q fifth:q\nrun: root:q step:q")
+  sheet = write(chart.parse("style: son\n| G | C . D7 | G |", son, none), [0, 2, 4, 7, 11])
+  expect sheet.text.lines()[2] == "| -:q G:q >B:q | C:q >E:q D:q | -:q G:q G:q |"
 }
 
 test "every mark is reported, with its line and the root to teach" (unknown: List<Pitch>) {

@@ -1,0 +1,188 @@
+// The bass line, worked out slowly from the rules in NOTES.md. It shares no code with the program.
+import ./drawn_chart { Harmony, Measure, Scale }
+import ./drawn_class { Hit, Tone, naturals }
+
+// The time from `start` to `end` that one chord takes in a bar.
+type Stretch { bar: Int, start: Int, end: Int, chord: Harmony?, is_after_break: Bool }
+
+fn stretches_of(song: [Measure]) -> List<Stretch> {
+  var stretches = List<Stretch>()
+  for bar, measure in song {
+    for time in 0..measure.feel.sixteenths() {
+      here = measure.at(time)
+      if time == 0 or here.is_after_break or here.chord != measure.at(time - 1).chord {
+        stretches.push(Stretch {
+          bar,
+          start: time,
+          end: time,
+          chord: here.chord,
+          is_after_break: here.is_after_break,
+        })
+      }
+
+      stretches[stretches.size - 1].end += 1
+    }
+  }
+
+  stretches
+}
+
+fn is_fresh(stretches: [Stretch], at: Int) -> Bool {
+  at == 0
+    or stretches[at].is_after_break
+    or stretches[at].chord?.root.pitch != stretches[at - 1].chord?.root.pitch
+}
+
+// Returns the bar that the pattern last started over at, as seen from this one.
+fn pattern_start(song: [Measure], stretches: [Stretch], bar: Int) -> Int {
+  var start = 0
+  for at, stretch in stretches {
+    bar_line = if stretch.start == 0 { stretch.bar } else { stretch.bar + 1 }
+    if is_fresh(stretches, at) and bar_line <= bar { start = max(start, bar_line) }
+  }
+
+  for each in 1..=bar {
+    if song[each].feel.name != song[each - 1].feel.name { start = max(start, each) }
+  }
+
+  start
+}
+
+fn hits_between(hits: [Hit], from: Int, to: Int) -> List<Hit> {
+  var owners = List<Int>()
+  for at, hit in hits { owners.grow_by(hit.sixteenths, at) }
+  owners[from..to]
+    .chunks_by(at => at)
+    .map(same => Hit { job: hits[same[0]].job, sixteenths: same.size })
+}
+
+fn pattern_hits(song: [Measure], stretches: [Stretch]) -> List<List<Hit>> {
+  last_chord = stretches.find_last_where(stretch => stretch.chord is not none)
+  var all = List<List<Hit>>(), has_sounded = false
+  for at, stretch in stretches {
+    pattern = song[stretch.bar].feel.pattern
+    turn = (stretch.bar - pattern_start(song, stretches, stretch.bar)) % pattern.size
+    var hits = hits_between(pattern[turn], stretch.start, stretch.end)
+    if is_fresh(stretches, at) { has_sounded = false }
+    for edit hit in hits {
+      if hit.job is :fifth and (not has_sounded or at == last_chord) { hit.job = :root }
+      if hit.job is not :rest { has_sounded = true }
+    }
+
+    all.push(hits)
+  }
+
+  all
+}
+
+fn Tone.up(self, letters: Int, semitones: Int) -> Tone {
+  Tone { letter: (@letter + letters + 7) % 7, pitch: (@pitch + semitones + 12) % 12 }
+}
+
+fn home_key(stretches: [Stretch]) -> Scale? {
+  chord = try stretches.filter_map(stretch => stretch.chord).last()
+  if chord.color is :dominant { return Scale { tonic: chord.root.up(3, 5), is_minor: false } }
+  Scale { tonic: chord.root, is_minor: chord.color is :minor | :minor_seventh | :diminished }
+}
+
+fn tones_of_chord(chord: Harmony) -> List<Tone> {
+  var tones: List<Tone> = [chord.root, chord.root.up(4, chord.color.fifth)]
+  if chord.color.third is some(third) { tones.push(chord.root.up(2, third)) }
+  if chord.color.seventh is some(seventh) { tones.push(chord.root.up(6, seventh)) }
+  tones
+}
+
+// A minor key has the notes of the major key that's a third above it.
+fn tones_of_key(key: Scale) -> List<Tone> {
+  tonic = if key.is_minor { key.tonic.up(2, 3) } else { key.tonic }
+  List.filled_by(7, degree => tonic.up(degree, naturals[degree]))
+}
+
+// Returns the notes that lead to the target, or none if they can't without a leap. `way` is 1 for
+// up and -1 for down.
+fn walk(target: Tone, count: Int, way: Int, chord: Harmony, key: Scale) -> List<Tone>? {
+  if count == 0 { return [] }
+  letter = target.up(-way, 0).letter
+  own = tones_of_chord(chord).first_where(tone => tone.letter == letter)
+  var tone = own else try tones_of_key(key).first_where(each => each.letter == letter)
+  if own is none and tone.up(0, 3 * way).pitch == target.pitch { tone = tone.up(0, way) }
+  if not [1, 2].any(gap => tone.up(0, gap * way).pitch == target.pitch) { return none }
+  (try walk(tone, count - 1, way, chord, key)) + [tone]
+}
+
+// What's played under one chord, with the notes of any steps.
+type Phrase { hits: List<Hit>, steps: List<Tone> = [] }
+
+fn with_best_run(
+  hits: [Hit],
+  runs: [List<Hit>],
+  chord: Harmony,
+  target: Tone,
+  key: Scale,
+  known: [Int],
+) -> Phrase? {
+  shorter_way = if (target.letter - chord.root.letter + 7) % 7 <= 3 { 1 } else { -1 }
+  var first_fit: Phrase? = none
+  for run in runs {
+    room = hits.sum(hit => hit.sixteenths) - run.sum(hit => hit.sixteenths)
+    if room < 0 { continue }
+    changed = hits_between(hits, 0, room) + run
+    if not changed.any(hit => hit.job is :root | :fifth) { continue }
+
+    for way in [shorter_way, -shorter_way] {
+      steps = walk(target, run.count(hit => hit.job is :step), way, chord, key) else continue
+      if steps[0].pitch == chord.root.pitch or steps.any(tone => not known.has(tone.pitch)) {
+        continue
+      }
+
+      phrase = Phrase { hits: changed, steps }
+      if chord.root.up(way, 0).letter == steps[0].letter { return phrase }
+      first_fit = first_fit else phrase
+    }
+  }
+
+  first_fit
+}
+
+fn words_of(phrase: Phrase, chord: Harmony, known: [Int]) -> List<Text> {
+  fifth = chord.root.up(4, chord.color.fifth)
+  first_step = phrase.hits.size - phrase.steps.size
+  List.filled_by(phrase.hits.size, at => {
+    hit = phrase.hits[at]
+    name = match hit.job {
+      :rest => "-"
+      :step => ">{phrase.steps[at - first_step].name(chord.is_solfege)}"
+      :fifth if known.has(fifth.pitch) => fifth.name(chord.is_solfege)
+      else => if known.has(chord.root.pitch) { chord.root.name(chord.is_solfege) } else { "??" }
+    }
+
+    "{name}:{hit.sixteenths}"
+  })
+}
+
+// Returns each bar's words, with their lengths in sixteenths, as in "G:4 >A:4 >B:4".
+pub fn plain_line(song: [Measure], known: [Int]) -> List<Text> {
+  stretches = stretches_of(song)
+  var phrases = pattern_hits(song, stretches).map(hits => Phrase { hits })
+  for at in reverse 1..stretches.size {
+    (some(chord), some(next)) = (stretches[at - 1].chord, stretches[at].chord) else continue
+    if stretches[at].is_after_break or next.root.pitch == chord.root.pitch { continue }
+    if phrases[at].hits[0].job is :rest or not known.has(next.root.pitch) { continue }
+
+    measure = song[stretches[at - 1].bar]
+    key = measure.key else home_key(stretches) else panic("the song has a chord")
+    best = with_best_run(phrases[at - 1].hits, measure.feel.runs, chord, next.root, key, known)
+    if best is some(phrase) { phrases[at - 1] = phrase }
+  }
+
+  var bars = List.filled(song.size, List<Text>())
+  for at, stretch in stretches {
+    if stretch.chord is some(chord) {
+      bars[stretch.bar].append(words_of(phrases[at], chord, known))
+    } else {
+      bars[stretch.bar].push("-:{stretch.end - stretch.start}")
+    }
+  }
+
+  bars.map(words => words.join(" "))
+}
