@@ -30,8 +30,8 @@ pub fn Measure.at(self, time: Int) -> Share {
   Share { chord: share.chord, is_after_break: share.is_after_break and time % length == 0 }
 }
 
-// A line of bars. Lines count from 1.
-pub data Row { line: Int, bar_count: Int }
+// A line of bars, and how many lines of lyrics are below it. Lines count from 1.
+pub data Row { line: Int, label: Text, bar_count: Int, verse_count: Int }
 
 // The first of the class's styles is for songs that don't name one.
 pub data DrawnChart {
@@ -58,15 +58,37 @@ pub fn draw_chart(feels: [Feel]) -> DrawnChart {
     var writer = Writer { palette, feel: feels[0] }
     for _ in 0..1 + Sim.below(3) {
       for _ in 0..Sim.below(3) { chart.lines.push(writer.draw_other_line(feels)) }
-      bar_count = 1 + Sim.below(if one_in(8) { 16 } else { 4 })
-      chart.lines.push(writer.draw_row(bar_count))
-      chart.rows.push(Row { line: chart.lines.size, bar_count })
+      row = Row {
+        line: chart.lines.size + 1,
+        label: writer.draw_label(),
+        bar_count: 1 + Sim.below(if one_in(8) { 16 } else { 4 }),
+        verse_count: Sim.below(4),
+      }
+
+      chart.lines.push(row.label + writer.draw_bars(row.bar_count))
+      for _ in 0..row.verse_count { chart.lines.push(draw_verse()) }
+      chart.rows.push(row)
     }
 
     chart.songs.push(writer.measures)
   }
 
   chart
+}
+
+// An accent may be part of its letter, or follow it as a character of its own.
+const syllables = "a canta sí ón ñe güe cio\u{301}n n\u{303}o É ¿qué ¡ay , ! ? … - - 🎺"
+
+fn draw_verse() -> Text {
+  pieces = syllables.words().list()
+  var verse = ""
+  for _ in 0..Sim.below(if one_in(4) { 120 } else { 30 }) {
+    verse.add(
+      if one_in(3) { sim.one_of([" ", " ", "   ", "\t", "\u{a0}"]) } else { sim.one_of(pieces) }
+    )
+  }
+
+  verse + "ay"
 }
 
 // What stands between two bar lines, with the dots spelled out.
@@ -114,10 +136,12 @@ fn Writer.draw_sign(edit self, usual: Str, others: [Str], breaks: [Str]) -> Text
   breaks[at - others.size]
 }
 
-fn Writer.draw_row(edit self, bar_count: Int) -> Text {
-  var row: Text = sim.one_of(["", "  ", "\t"])
-  row.add(@draw_sign("", ["Intro: ", "[Canción 2] "], breaks: ["// Coro:\t"]))
-  row.add(@draw_sign("|", ["", "|:"], breaks: ["||:", "// |", "||"]))
+fn Writer.draw_label(edit self) -> Text {
+  sim.one_of(["", "  ", "\t"]) + @draw_sign("", ["Intro: ", "[Canción 2] "], breaks: ["// Coro:\t"])
+}
+
+fn Writer.draw_bars(edit self, bar_count: Int) -> Text {
+  var row = @draw_sign("|", ["", "|:"], breaks: ["||:", "// |", "||"])
   for bar in 1..=bar_count {
     row.add(draw_space() + @draw_bar() + draw_space())
     if bar == bar_count and row.has('|') and one_in(8) { return row }

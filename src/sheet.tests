@@ -4,53 +4,10 @@ import sim
 import tasks
 import unicode
 import ./class
-import ./drawn_chart { DrawnChart, Harmony, draw_chart }
+import ./drawn_chart { DrawnChart, Harmony, Measure, draw_chart }
 import ./drawn_class { DrawnClass, draw_class, naturals, solfege }
 import ./plain_line { plain_line }
 import ./samples { sample_class }
-
-table Symbol | text: Str {
-  g          | "G"
-  c          | "C"
-  d7         | "D7"
-  am         | "Am"
-  e7         | "E7"
-  b_flat     | "Bb"
-  f_sharp    | "F#dim"
-  silence    | "N.C."
-}
-
-table Feel | style: Str       | beats: Int | sixteenths: Int {
-  vals     | "walking vals"   | 3          | 12
-  bolero   | "walking bolero" | 2          | 16
-  son      | "walking son"    | 2          | 12
-  polka    | "polka"          | 4          | 8
-}
-
-table Ending | text: Str               | is_break: Bool {
-  plain      | " |"                    | false
-  tight      | "|"                     | false
-  wide       | "                    |" | false
-  double     | " ||"                   | true
-  stop       | " // |"                 | true
-}
-
-// A bar is one chord, which gives way to `last` on its final symbol if there is one.
-type Measure { first: Symbol, last: Symbol?, ending: Ending }
-
-fn Measure.symbols(self, feel: Feel) -> List<Symbol> {
-  last = @last else return [@first]
-  List.filled(feel.beats - 1, @first) + [last]
-}
-
-fn chord_row(measures: [Measure], feel: Feel) -> Text {
-  var row = "|"
-  for measure in measures {
-    row.add(" {measure.symbols(feel).map(symbol => symbol.text).join(" ")}{measure.ending.text}")
-  }
-
-  row
-}
 
 fn printed(text: Str, known: [Pitch]) -> List<Text> {
   sheet = write(chart.parse(text, sample_class(), none), known)
@@ -91,6 +48,8 @@ fn draw_handout(unknown: [Pitch]) -> Handout {
 // Each earlier row of chords has gained a bass row.
 fn Handout.bass_row(self, row: Int) -> Str { @lines[@chart.rows[row].line + row] }
 
+fn Handout.chord_row(self, row: Int) -> Str { @lines[@chart.rows[row].line + row - 1] }
+
 // Returns the words that are printed in each bar of each song.
 fn Handout.songs(self) -> List<List<Text>> {
   var bars = Deque<Text>()
@@ -115,14 +74,14 @@ type Placed {
   has_patterns_rest: Bool,  // One of the pattern's bars rests for all of this time.
 }
 
-fn rests_during(measure: drawn_chart.Measure, from: Int, to: Int) -> Bool {
+fn rests_during(measure: Measure, from: Int, to: Int) -> Bool {
   measure.feel.pattern.any(bar => {
     jobs = bar.flat_map(hit => List.filled(hit.sixteenths, hit.job))
     jobs[from..to].all(job => job is :rest)
   })
 }
 
-fn place_words(bars: [Text], song: [drawn_chart.Measure]) -> List<Placed> {
+fn place_words(bars: [Text], song: [Measure]) -> List<Placed> {
   var placed = List<Placed>()
   for at, measure in song {
     var time = 0
@@ -237,48 +196,116 @@ test "every mark is reported, with its line and the root to teach" (unknown: Lis
   expect handout.sheet.spots == spots
 }
 
-table Syllable | text: Str {
-  short        | "a"
-  long         | "canta"
-  space        | " "
-  hyphen       | "-"
-}
-
-fn without_padding(lyrics: Str) -> Text { lyrics.replace(" ", "").replace("-", "") }
-
-test "every chord stays over its syllable, with its first note beneath it" (
-  first: Measure,
-  others: List<Measure>,
-  syllables: List<Syllable>,
-) {
-  chords = chord_row([first] + others, :vals)
-  lyrics = syllables.map(syllable => syllable.text).join("").repeat(4) + "ay"
-  [_, new_chords, bass_row, new_lyrics] = printed("style: walking vals\n{chords}\n{lyrics}", [
-    0, 2, 4, 7, 9, 11,
-  ]) else panic("one row is added")
-  expect new_chords.replace(" ", "") == chords.replace(" ", "")
-  expect without_padding(new_lyrics) == without_padding(lyrics)
-
-  before = word_columns(chords)
-  after = word_columns(new_chords)
-  for at, column in before {
-    expect without_padding(new_lyrics.first_bytes(after[at]))
-      == without_padding(lyrics.first_bytes(column))
-    if column < lyrics.size { expect new_lyrics[after[at]] == lyrics[column] }
-    if new_chords[after[at] - 2] == '|' { expect word_columns(bass_row).has(after[at]) }
-  }
-
-  for at, byte in new_chords.bytes { expect (byte == '|') == (bass_row[at] == '|') }
-}
-
-// Returns where each word starts, apart from bar lines and breaks.
-fn word_columns(row: Str) -> List<Int> {
-  var columns = List<Int>()
-  for at in 1..row.size {
-    if row[at - 1] == ' ' and row[at] is not ' ' | '|' | '/' { columns.push(at) }
+// Returns what's seen in each column. The second column of a wide character has nothing.
+fn columns_of(line: Str) -> List<Text> {
+  var columns = List<Text>()
+  for c in line.chars {
+    match c {
+      '\t' => columns.grow_by(8 - columns.size % 8, " ")
+      '\u{a0}' => columns.push(" ")
+      '\u{301}' | '\u{303}' => columns[columns.size - 1].push_char(c)
+      '🎺' => columns.append(["🎺", ""])
+      else => columns.push("{c}")
+    }
   }
 
   columns
+}
+
+// Returns the column where each word starts, bar by bar, apart from the label and any breaks.
+fn word_columns(row: Str, label: Str) -> List<List<Int>> {
+  plain = row.replace("|:", "| ").replace("|]", "| ").replace(":|", " |").replace("//", "  ")
+  columns = columns_of(plain)
+  var bars: List<List<Int>> = [[]]
+  for at in columns_of(label).size..columns.size {
+    if columns[at] == "|" {
+      bars.push([])
+    } else if columns[at] != " " and (at == 0 or columns[at - 1] is " " | "|") {
+      bars[bars.size - 1].push(at)
+    }
+  }
+
+  bars.filter(bar => not bar.is_empty())
+}
+
+fn is_closing(column: Str) -> Bool { column is "," | "!" | "?" | "…" }
+
+fn letters_before(columns: [Text], end: Int) -> Text {
+  columns.first_items(end).filter(each => each is not " " | "-" and not is_closing(each)).join("")
+}
+
+test "every chord stays over its syllable, in every verse" (unknown: List<Pitch>) {
+  handout = draw_handout(unknown)
+  for index, row in handout.chart.rows {
+    before = word_columns(handout.chart.lines[row.line - 1], row.label).flat_map(bar => bar)
+    after = word_columns(handout.chord_row(index), row.label).flat_map(bar => bar)
+    expect after.size == before.size
+
+    for verse in row.line..row.line + row.verse_count {
+      written = columns_of(handout.chart.lines[verse])
+      widened = columns_of(handout.lines[verse + index + 1])
+      for at, column in before {
+        expect letters_before(widened, after[at]) == letters_before(written, column)
+
+        // Punctuation stays with its word, and half of a wide character can't move on its own.
+        if written.get(column) is some(under) and not is_closing(under) and under != "" {
+          expect widened[after[at]] == under
+        }
+      }
+    }
+  }
+}
+
+fn bar_line_columns(row: Str) -> List<Bool> {
+  columns_of(row.cut_last('|').0).map(column => column == "|")
+}
+
+test "every note stands under the symbol that it starts in" (unknown: List<Pitch>) {
+  handout = draw_handout(unknown)
+  for index, row in handout.chart.rows {
+    chords = handout.chord_row(index)
+    bass_row = handout.bass_row(index)
+    expect bar_line_columns(bass_row) == bar_line_columns(chords)
+
+    symbols = word_columns(chords, row.label)
+    for bar, starts in word_columns(bass_row, "") {
+      lengths = starts.map(at => read_word(bass_row[at..].cut(' ').0).sixteenths)
+      share = lengths.sum() / symbols[bar].size
+      for at, column in starts {
+        time = lengths[..at].sum()
+        expect symbols[bar].find_last_where(symbol => symbol <= column) == time / share
+        if time % share == 0 { expect column == symbols[bar][time / share] }
+      }
+    }
+  }
+}
+
+// Joins up the words that hyphens split.
+fn whole_words(line: Str) -> List<Text> {
+  pieces = columns_of(line).join("").split('-').map(piece => piece.trim_start())
+  pieces.join("").words().map(word => "{word}")
+}
+
+// A bar line may be written with no space beside it.
+fn signs_of(row: Str) -> List<Text> {
+  spaced = row.replace("|", " | ").replace(":", " : ").replace("]", " ] ")
+  unicode.words(spaced).map(word => "{word}")
+}
+
+test "no chord or word of a chart is lost" (unknown: List<Pitch>) {
+  handout = draw_handout(unknown)
+  var lines = handout.lines
+  for index, row in reverse handout.chart.rows { lines.remove(row.line + index) }
+  expect lines.size == handout.chart.lines.size
+
+  for at, written in handout.chart.lines {
+    if handout.chart.rows.any(row => row.line == at + 1) {
+      expect signs_of(lines[at]) == signs_of(written)
+    } else {
+      expect whole_words(lines[at]) == whole_words(written)
+      expect lines[at].count("-") >= written.count("-")
+    }
+  }
 }
 
 test "a damaged chart is printed or refused" (position: u16, new_char: Char?) {
@@ -363,11 +390,13 @@ test "any line with no bar lines is music, a break or words" (scribbles: List<Sc
   expect_read_rightly(sim.one_of(labels), scribbles, sim.one_of(spaces))
 }
 
-test "a row of chords that has lost its bar lines is always reported" (
-  first: Measure,
-  others: List<Measure>,
-  feel: Feel,
-) {
-  row = chord_row([first] + others, feel).replace("|", " ")
-  expect reading_of(sim.one_of(labels) + row) == :refused
+test "a row of chords that has lost its bar lines is always reported" (unknown: List<Pitch>) {
+  meant = draw_chart(draw_class(unknown).feels)
+  row = sim.one_of(meant.rows)
+  bars = meant.lines[row.line - 1][row.label.size..]
+  symbols = bars.replace("|", " ").replace(":", " ").replace("]", " ")
+
+  // Rule 8 lets off a sung "La", and dots alone have no chord.
+  if unicode.words(symbols).all(word => word is "La" | "." | "//") { return }
+  expect reading_of(sim.one_of(labels) + symbols) == :refused
 }
