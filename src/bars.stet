@@ -15,6 +15,7 @@ pub type Bar {
   pub readonly spans: List<Span>,
   pub readonly key: Key?,  // None if the chart doesn't say.
 }
+  claim @spans.size > 0
   claim @spans.sum(span => span.length) == @style.meter.bar_length()
 
 // Gives each slot an equal share of the bar. Returns none unless a share is a whole number of

@@ -1,5 +1,6 @@
 // Works out the bass line for a song.
 import ./bars { Bar, Span }
+import ./cues
 import ./notes { Pitch }
 import ./parts { Event, Part }
 import ./runs
@@ -21,6 +22,14 @@ spec fn runs_land(played: [Part], next_bar: Part?) -> Bool {
 
 spec fn has_no_runs(played: [Part]) -> Bool {
   every part in played { parts.has_no_run(part.events) }
+}
+
+// The bar is played as the teacher's pattern has it.
+spec fn follows_pattern(played: [Part], song: [Bar], bar: Int, known: [Pitch]) -> Bool {
+  require 0 <= bar < song.size
+
+  played.size == song[bar].spans.size
+    and every at, part in played { cues.is_on_cue(part.events, song, bar, at, known) }
 }
 
 pub fn arrange(song: [Bar], known: [Pitch]) -> Line {
@@ -78,48 +87,110 @@ fn follow_patterns(song: [Bar], known: [Pitch]) -> Line {
     is_bar_for(result[at], bar, known) and has_no_runs(result[at])
   }
 
-  last = song.find_last_where(bar => bar.spans.any(span => span.chord is not none))
+  claim every at, played in result { follows_pattern(played, song, at, known) }
+
+  last = song.find_last_where(bar => last_chord(bar) is not none)
   var line: Line = [], player = Player {}
-  for at, bar in song {
-    invariant line.size == at
+  for at in 0..song.size {
+    invariant line.size == at and player.is_ready_for(song, at)
     invariant every done in 0..at {
       is_bar_for(line[done], song[done], known) and has_no_runs(line[done])
     }
 
-    line.push(player.play_bar(bar, known, is_last: at == last))
+    invariant every done in 0..at { follows_pattern(line[done], song, done, known) }
+
+    line.push(player.play_bar(song, at, known, is_last: at == last))
   }
 
   line
+}
+
+// Returns the index of the last span that isn't N.C.
+fn last_chord(bar: Bar) -> Size? {
+  claim (result is none) == cues.has_no_chord(bar.spans)
+  claim every at, span in bar.spans {
+    if span.chord is not none { (result == at) == cues.has_no_chord(bar.spans[at + 1..]) }
+  }
+
+  bar.spans.find_last_where(span => span.chord is not none)
 }
 
 // What the player remembers from one bar to the next.
 type Player {
   style: Text = "",
   root: Pitch? = none,
-  turn: Size = 0,           // The bar of the pattern that comes next.
+  turn: Size = 0,           // The bars that have been played since the pattern started over.
   owes_root: Bool = false,  // No note has been played since the chord changed.
 }
 
+// What's remembered of the chords is true of the song, up to this span.
+spec fn Player.has_heard(self, song: [Bar], bar: Int, at: Int) -> Bool {
+  require 0 <= bar <= song.size, at == 0 or (bar < song.size and 0 < at <= song[bar].spans.size)
+
+  @root == cues.root_before(song, bar, at)
+    and (@root is none or @owes_root == cues.is_unheard(song, bar, at))
+}
+
+// What's remembered of the pattern is true of the song, up to this span.
+spec fn Player.has_counted(self, song: [Bar], bar: Int, at: Int) -> Bool {
+  require 0 <= bar < song.size, 0 <= at <= song[bar].spans.size
+
+  has_changed = any each in 1..at { cues.is_fresh(song, bar, each) }
+  @style == song[bar].style.name
+    and @turn == if has_changed { 0 } else { cues.bars_since_start(song, bar) + 1 }
+}
+
+spec fn Player.is_ready_for(self, song: [Bar], bar: Int) -> Bool {
+  require 0 <= bar <= song.size
+
+  @has_heard(song, bar, 0)
+    and if bar == 0 { @turn == 0 } else { @has_counted(song, bar - 1, song[bar - 1].spans.size) }
+}
+
 // `is_last` is for the bar with the song's last chord, which only N.C. may follow.
-fn Player.play_bar(edit self, bar: Bar, known: [Pitch], is_last: Bool) -> List<Part> {
-  claim is_bar_for(result, bar, known) and has_no_runs(result)
+fn Player.play_bar(
+  edit self,
+  song: [Bar],
+  index: Size,
+  known: [Pitch],
+  is_last: Bool,
+) -> List<Part> {
+  proved require index < song.size and @is_ready_for(song, index)
+  proved require cues.has_no_chord(song[index].spans)
+    or is_last == cues.has_no_chord_after(song, index)
+  claim is_bar_for(result, song[index], known) and has_no_runs(result)
+  claim follows_pattern(result, song, index, known)
+  claim @is_ready_for(song, index + 1)
 
+  bar = song[index]
   if @style != bar.style.name or @is_change(bar.spans[0]) { @turn = 0 }
+  prove @turn == cues.bars_since_start(song, index)
   @style = bar.style.name
-  pattern = bar.style.pattern[@turn]
-  @turn = (@turn + 1) % bar.style.pattern.size
+  pattern = bar.style.pattern[@turn % bar.style.pattern.size]
+  @turn += 1
 
-  ending = if is_last { bar.spans.find_last_where(span => span.chord is not none) } else { none }
+  ending = if is_last { last_chord(bar) } else { none }
   var played = List<Part>(), start = 0
   for at, span in bar.spans {
     invariant played.size == at and start == bar.spans[..at].sum(each => each.length)
     invariant every done in 0..at { parts.is_part_for(played[done], bar.spans[done], known) }
+    invariant every done in 0..at { parts.has_no_run(played[done].events) }
+    invariant every done in 0..at {
+      cues.is_on_cue(played[done].events, song, index, done, known)
+    }
+
+    invariant @has_heard(song, index, at)
+    invariant @has_counted(song, index, at)
 
     // After a change in the middle of a bar, the pattern starts over at the next bar line.
+    prove @is_change(span) == cues.is_fresh(song, index, at)
     if at > 0 and @is_change(span) { @turn = 0 }
 
     strokes = styles.excerpt(pattern, start, start + span.length)
-    played.push(Part { span, events: @play_span(span, strokes, known, is_ending: at == ending) })
+    prove strokes == cues.strokes_under(song, index, at)
+    events = @play_span(span, strokes, known, is_ending: at == ending)
+    prove cues.is_on_cue(events, song, index, at, known)
+    played.push(Part { span, events })
     start += span.length
   }
 
@@ -141,13 +212,34 @@ fn Player.play_span(
   claim if styles.total(old strokes) == span.length { parts.total(result) == span.length }
   claim every event in result { parts.is_playable(event.sound, span.chord, known) }
   claim parts.has_no_run(result)
+  claim @style == old @style and @turn == old @turn and @root == span.chord?.root.pitch
+
+  spec is_opening = old @owes_root or (old self).is_change(span)
+  claim if span.chord is some(chord) {
+    cues.follows(result, old strokes, chord, known, is_opening, is_ending)
+      and @owes_root == (is_opening and cues.only_rests(old strokes))
+  } else {
+    result.size == 1
+  }
 
   if @is_change(span) { @owes_root = true }
   @root = span.chord?.root.pitch
   chord = span.chord else return [Event { sound: :rest, length: span.length }]
 
   // A chord's first note is its root, and a song ends on the root, whatever the pattern has there.
-  for edit stroke in strokes {
+  for at, edit stroke in strokes {
+    invariant strokes.size == (old strokes).size
+    invariant @owes_root == (is_opening and cues.only_rests((old strokes)[..at]))
+    invariant every each, written in old strokes {
+      strokes[each].length == written.length
+        and strokes[each].role
+          == if each < at {
+            cues.role_in(old strokes, each, is_opening, is_ending)
+          } else {
+            written.role
+          }
+    }
+
     if stroke.role is :rest { continue }
     if @owes_root or is_ending { stroke.role = :root }
     @owes_root = false

@@ -40,9 +40,31 @@ pub spec fn has_no_run(events: [Event]) -> Bool {
   every event in events { event.sound is not :step(_) }
 }
 
+// The sound is just what this student should make for the role. So it's a rest only for a rest.
+pub spec fn is_sound_for(sound: Sound, role: Role, chord: Chord, known: [Pitch]) -> Bool {
+  fifth = (chord.root.pitch + chord.quality.fifth) % 12
+  if role is :rest {
+    sound is :rest
+  } else if role is :fifth and known.has(fifth) {
+    sound is :note(note) and note.pitch == fifth
+  } else if known.has(chord.root.pitch) {
+    sound == :note(chord.root)
+  } else {
+    sound is :impossible
+  }
+}
+
+// The events are these strokes, one for one.
+pub spec fn plays(events: [Event], strokes: [Stroke], chord: Chord, known: [Pitch]) -> Bool {
+  events.size == strokes.size and every at, stroke in strokes {
+    events[at].length == stroke.length and is_sound_for(events[at].sound, stroke.role, chord, known)
+  }
+}
+
 // An unknown fifth gives way to the root, but nothing stands in for the root.
 fn choose(role: Role, chord: Chord, known: [Pitch]) -> Sound {
   claim is_playable(result, chord, known) and result is not :step(_)
+  claim is_sound_for(result, role, chord, known)
   claim (result is :rest) == (role is :rest)
   claim if role is :root and known.has(chord.root.pitch) { result == :note(chord.root) }
 
@@ -57,6 +79,7 @@ pub fn play(strokes: [Stroke], chord: Chord, known: [Pitch]) -> List<Event> {
   claim total(result) == styles.total(strokes)
   claim every event in result { is_playable(event.sound, chord, known) }
   claim has_no_run(result)
+  claim plays(result, strokes, chord, known)
 
   // The rhythm is the teacher's, so a note that can't be played never turns into a rest.
   claim result.size == strokes.size

@@ -97,13 +97,36 @@ fn split_length(word: Str) -> (Str, Length) {
   (name, length)
 }
 
+// What's played at a time, in sixteenths from the start. It's none outside the strokes.
+spec fn role_at(strokes: [Stroke], time: Int) -> Role? {
+  last = strokes.last() else return none
+  before = strokes[..strokes.size - 1]
+  if total(before) <= time < total(strokes) { last.role } else { role_at(before, time) }
+}
+
+// The strokes that fall in a stretch of the bar.
+pub spec fn stretch(bar: [Stroke], from: Int, to: Int) -> [Stroke] {
+  claim if 0 <= from <= to { total(result) == max(min(total(bar), to) - from, 0) }
+
+  // Nothing is moved, dropped or added.
+  claim every time in from..to {
+    if from >= 0 { role_at(result, time - from) == role_at(bar, time) }
+  }
+
+  last = bar.last() else return []
+  before = bar[..bar.size - 1]
+  length = min(total(bar), to) - max(total(before), from)
+  stretch(before, from, to) + if length > 0 { [Stroke { role: last.role, length }] } else { [] }
+}
+
 // Returns the strokes that fall in a stretch of the bar, cutting any that cross its ends.
 pub fn excerpt(bar: [Stroke], from: Int, to: Int) -> List<Stroke> {
   claim if 0 <= from <= to <= total(bar) { total(result) == to - from }
+  claim result == stretch(bar, from, to)
 
   var strokes = List<Stroke>(), start = 0
-  for stroke in bar {
-    invariant if 0 <= from <= to { total(strokes) == max(min(start, to) - from, 0) }
+  for at, stroke in bar {
+    invariant start == total(bar[..at]) and strokes == stretch(bar[..at], from, to)
 
     length = min(start + stroke.length, to) - max(start, from)
     if length > 0 { strokes.push(Stroke { role: stroke.role, length }) }

@@ -1,0 +1,115 @@
+// What the teacher's pattern asks for under each chord of a song, before any runs. It's only for
+// claims. A place in the song is a bar's index, and a span's index in that bar.
+import ./bars { Bar, Span }
+import ./chords { Chord }
+import ./notes { Pitch }
+import ./parts { Event }
+import ./styles { Role, Stroke }
+
+pub spec fn root_before(song: [Bar], bar: Int, at: Int) -> Pitch? {
+  require 0 <= bar <= song.size, at == 0 or (bar < song.size and 0 < at <= song[bar].spans.size)
+
+  if at > 0 { return song[bar].spans[at - 1].chord?.root.pitch }
+  if bar > 0 { song[bar - 1].spans.last()?.chord?.root.pitch } else { none }
+}
+
+// The span comes after a break, or has a new root.
+pub spec fn is_fresh(song: [Bar], bar: Int, at: Int) -> Bool {
+  require 0 <= bar < song.size, 0 <= at < song[bar].spans.size
+
+  span = song[bar].spans[at]
+  span.is_after_break or span.chord?.root.pitch != root_before(song, bar, at)
+}
+
+// The pattern starts over at the first bar line on or after a new root, a break or a new style.
+pub spec fn bars_since_start(song: [Bar], bar: Int) -> Int {
+  require 0 <= bar < song.size
+  claim 0 <= result <= bar
+
+  starts_over = bar == 0
+    or song[bar].style.name != song[bar - 1].style.name
+    or is_fresh(song, bar, 0)
+    or any at in 1..song[bar - 1].spans.size { is_fresh(song, bar - 1, at) }
+
+  if starts_over { 0 } else { bars_since_start(song, bar - 1) + 1 }
+}
+
+// The part of the pattern that falls under the span.
+pub spec fn strokes_under(song: [Bar], bar: Int, at: Int) -> [Stroke] {
+  require 0 <= bar < song.size, 0 <= at < song[bar].spans.size
+
+  pattern = song[bar].style.pattern
+  start = song[bar].spans[..at].sum(span => span.length)
+  end = start + song[bar].spans[at].length
+  styles.stretch(pattern[bars_since_start(song, bar) % pattern.size], start, end)
+}
+
+pub spec fn only_rests(strokes: [Stroke]) -> Bool {
+  every stroke in strokes { stroke.role is :rest }
+}
+
+// Up to this place, the pattern has had no note since the last new root or break.
+pub spec fn is_unheard(song: [Bar], bar: Int, at: Int) -> Bool {
+  require 0 <= bar <= song.size, at == 0 or (bar < song.size and 0 < at <= song[bar].spans.size)
+  decreases (bar, at)
+
+  if at == 0 {
+    return bar > 0 and is_unheard(song, bar - 1, song[bar - 1].spans.size)
+  }
+
+  (is_fresh(song, bar, at - 1) or is_unheard(song, bar, at - 1))
+    and only_rests(strokes_under(song, bar, at - 1))
+}
+
+pub spec fn owes_root(song: [Bar], bar: Int, at: Int) -> Bool {
+  require 0 <= bar < song.size, 0 <= at < song[bar].spans.size
+
+  is_fresh(song, bar, at) or is_unheard(song, bar, at)
+}
+
+pub spec fn has_no_chord(spans: [Span]) -> Bool {
+  every span in spans { span.chord is none }
+}
+
+pub spec fn has_no_chord_after(song: [Bar], bar: Int) -> Bool {
+  every later, each in song {
+    if later > bar { has_no_chord(each.spans) }
+  }
+}
+
+// The events are the strokes, except that a chord opens with its root, and a song ends on it.
+pub spec fn follows(
+  events: [Event],
+  strokes: [Stroke],
+  chord: Chord,
+  known: [Pitch],
+  is_opening: Bool,
+  is_ending: Bool,
+) -> Bool {
+  events.size == strokes.size and every at, stroke in strokes {
+    events[at].length == stroke.length
+      and parts.is_sound_for(
+        events[at].sound,
+        role_in(strokes, at, is_opening, is_ending),
+        chord,
+        known,
+      )
+  }
+}
+
+pub spec fn role_in(strokes: [Stroke], at: Int, is_opening: Bool, is_ending: Bool) -> Role {
+  require 0 <= at < strokes.size
+
+  needs_root = is_ending or (is_opening and only_rests(strokes[..at]))
+  if strokes[at].role is :fifth and needs_root { :root } else { strokes[at].role }
+}
+
+// The events are what the pattern has at this place. Under N.C. they're one rest.
+pub spec fn is_on_cue(events: [Event], song: [Bar], bar: Int, at: Int, known: [Pitch]) -> Bool {
+  require 0 <= bar < song.size, 0 <= at < song[bar].spans.size
+
+  spans = song[bar].spans
+  chord = spans[at].chord else return events.size == 1 and events[0].sound is :rest
+  is_ending = has_no_chord(spans[at + 1..]) and has_no_chord_after(song, bar)
+  follows(events, strokes_under(song, bar, at), chord, known, owes_root(song, bar, at), is_ending)
+}
