@@ -32,6 +32,35 @@ spec fn follows_pattern(played: [Part], song: [Bar], bar: Int, known: [Pitch]) -
     and every at, part in played { cues.is_on_cue(part.events, song, bar, at, known) }
 }
 
+// The bar is the plain one, with a run wherever one fits.
+spec fn is_connected(
+  played: [Part],
+  plain: [Part],
+  next_bar: Part?,
+  bar: Bar,
+  key: Key,
+  known: [Pitch],
+) -> Bool {
+  played.size == plain.size and every at, part in played {
+    runs.is_connected(part, plain[at], played.get(at + 1) else next_bar, bar.style.runs, key, known)
+  }
+}
+
+// The same, for a bar in its place. Only a song with no chords has no home key.
+spec fn has_its_runs(
+  line: [List<Part>],
+  plain: [Part],
+  song: [Bar],
+  at: Int,
+  home: Key?,
+  known: [Pitch],
+) -> Bool {
+  require 0 <= at < song.size, line.size == song.size
+
+  key = home else return line[at] == plain and cues.has_no_chord(song[at].spans)
+  is_connected(line[at], plain, line.get(at + 1)?.first(), song[at], song[at].key else key, known)
+}
+
 pub fn arrange(song: [Bar], known: [Pitch]) -> Line {
   claim result.size == song.size
   claim every at, bar in song { is_bar_for(result[at], bar, known) }
@@ -40,6 +69,13 @@ pub fn arrange(song: [Bar], known: [Pitch]) -> Line {
   // What the student reads in a bar adds up to its meter.
   claim every at, bar in song {
     result[at].sum(part => parts.total(part.events)) == bar.style.meter.bar_length()
+  }
+
+  // The line is the teacher's pattern, with one of the teacher's runs wherever one fits.
+  spec plain = follow_patterns(song, known)
+  claim every at, played in plain {
+    follows_pattern(played, song, at, known)
+      and has_its_runs(result, played, song, at, home_key(song), known)
   }
 
   var line = follow_patterns(song, known)
@@ -51,6 +87,10 @@ pub fn arrange(song: [Bar], known: [Pitch]) -> Line {
     invariant every each, bar in song { is_bar_for(line[each], bar, known) }
     invariant every left in 0..at { has_no_runs(line[left]) }
     invariant every done in at..song.size { runs_land(line[done], line.get(done + 1)?.first()) }
+    invariant every left in 0..at { line[left] == plain[left] }
+    invariant every done in at..song.size {
+      has_its_runs(line, plain[done], song, done, home, known)
+    }
 
     next = line.get(at + 1)?.first()
     bar = song[at]
@@ -62,6 +102,10 @@ pub fn arrange(song: [Bar], known: [Pitch]) -> Line {
 
 // The key for a song that doesn't give one is that of its last chord. It's none if there's none.
 fn home_key(song: [Bar]) -> Key? {
+  claim if result is none {
+    every bar in song { cues.has_no_chord(bar.spans) }
+  }
+
   for _, bar in reverse song {
     for _, span in reverse bar.spans {
       if span.chord is some(chord) { return scales.key_of(chord) }
@@ -74,8 +118,26 @@ fn home_key(song: [Bar]) -> Key? {
 fn connect_bar(edit played: List<Part>, next_bar: Part?, bar: Bar, key: Key, known: [Pitch]) {
   proved require is_bar_for(played, bar, known) and has_no_runs(played)
   claim is_bar_for(played, bar, known) and runs_land(played, next_bar)
+  claim is_connected(played, old played, next_bar, bar, key, known)
 
   for at in reverse 0..played.size {
+    invariant is_bar_for(played, bar, known)
+    invariant every left in 0..at { played[left] == (old played)[left] }
+    invariant every done in at..played.size {
+      runs.lands(played[done], played.get(done + 1) else next_bar)
+    }
+
+    invariant every done in at..played.size {
+      runs.is_connected(
+        played[done],
+        (old played)[done],
+        played.get(done + 1) else next_bar,
+        bar.style.runs,
+        key,
+        known,
+      )
+    }
+
     next = played.get(at + 1) else next_bar
     runs.connect(edit played[at], next, bar.style.runs, key, known)
   }

@@ -90,15 +90,36 @@ pub fn play(strokes: [Stroke], chord: Chord, known: [Pitch]) -> List<Event> {
   strokes.map(stroke => Event { sound: choose(stroke.role, chord, known), length: stroke.length })
 }
 
+// The events are the first of `whole`, and only the last of them may be cut short.
+pub spec fn is_start_of(events: [Event], whole: [Event]) -> Bool {
+  events.size <= whole.size and every at, event in events {
+    event.sound == whole[at].sound
+      and (event.length == whole[at].length
+        or (at == events.size - 1 and event.length < whole[at].length))
+  }
+}
+
+// A note or a mark starts before this time.
+pub spec fn sounds_before(events: [Event], end: Int) -> Bool {
+  any at in 0..events.size { events[at].sound is not :rest and total(events[..at]) < end }
+}
+
 // Returns the events up to a time, cutting one that goes past it.
 pub fn shortened(events: [Event], end: Int) -> List<Event> {
   claim if 0 <= end <= total(events) { total(result) == end }
-  claim result.size <= events.size and every at, event in result { event.sound == events[at].sound }
+  claim is_start_of(result, events)
+  claim every at in 0..events.size { (at < result.size) == (total(events[..at]) < end) }
 
   var kept = List<Event>(), start = 0
   for at, event in events {
     invariant start == total(events[..at]) and kept.size == at
     invariant total(kept) == min(start, max(end, 0))
+    invariant is_start_of(kept, events)
+    invariant if start < end {
+      every done in 0..at { kept[done].length == events[done].length }
+    }
+
+    invariant every done in 0..at { total(events[..done]) < end }
 
     if start >= end { return kept }
     kept.push(Event { sound: event.sound, length: min(event.length, end - start) })

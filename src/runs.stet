@@ -33,21 +33,97 @@ pub spec fn lands(part: Part, next: Part?) -> Bool {
       and leads_to(part.events, chord.root))
 }
 
+// The run fits as NOTES.md says: it lies within the part, leaves the chord a note or a mark of its
+// own, has only steps that the student knows, and doesn't start them on the old root.
+spec fn fits(
+  plain: Part,
+  run: Run,
+  target: Note,
+  direction: Direction,
+  key: Key,
+  known: [Pitch],
+) -> Bool {
+  chord = plain.span.chord else return false
+  room = plain.span.length - styles.total(run.lead) - run.steps.sum()
+  room >= 0
+    and (run.lead.size > 0 or parts.sounds_before(plain.events, room))
+    and scales.note_back(target, run.steps.size, direction, chord, key)?.pitch != chord.root.pitch
+    and every back in 1..=run.steps.size {
+      scales.note_back(target, back, direction, chord, key) is some(note) and known.has(note.pitch)
+    }
+}
+
+// The next part plays a new root right on the change, with no break before it, and the run fits
+// there going up or going down.
+spec fn can_lead(plain: Part, next: Part?, run: Run, key: Key, known: [Pitch]) -> Bool {
+  landing = next else return false
+  target = landing.span.chord?.root else return false
+  not landing.span.is_after_break
+    and landing.events.first()?.sound == :note(target)
+    and plain.span.chord?.root.pitch != target.pitch
+    and (fits(plain, run, target, :rising, key, known)
+      or fits(plain, run, target, :falling, key, known))
+}
+
+// The events are the plain ones up to where the run starts, and then in the run's own rhythm.
+pub spec fn ends_with(events: [Event], plain: Part, run: Run, known: [Pitch]) -> Bool {
+  chord = plain.span.chord else return false
+  first_step = events.size - run.steps.size
+  kept = first_step - run.lead.size
+  kept >= 0
+    and parts.is_start_of(events[..kept], plain.events)
+    and parts.plays(events[kept..first_step], run.lead, chord, known)
+    and (any at in 0..first_step { events[at].sound is not :rest })
+    and every at, length in run.steps {
+      events[first_step + at].sound is :step(_) and events[first_step + at].length == length
+    }
+}
+
+// If any of the teacher's runs fits, the part ends with one that does. Otherwise it's left plain.
+pub spec fn is_connected(
+  part: Part,
+  plain: Part,
+  next: Part?,
+  runs: [Run],
+  key: Key,
+  known: [Pitch],
+) -> Bool {
+  if any run in runs { can_lead(plain, next, run, key, known) } {
+    any run in runs {
+      can_lead(plain, next, run, key, known) and ends_with(part.events, plain, run, known)
+    }
+  } else {
+    part == plain
+  }
+}
+
 // Ends the part with a run into the next one, if any of `runs` fits.
 pub fn connect(edit part: Part, next: Part?, runs: [Run], key: Key, known: [Pitch]) {
   proved require parts.is_part_for(part, part.span, known) and parts.has_no_run(part.events)
+  proved require every run in runs { styles.is_well_formed(run) }
   claim parts.is_part_for(part, (old part).span, known)
   claim lands(part, next)
+  claim is_connected(part, old part, next, runs, key, known)
 
   chord = part.span.chord else return
   target = landing_note(next else return) else return
   if target.pitch == chord.root.pitch { return }
 
-  for (run, direction) in by_preference(runs, chord.root, target) {
+  choices = by_preference(runs, chord.root, target)
+  for at, (run, direction) in choices {
+    invariant part == old part
+    invariant every (tried, way) in choices[..at] { not fits(part, tried, target, way, key, known) }
+
     if with_run(part, run, target, direction, chord, key, known) is some(events) {
+      prove runs.has(run) and can_lead(part, next, run, key, known)
       part.events = events
       return
     }
+  }
+
+  prove every run in runs {
+    not fits(part, run, target, :rising, key, known)
+      and not fits(part, run, target, :falling, key, known)
   }
 }
 
@@ -64,6 +140,9 @@ fn landing_note(part: Part) -> Note? {
 // A run that fills the gap between the two roots exactly comes first. The others keep the
 // teacher's order, and each tries the shorter way around before the longer.
 fn by_preference(runs: [Run], from: Note, to: Note) -> List<(Run, Direction)> {
+  claim every run in runs { result.has((run, :rising)) and result.has((run, :falling)) }
+  claim every choice in result { runs.has(choice.0) }
+
   above = from.letter.steps_up_to(to.letter)
   directions: List<Direction> = if above <= 3 { [:rising, :falling] } else { [:falling, :rising] }
   var choices = List<(Run, Direction)>()
@@ -86,7 +165,9 @@ fn with_run(
   known: [Pitch],
 ) -> List<Event>? {
   proved require parts.is_part_for(part, part.span, known) and parts.has_no_run(part.events)
-  proved require part.span.chord == chord
+  proved require part.span.chord == chord and styles.is_well_formed(run)
+  claim (result is not none) == fits(part, run, target, direction, key, known)
+  claim if result is some(events) { ends_with(events, part, run, known) }
   claim if result is some(events) {
     parts.total(events) == part.span.length
       and leads_to(events, target)
@@ -112,7 +193,9 @@ fn with_run(
 fn steps(path: [Note], lengths: [Length]) -> List<Event> {
   require path.size == lengths.size
   claim parts.total(result) == lengths.sum() and result.size == path.size
-  claim every at, note in path { result[at].sound == :step(note) }
+  claim every at, note in path {
+    result[at].sound == :step(note) and result[at].length == lengths[at]
+  }
 
   List.filled_by(path.size, at => Event { sound: :step(path[at]), length: lengths[at] })
 }

@@ -52,6 +52,11 @@ pub spec fn is_step(from: Note, to: Note, direction: Direction) -> Bool {
 fn note_before(next: Note, direction: Direction, chord: Chord, key: Key) -> Note? {
   claim if result is some(note) { is_step(note, next, direction) }
 
+  // The chord's note on the neighboring letter, or else the key's, is taken if it's a step away.
+  spec neighbor = next.up(-direction.sign, 0).letter
+  spec plain = chord_tone(chord, neighbor) else key.note(neighbor)
+  claim if is_step(plain, next, direction) { result == plain }
+
   letter = next.up(-direction.sign, 0).letter
   own = chord_tone(chord, letter)
   note = own else key.note(letter)
@@ -62,6 +67,18 @@ fn note_before(next: Note, direction: Direction, chord: Chord, key: Key) -> Note
     3 if own is none => note.up(0, direction.sign)
     else => none
   }
+}
+
+// The note that's `count` steps before the target, or none if there'd be a leap on the way.
+pub spec fn note_back(
+  target: Note,
+  count: Int,
+  direction: Direction,
+  chord: Chord,
+  key: Key,
+) -> Note? {
+  if count <= 0 { return target }
+  note_before(try note_back(target, count - 1, direction, chord, key), direction, chord, key)
 }
 
 // Returns `count` notes that walk to the target, which isn't one of them. They come from the key,
@@ -78,8 +95,28 @@ pub fn walk(
       and every at, note in notes { is_step(note, notes.get(at + 1) else target, direction) }
   }
 
+  claim (result is not none)
+    == every back in 1..=count { note_back(target, back, direction, chord, key) is not none }
+  claim if result is some(notes) {
+    every back in 1..=count {
+      notes[count - back] == note_back(target, back, direction, chord, key)
+    }
+  }
+
   var path = List.filled(count, target)
   for at in reverse 0..count {
+    invariant path.size == count
+    invariant every done in at..count {
+      is_step(path[done], path.get(done + 1) else target, direction)
+    }
+
+    invariant every back in 1..=count - at {
+      path[count - back] == note_back(target, back, direction, chord, key)
+    }
+
+    prove note_back(target, count - at - 1, direction, chord, key) == (path.get(at + 1) else target)
+    prove note_back(target, count - at, direction, chord, key)
+      == note_before(path.get(at + 1) else target, direction, chord, key)
     path[at] = try note_before(path.get(at + 1) else target, direction, chord, key)
   }
 

@@ -17,6 +17,11 @@ pub fn Run.length(self) -> Int {
   @lead.sum(stroke => stroke.length) + @steps.sum(length => Int(length))
 }
 
+// The run has a step, and anything before its steps starts with the root.
+pub spec fn is_well_formed(run: Run) -> Bool {
+  run.steps.size > 0 and (run.lead.size == 0 or run.lead[0].role is :root)
+}
+
 pub type Style {
   pub readonly name: Text,
   pub readonly meter: Meter,
@@ -25,6 +30,7 @@ pub type Style {
 }
   claim @pattern.size > 0
   claim every bar in @pattern { total(bar) == @meter.bar_length() }
+  claim every run in @runs { is_well_formed(run) }
 
 // A style that can't be played, and why, in words for the teacher.
 pub data Invalid { reason: Text }
