@@ -1,11 +1,13 @@
 // Works out the bass line for a song.
+part proofs/bass
+
 import ./bars { Bar, Span }
 import ./cues
 import ./notes { Pitch }
 import ./parts { Event, Part }
 import ./runs
 import ./scales { Key }
-import ./styles { Stroke }
+import ./styles { Run, Stroke }
 
 // Each bar has a part for each of its spans.
 pub type Line = List<List<Part>>
@@ -61,6 +63,22 @@ spec fn has_its_runs(
   is_connected(line[at], plain, line.get(at + 1)?.first(), song[at], song[at].key else key, known)
 }
 
+// The harm to rule out, whatever the runs do: a chord that the student never plays though the
+// pattern has a note for it, or a new chord that opens on anything but its root or a mark.
+spec fn is_heard(events: [Event], song: [Bar], bar: Int, at: Int) -> Bool {
+  require 0 <= bar < song.size, 0 <= at < song[bar].spans.size
+
+  root = song[bar].spans[at].chord?.root else return true
+  first = events.first_where(event => event.sound is not :rest)
+    else return cues.only_rests(cues.strokes_under(song, bar, at))
+
+  match first.sound {
+    :note(note) => note == root or not cues.owes_root(song, bar, at)
+    :impossible => true
+    :step(_) | :rest => false
+  }
+}
+
 pub fn arrange(song: [Bar], known: [Pitch]) -> Line {
   claim result.size == song.size
   claim every at, bar in song { is_bar_for(result[at], bar, known) }
@@ -76,6 +94,12 @@ pub fn arrange(song: [Bar], known: [Pitch]) -> Line {
   claim every at, played in plain {
     follows_pattern(played, song, at, known)
       and has_its_runs(result, played, song, at, home_key(song), known)
+  }
+
+  claim every bar, played in result {
+    every at, part in played { is_heard(part.events, song, bar, at) }
+  } by {
+    bar_is_heard(result, plain[bar], song, bar, home_key(song), known)
   }
 
   var line = follow_patterns(song, known)

@@ -1,0 +1,44 @@
+// Why every chord is heard: the pattern opens it on its root, and a run keeps that note or plays
+// it.
+part of bass
+
+proof fn pattern_is_heard(events: [Event], song: [Bar], bar: Int, at: Int, known: [Pitch]) {
+  require 0 <= bar < song.size, 0 <= at < song[bar].spans.size
+  require cues.is_on_cue(events, song, bar, at, known)
+  claim is_heard(events, song, bar, at)
+}
+
+proof fn run_is_heard(
+  events: [Event],
+  plain: Part,
+  run: Run,
+  song: [Bar],
+  bar: Int,
+  at: Int,
+  known: [Pitch],
+) {
+  require 0 <= bar < song.size, 0 <= at < song[bar].spans.size
+  require plain.span == song[bar].spans[at], is_heard(plain.events, song, bar, at)
+  require styles.is_well_formed(run), runs.ends_with(events, plain, run, known)
+  claim is_heard(events, song, bar, at)
+}
+
+proof fn bar_is_heard(
+  line: [List<Part>],
+  plain: [Part],
+  song: [Bar],
+  bar: Int,
+  home: Key?,
+  known: [Pitch],
+) {
+  require 0 <= bar < song.size, line.size == song.size, is_bar_for(plain, song[bar], known)
+  require follows_pattern(plain, song, bar, known),
+    has_its_runs(line, plain, song, bar, home, known)
+  claim every at, part in line[bar] { is_heard(part.events, song, bar, at) } by {
+    pattern_is_heard(plain[at].events, song, bar, at, known)
+    if song[bar].style.runs.first_where(run => runs.ends_with(part.events, plain[at], run, known))
+        is some(run) {
+      run_is_heard(part.events, plain[at], run, song, bar, at, known)
+    }
+  }
+}
