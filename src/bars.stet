@@ -18,9 +18,45 @@ pub type Bar {
   claim @spans.size > 0
   claim @spans.sum(span => span.length) == @style.meter.bar_length()
 
+// Times are in sixteenths from the start of the bar.
+spec fn is_chord_at(spans: [Span], time: Int, chord: Chord?) -> Bool {
+  last = spans.last() else return false
+  before = spans[..spans.size - 1]
+  if time < length_of(before) { is_chord_at(before, time, chord) } else { last.chord == chord }
+}
+
+spec fn length_of(spans: [Span]) -> Int { spans.sum(span => span.length) }
+
+// A span that comes after a break starts at just this time.
+pub spec fn breaks_at(spans: [Span], time: Int) -> Bool {
+  last = spans.last() else return false
+  before = spans[..spans.size - 1]
+  if time < length_of(before) {
+    breaks_at(before, time)
+  } else {
+    last.is_after_break and time == length_of(before)
+  }
+}
+
+spec fn is_slot_at(spans: [Span], time: Int, slots: [Slot], share: Int) -> Bool {
+  share > 0
+    and slots.get(time / share) is some(slot)
+    and is_chord_at(spans, time, slot.chord)
+    and breaks_at(spans, time) == (slot.is_after_break and time % share == 0)
+}
+
 // Gives each slot an equal share of the bar. Returns none unless a share is a whole number of
 // beats, or an even part of one beat: two chords in 3/4 could mean 2 + 1 or 1 + 2.
 pub fn divide(style: Frozen<Style>, slots: [Slot], key: Key? = none) -> Bar? {
+  claim if result is some(bar) { bar.style == style and bar.key == key and slots.size > 0 }
+
+  // No chord or break is lost or moved, and no break is added.
+  claim if result is some(bar) {
+    every time in 0..style.meter.bar_length() {
+      is_slot_at(bar.spans, time, slots, style.meter.bar_length() / slots.size)
+    }
+  }
+
   beats = Int(style.meter.beats)
   if slots.is_empty() or (beats % slots.size != 0 and slots.size % beats != 0) { return none }
 
@@ -30,11 +66,27 @@ pub fn divide(style: Frozen<Style>, slots: [Slot], key: Key? = none) -> Bar? {
   var spans = List<Span>()
   for index, slot in slots {
     invariant spans.sum(span => span.length) == index * share
+    invariant every time in 0..index * share { is_slot_at(spans, time, slots, share) }
+
+    spec before = spans
 
     if edit spans.last() is some(last) and last.chord == slot.chord and not slot.is_after_break {
       last.length += share
     } else {
       spans.push(Span { chord: slot.chord, is_after_break: slot.is_after_break, length: share })
+    }
+
+    prove every time in 0..index * share {
+      breaks_at(spans, time) == breaks_at(before, time)
+        and is_chord_at(spans, time, slots[time / share].chord)
+          == is_chord_at(before, time, slots[time / share].chord)
+    }
+
+    prove every time in index * share..(index + 1) * share {
+      time / share == index
+        and (time % share == 0) == (time == index * share)
+        and is_chord_at(spans, time, slot.chord)
+        and breaks_at(spans, time) == (slot.is_after_break and time == index * share)
     }
   }
 
