@@ -1,4 +1,6 @@
 // Reads a chord chart into songs, and keeps how it was written so that it can be printed again.
+part proofs/chart
+
 import unicode
 import ./bars { Bar, Slot }
 import ./chords { Chord }
@@ -62,7 +64,7 @@ type Progress {
   style: Frozen<Style>?,
   key: Key? = none,
   last_bar: List<Sign> = [],
-  held: Sign? = none,       // What a dot would hold.
+  held: Slot? = none,       // What a dot would hold.
   has_break: Bool = false,  // A break has been written since the last slot.
 }
 
@@ -77,6 +79,9 @@ type Reader {
 fn Reader.mistake(self, reason: Str) -> Mistake { Mistake { line: @line, reason } }
 
 fn Reader.read_line(edit self, line: Str, class: Class) {
+  // A break waits for the next bar, whatever words and headings come first.
+  claim if old @song.has_break and not line.has('|') { @song.has_break }
+
   if heading_of(line) is some((heading, value)) {
     @read_heading(heading, value, class)
   } else if not unicode.trim(line).is_empty() and not lines.is_comment(line) {
@@ -151,8 +156,43 @@ fn Reader.apply_headings(edit self) -> Frozen<Style> {
 
 fn Reader.read_system(edit self, take written: List<Token>) {
   style = @apply_headings()
-  var symbol_counts = List<Size>(), bar = List<Token>(), is_open = false
+  found = @read_bars(written, style)
+  edit song = @chart.songs.last() else panic("the first line of bars starts a song")
+  symbol_counts = found.map(each => each.symbol_count)
+  for each in take found { song.bars.push(each.bar) }
+  @chart.blocks.push(:system(System { line: @line, tokens: written, symbol_counts }))
+}
+
+// A bar, and how many symbols it was written with.
+type Found { bar: Bar, symbol_count: Size }
+
+fn Reader.read_bars(edit self, written: [Token], style: Frozen<Style>) -> List<Found> {
+  // Every //, ||, |] and :| is a break just where it's written, and so is one left from before.
+  claim if succeeds {
+    every at, token in written {
+      if token.kind is :break_sign | :stop_line {
+        has_break_at(result, place_after(written[..at + 1]), @song.has_break)
+      }
+    }
+  }
+
+  claim if succeeds and old @song.has_break { breaks_before(result, 0, @song.has_break) }
+
+  var found = List<Found>(), bar = List<Token>(), is_open = false
   for at, token in written {
+    invariant if at < written.size {
+      place_after(written[..at]).bars == found.size
+        and place_after(written[..at]).symbols == symbols_in(bar)
+    }
+
+    invariant at < written.size or bar.size == 0
+    invariant if old @song.has_break { breaks_before(found, 0, @song.has_break) }
+    invariant every done in 0..at {
+      if written[done].kind is :break_sign | :stop_line {
+        is_kept(place_after(written[..done + 1]), found, bar, @song.has_break)
+      }
+    }
+
     is_bar_line = token.kind is :bar_line | :stop_line
     if token.kind is :label and holds_break(token.text) { @song.has_break = true }
     if token.kind is :symbol | :break_sign { bar.push(token) }
@@ -161,8 +201,7 @@ fn Reader.read_system(edit self, take written: List<Token>) {
     // The bar lines at the ends of a line are optional, so there may be no bar outside them.
     symbol_count = bar.count(each => each.kind is :symbol)
     if symbol_count > 0 {
-      @read_bar(bar, style)
-      symbol_counts.push(symbol_count)
+      found.push(Found { bar: @read_bar(bar, style), symbol_count })
     } else if is_open and is_bar_line {
       fail @mistake("a bar is empty: write % to repeat the one before, or N.C. for silence")
     } else if not bar.is_empty() {
@@ -174,7 +213,7 @@ fn Reader.read_system(edit self, take written: List<Token>) {
     is_open = true
   }
 
-  @chart.blocks.push(:system(System { line: @line, tokens: written, symbol_counts }))
+  found
 }
 
 // A label is all that comes before its colon, so in "// Coro: | G |" it has taken in a break.
@@ -184,47 +223,95 @@ fn holds_break(label: Str) -> Bool {
 }
 
 fn Reader.spell_out(edit self, written: [Token]) -> List<Sign> {
+  claim @song.has_break == old @song.has_break
+  claim if succeeds {
+    if symbols_in(written) == 1 {
+      (not has_sign_after(written, 0) or result.first() == :stop)
+        and (not has_sign_after(written, 1) or result.last() == :stop)
+    } else {
+      result.size == written.size
+        and every at, token in written { (result[at] is :stop) == (token.kind is not :symbol) }
+    }
+  }
+
+  proof signs_at_ends(written)
   symbols = written.filter(token => token.kind is :symbol)
   if symbols.size == 1 and symbols[0].text == "%" {
     if @song.last_bar.is_empty() { fail @mistake("% has no bar before it to repeat") }
-    return written.flat_map(token => if token.kind is :symbol { @song.last_bar } else { [:stop] })
+    var repeated = @song.last_bar
+    if written[0].kind is not :symbol { repeated.insert(0, :stop) }
+    if written[written.size - 1].kind is not :symbol { repeated.push(:stop) }
+    return repeated
   }
 
   var signs = List<Sign>()
-  for token in written {
-    signs.push(if token.kind is :symbol { @read_share(token.text) } else { :stop })
+  for at, token in written {
+    invariant signs.size == at and @song.has_break == old @song.has_break
+    invariant every done in 0..at {
+      (signs[done] is :stop) == (written[done].kind is not :symbol)
+    }
+
+    if token.kind is :symbol {
+      chord = @chord_for(token.text)
+      @song.held = Slot { chord }
+      signs.push(:share(chord))
+    } else {
+      signs.push(:stop)
+    }
   }
 
   @song.last_bar = signs
   signs
 }
 
-fn Reader.read_bar(edit self, written: [Token], style: Frozen<Style>) {
+fn Reader.read_bar(edit self, written: [Token], style: Frozen<Style>) -> Bar {
+  spec count = symbols_in(written)
+  claim if succeeds and old @song.has_break { bars.breaks_at(result.spans, 0) }
+  claim if succeeds and count > 0 {
+    every symbols: Int {
+      if has_sign_after(written, symbols) {
+        if symbols == count { @song.has_break } else { breaks_after(result, symbols, count) }
+      }
+    }
+  }
+
+  signs = @spell_out(written)
   var slots = List<Slot>()
-  for sign in @spell_out(written) {
+  for at, sign in signs {
+    invariant slots.size == signs[..at].count(each => each is not :stop)
+    invariant if old @song.has_break or (at > 0 and signs[0] is :stop) {
+      slots.get(0)?.is_after_break else @song.has_break
+    }
+
+    invariant if at > 0 { @song.has_break == (signs[at - 1] is :stop) }
+    invariant if count != 1 { slots.size == symbols_in(written[..at]) }
+    invariant if count != 1 {
+      every symbols: Int {
+        if has_sign_after(written[..at], symbols) {
+          0 <= symbols <= slots.size and (slots.get(symbols)?.is_after_break else @song.has_break)
+        }
+      }
+    }
+
     if sign is :share(chord) { slots.push(Slot { chord, is_after_break: @song.has_break }) }
     @song.has_break = sign is :stop
   }
 
-  bar = bars.divide(style, slots, @song.key) else {
+  bars.divide(style, slots, @song.key) else {
     uneven = "{slots.size} symbols don't divide a bar of {style.meter.name()}"
     fail @mistake("{uneven}: write one for each beat, with a dot to hold a chord, as in G . D7")
   }
-
-  edit song = @chart.songs.last() else panic("the first line of bars starts a song")
-  song.bars.push(bar)
 }
 
-fn Reader.read_share(edit self, text: Str) -> Sign {
+// Returns none for silence.
+fn Reader.chord_for(self, text: Str) -> Chord? {
   symbol = parse_symbol(text) else fail @mistake("\"{text}\" isn't a chord")
   match symbol {
-    :chord(chord) => @song.held = :share(chord)
-    :silence => @song.held = :share(none)
-    :hold => {}
+    :chord(chord) => chord
+    :silence => none
+    :hold => (@song.held else fail @mistake("a dot has no chord before it to hold")).chord
     :repeat => fail @mistake("% repeats a whole bar, so it has to stand alone")
   }
-
-  @song.held else fail @mistake("a dot has no chord before it to hold")
 }
 
 // Whatever takes time in a bar.
