@@ -75,6 +75,12 @@ test "lyrics are the lines right below the bars" {
   }) == ["words", "2: La La/        dos", "[Coro]", "# a | b", "7: ", "", "fin"]
 }
 
+test "a verse may have a number, but a line that starts with a bracket ends the lyrics" {
+  blocks = read("| G |\n1. uno\n(2) dos\n3: tres\n[4] cuatro\ncinco").blocks
+  expect blocks[0] is :system(system) and system.lyrics == ["1. uno", "(2) dos", "3: tres"]
+  expect blocks.size == 3
+}
+
 fn tone_of(note: Note) -> Tone { Tone { letter: Int(note.letter), pitch: note.pitch } }
 
 fn is_read_as(chord: Chord?, meant: Harmony?) -> Bool {

@@ -35,5 +35,11 @@ expect_exit 1 "$PROGRAM" --class class --student Ana class
 expect_exit 2 "$PROGRAM" --class class --student Ana missing
 expect_text err 'no such file or folder'
 
+# A sheet that couldn't be saved in full isn't passed off as done.
+if [ -w /dev/full ]; then
+  expect_exit 3 sh -c '"$PROGRAM" --class class --student Ana chart > /dev/full'
+  expect_text err 'the output is incomplete'
+fi
+
 expect_exit 0 "$PROGRAM" --help
 expect_text out usage
