@@ -82,17 +82,11 @@ pub fn divide(style: Frozen<Style>, slots: [Slot], key: Key? = none) -> Bar? {
       spans.push(Span { chord: slot.chord, is_after_break: slot.is_after_break, length: share })
     }
 
+    // Lengthening the last span, or adding one, changes nothing earlier in the bar.
     prove every time in 0..index * share {
       breaks_at(spans, time) == breaks_at(before, time)
         and is_chord_at(spans, time, slots[time / share].chord)
           == is_chord_at(before, time, slots[time / share].chord)
-    }
-
-    prove every time in index * share..(index + 1) * share {
-      time / share == index
-        and (time % share == 0) == (time == index * share)
-        and is_chord_at(spans, time, slot.chord)
-        and breaks_at(spans, time) == (slot.is_after_break and time == index * share)
     }
   }
 

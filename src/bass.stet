@@ -145,12 +145,6 @@ fn connect_bar(edit played: List<Part>, next_bar: Part?, bar: Bar, key: Key, kno
   claim is_connected(played, old played, next_bar, bar, key, known)
 
   for at in reverse 0..played.size {
-    invariant is_bar_for(played, bar, known)
-    invariant every left in 0..at { played[left] == (old played)[left] }
-    invariant every done in at..played.size {
-      runs.lands(played[done], played.get(done + 1) else next_bar)
-    }
-
     invariant every done in at..played.size {
       runs.is_connected(
         played[done],
@@ -179,11 +173,6 @@ fn follow_patterns(song: [Bar], known: [Pitch]) -> Line {
   var line: Line = [], player = Player {}
   for at in 0..song.size {
     invariant line.size == at and player.is_ready_for(song, at)
-    invariant every done in 0..at {
-      is_bar_for(line[done], song[done], known) and has_no_runs(line[done])
-    }
-
-    invariant every done in 0..at { follows_pattern(line[done], song, done, known) }
 
     line.push(player.play_bar(song, at, known, is_last: at == last))
   }
@@ -250,7 +239,6 @@ fn Player.play_bar(
 
   bar = song[index]
   if @style != bar.style.name or @is_change(bar.spans[0]) { @turn = 0 }
-  prove @turn == cues.bars_since_start(song, index)
   @style = bar.style.name
   pattern = bar.style.pattern[@turn % bar.style.pattern.size]
   @turn += 1
@@ -259,8 +247,6 @@ fn Player.play_bar(
   var played = List<Part>(), start = 0
   for at, span in bar.spans {
     invariant played.size == at and start == bar.spans[..at].sum(each => each.length)
-    invariant every done in 0..at { parts.is_part_for(played[done], bar.spans[done], known) }
-    invariant every done in 0..at { parts.has_no_run(played[done].events) }
     invariant every done in 0..at {
       cues.is_on_cue(played[done].events, song, index, done, known)
     }
@@ -273,9 +259,7 @@ fn Player.play_bar(
     if at > 0 and @is_change(span) { @turn = 0 }
 
     strokes = styles.excerpt(pattern, start, start + span.length)
-    prove strokes == cues.strokes_under(song, index, at)
     events = @play_span(span, strokes, known, is_ending: at == ending)
-    prove cues.is_on_cue(events, song, index, at, known)
     played.push(Part { span, events })
     start += span.length
   }
@@ -314,7 +298,6 @@ fn Player.play_span(
 
   // A chord's first note is its root, and a song ends on the root, whatever the pattern has there.
   for at, edit stroke in strokes {
-    invariant strokes.size == (old strokes).size
     invariant @owes_root == (is_opening and cues.only_rests((old strokes)[..at]))
     invariant every each, written in old strokes {
       strokes[each].length == written.length

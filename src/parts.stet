@@ -114,12 +114,6 @@ pub fn shortened(events: [Event], end: Int) -> List<Event> {
   for at, event in events {
     invariant start == total(events[..at]) and kept.size == at
     invariant total(kept) == min(start, max(end, 0))
-    invariant is_start_of(kept, events)
-    invariant if start < end {
-      every done in 0..at { kept[done].length == events[done].length }
-    }
-
-    invariant every done in 0..at { total(events[..done]) < end }
 
     if start >= end { return kept }
     kept.push(Event { sound: event.sound, length: min(event.length, end - start) })

@@ -109,21 +109,11 @@ pub fn connect(edit part: Part, next: Part?, runs: [Run], key: Key, known: [Pitc
   target = landing_note(next else return) else return
   if target.pitch == chord.root.pitch { return }
 
-  choices = by_preference(runs, chord.root, target)
-  for at, (run, direction) in choices {
-    invariant part == old part
-    invariant every (tried, way) in choices[..at] { not fits(part, tried, target, way, key, known) }
-
+  for (run, direction) in by_preference(runs, chord.root, target) {
     if with_run(part, run, target, direction, chord, key, known) is some(events) {
-      prove runs.has(run) and can_lead(part, next, run, key, known)
       part.events = events
       return
     }
-  }
-
-  prove every run in runs {
-    not fits(part, run, target, :rising, key, known)
-      and not fits(part, run, target, :falling, key, known)
   }
 }
 

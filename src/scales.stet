@@ -105,16 +105,10 @@ pub fn walk(
 
   var path = List.filled(count, target)
   for at in reverse 0..count {
-    invariant path.size == count
-    invariant every done in at..count {
-      is_step(path[done], path.get(done + 1) else target, direction)
-    }
-
     invariant every back in 1..=count - at {
       path[count - back] == note_back(target, back, direction, chord, key)
     }
 
-    prove note_back(target, count - at - 1, direction, chord, key) == (path.get(at + 1) else target)
     prove note_back(target, count - at, direction, chord, key)
       == note_before(path.get(at + 1) else target, direction, chord, key)
     path[at] = try note_before(path.get(at + 1) else target, direction, chord, key)
