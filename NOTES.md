@@ -1,7 +1,7 @@
 # Notes
 
 ## Open questions about the spec
-None.
+- Is `[2] canta y no llores`, right below a verse, a second verse? Today any line that starts with `[` is a heading, like `[Coro] 2 veces`. So it and the lines below it aren't widened with the chords, and rule 7 doesn't reach them. `2.`, `(2)` and `2:` do make a verse.
 
 ## Rules that must always hold
 1. Every bar's notes and rests add up exactly to its meter.
@@ -19,7 +19,7 @@ None.
 - Notes have no octave: a student who knows G knows every G, and one who knows F# knows Gb.
 - G/B is played as G.
 - A pattern starts over at the first bar line on or after a new root, a break or a new style. G to G7 isn't a new root.
-- The first note after a new root or a break is the root, and a song's last chord has no fifths in its last bar, whatever the pattern has there.
+- The first note after a new root or a break is the root, and a song's last chord has no fifths in its last bar, whatever the pattern has there, and even if N.C. follows it.
 - A change in the middle of a bar cuts a long note, and the new chord takes the rest of it. A chord that falls wholly on the pattern's rests gets no note, unless a run that starts with `root` fits under it.
 - A run fits if it lies within the old chord's part of one bar, leaves that chord a note (or a mark) of its own, has only steps that the student knows, and doesn't start its steps on the old root.
 - There's no run between chords with the same root, or where the bass rests on the change. So a style that rests on beat 1 has no runs into a bar line, unless the new chord's own run puts its root there.
@@ -31,5 +31,5 @@ None.
 - On a line of bars, a label with `//` or `N.C.` among its words is a break too, as in `// Coro: | G |`.
 - `%` repeats the last bar that's written out, with the chords that its dots held and any `//` inside it. So in `| G | . . D7 | % |` it's G G D7.
 - Repeats aren't written out, and a run may lead into `|:`.
-- Where the notes need more room, chords and lyrics are widened together, and a word that's split gets hyphens. Tabs there stop every 8 columns. Long lines aren't wrapped.
+- Where the notes need more room, chords and lyrics are widened together, and a word that's split gets hyphens. Closing punctuation stays with its word, even if a chord is written right above it. Tabs there stop every 8 columns. Long lines aren't wrapped.
 - The names of styles and students match in any case, but accents count.

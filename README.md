@@ -54,7 +54,9 @@ gets no runs. examples/class.txt has more styles.
       Ay,   ay,   ay,      ay,
 
 - Any line with a `|` is a line of bars, and may start with a label such as `Intro:`. The lines right
-  below it are its lyrics. Other words, and comments that start with `#`, are printed as they are.
+  below it are its lyrics, up to a blank line, a heading, a comment or a line that starts with `[`. So
+  number a second verse as `2.` or `(2)`. Other words, and comments that start with `#`, are printed as
+  they are.
 - `title:` starts a new song. `style:` and `key:` may change in the middle of one. `key:` is optional,
   and so is `meter:`, which is checked against the style. `título`, `estilo`, `tono` and `compás` work too.
 - Chords are written `G`, `F#m`, `Bb7`, `Bdim` or `Sol`, `Fa#m`, `Sib7`. Notes are named as their chord is.
@@ -82,12 +84,31 @@ NOTES.md has the finer rules, such as when a run fits.
 For any song's bars, any style and any student, it's proved of the bass line that's worked out that:
 - Every bar's notes and rests add up exactly to its meter.
 - Every note is one that the student knows. A spot is marked only where they don't know the chord's root.
-- When a stretch of pattern is given its notes, one that can't be played is marked, and never made a rest.
+- It follows the teacher's pattern note for note, with the pattern's bars in turn, starting over after a
+  new root, a break or a new style. Only a run or N.C. takes the pattern's place.
+- Where the pattern or a run has a note that can't be played, it's marked, and never made a rest. If the
+  pattern has a note for a chord, no run leaves that chord without a note or a mark.
+- The first note after a new root or a break is the root or a mark, and the last chord has no fifths in
+  its last bar.
+- A run is added wherever one of the teacher's fits, in that run's rhythm, and nowhere else.
 - A run moves by half and whole steps, and lands on the next chord's root, right on the change.
 - No run leads into a chord that comes after a break, into silence or off the end of the song.
 - Outside a run, every note is its chord's root or fifth, and there's none under N.C.
 
-The rest is only tested: reading the files (which includes finding the breaks, refusing music that has no
-bar lines, and which fifth a chord has), following the pattern's rhythm, that a run is added where one fits
-and which one, and printing and aligning the sheet. The tests also read the printed sheets of generated
-charts, and check the bars, notes, runs, breaks and alignment there.
+Once a line of bars has been split into its signs, and if it's accepted, it's also proved that each `//`,
+`||`, `|]` and `:|` in it is found where it's written, and that a break at the end of a line waits through
+any lines below it that have no `|`. Dividing a bar among its symbols keeps each chord and break on its beat.
+
+The proofs stop there. These are only tested:
+- Reading the class file, splitting a line into signs, and what each chord, dot and `%` stands for, which
+  includes a chord's fifth and the breaks that `%` repeats.
+- That a good chart is accepted, and gets no break where none is written.
+- Breaks in a label or on a line with no bar lines, refusing music that has no bar lines, and joining lines
+  into songs with their styles, keys and waiting breaks.
+- Which notes a run would step through, by its key and chord, and which run is chosen if several fit. The
+  proof that a run is added where it fits takes those notes as the program finds them.
+- Printing and aligning the sheet, and reporting the marks.
+
+The tests draw class files and charts with several songs, every kind of sign, solfège, changes of style and
+key, and up to three verses of Spanish with accents and tabs. They check the rules and the alignment on the
+printed sheet, and compare its notes with those of a plain model, src/plain_line.tests.
