@@ -67,6 +67,28 @@ test "a key lasts until the next one, or the end of the song" {
     == [["G", "G", "A"], ["none"]]
 }
 
+test "a song doesn't take the headings of the one before it" {
+  before = each(
+    "title: Uno\nstyle: polka\nkey: Eb\nmeter: 2/4\nsolo letra",
+    "title: Uno\nstyle: polka\nkey: Eb\n",
+    "title: Uno\nstyle: polka",
+    "style: polka\ntitle: Uno\n",
+    "| G |\n\nstyle: polka\nkey: Eb\n(se repite el coro)\n",
+  )
+  songs = read("{before}\ntitle: Dos\n| G |").songs
+  expect songs.last()?.bars.map(bar => (bar.style.name, bar.key is none)) == [("vals", true)]
+}
+
+test "a song keeps its own headings, above its title or below it" {
+  text = each(
+    "style: polka\nCancionero\n\ntitle: Dos",
+    "| G |\n\nstyle: polka\n\n# nueva\ntitle: Dos",
+    "style: slow\ntitle: Uno\n\nstyle: polka\ntitle: Dos",
+    "title: Dos\n\nstyle: polka\nde José Alfredo\n\n[Intro]",
+  )
+  expect music("{text}\n| D |").last() == "D8"
+}
+
 test "lyrics are the lines right below the bars" {
   blocks = read("words\n| G |\nLa La\n\tdos\n[Coro]\n# a | b\n| C |\n\nfin").blocks
   expect blocks.map(block => match block {
