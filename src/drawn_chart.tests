@@ -51,11 +51,16 @@ pub fn draw_chart(feels: [Feel]) -> DrawnChart {
 
   var chart = DrawnChart {}
   for song in 0..1 + Sim.below(3) {
+    var writer = Writer { palette, feel: feels[0] }
     if song > 0 or one_in(2) {
-      chart.lines.push(sim.one_of(["title: Ay", "Título: El rey"]))
+      if one_in(3) {
+        chart.lines.append(draw_unplayed(writer, feels, has_song: song > 0))
+      }
+
+      if one_in(3) { chart.lines.push(writer.draw_heading(feels)) }
+      chart.lines.push(draw_title())
     }
 
-    var writer = Writer { palette, feel: feels[0] }
     for _ in 0..1 + Sim.below(3) {
       for _ in 0..Sim.below(3) { chart.lines.push(writer.draw_other_line(feels)) }
       row = Row {
@@ -74,6 +79,15 @@ pub fn draw_chart(feels: [Feel]) -> DrawnChart {
   }
 
   chart
+}
+
+fn draw_title() -> Text { sim.one_of(["title: Ay", "Título: El rey"]) }
+
+// Draws a heading that no bars follow: at the end of the song before, or in a song that has none.
+fn draw_unplayed(take writer: Writer, feels: [Feel], has_song: Bool) -> List<Text> {
+  heading = writer.draw_heading(feels)
+  if has_song and one_in(2) { return [heading, "(se repite el coro)"] }
+  [draw_title(), heading, sim.one_of(["", "Solo letra"])]
 }
 
 // An accent may be part of its letter, or follow it as a character of its own.
@@ -106,19 +120,22 @@ type Writer {
 
 const remarks: List<Text> = ["", "[Coro]", "# | G // | N.C. ||", "Canta y no llores", "// Ay //"]
 
+fn Writer.draw_heading(edit self, feels: [Feel]) -> Text {
+  if one_in(2) {
+    @feel = sim.one_of(feels)
+    return "{sim.one_of(["style", "Estilo"])}: {@feel.name}"
+  }
+
+  key = Scale { tonic: draw_tone(), is_minor: one_in(2) }
+  @key = key
+  tonic = key.tonic.name(is_solfege: one_in(2))
+  "{sim.one_of(["key", "Tono"])}: {tonic}{if key.is_minor { "m" } else { "" }}"
+}
+
 fn Writer.draw_other_line(edit self, feels: [Feel]) -> Text {
   match Sim.below(5) {
     0 | 1 => sim.one_of(remarks)
-    2 => {
-      @feel = sim.one_of(feels)
-      "{sim.one_of(["style", "Estilo"])}: {@feel.name}"
-    }
-    3 => {
-      key = Scale { tonic: draw_tone(), is_minor: one_in(2) }
-      @key = key
-      tonic = key.tonic.name(is_solfege: one_in(2))
-      "{sim.one_of(["key", "Tono"])}: {tonic}{if key.is_minor { "m" } else { "" }}"
-    }
+    2 | 3 => @draw_heading(feels)
     else => {
       // Before a song's first row, there's nothing to break off.
       @has_break = not @measures.is_empty()
