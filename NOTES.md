@@ -26,6 +26,7 @@
 - A run that fills the gap between the two roots exactly is chosen first. Otherwise the teacher's first that fits is, by the shorter way around if it can be.
 - A run's notes come from the key, except where the old chord has its own sharp or flat. A note of the key bends to avoid a step and a half, as F does in E F# G# A.
 - With no `key:`, the key is the song's last chord, or the major key that it leads to if it's a dominant seventh.
+- A `style:`, `key:` or `meter:` may stand above its song's title, with only blank lines, comments or other headings between them, or anywhere above the first song's. One that's in the same paragraph as an earlier title stays with that song, even if it has no bars.
 - A bar is refused, and not guessed at, if it's empty or its symbols don't divide its beats, like two chords in 3/4. So is a chart with no bars.
 - On a line with no bar lines, the label is what's in brackets at its start, with or without a colon after them, or else all up to its first colon. So `Intro:G D7` is refused too. `// //` is a break, as `//` is.
 - On a line of bars, a label with `//` or `N.C.` among its words is a break too, as in `// Coro: | G |`.

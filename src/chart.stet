@@ -56,6 +56,13 @@ type Headings {
   meter: rhythm.Meter? = none,
 }
 
+fn Headings.add(edit self, later: Headings) {
+  @has_title = @has_title or later.has_title
+  @style = later.style else @style
+  @key = later.key else @key
+  @meter = later.meter else @meter
+}
+
 // What a bar holds, once its dots and any % are spelled out. There's no chord under N.C.
 type Sign = share(Chord?) | stop
 
@@ -72,7 +79,8 @@ type Reader {
   default_style: Frozen<Style>?,
   chart: Chart = Chart {},
   line: Int = 0,
-  headings: Headings = Headings { has_title: true },
+  settled: Headings = Headings {},   // These belong to this song, even if it has no more bars.
+  headings: Headings = Headings {},  // These came later, and may yet belong to a title below them.
   song: Progress = Progress { style: none },
 }
 
@@ -84,9 +92,12 @@ fn Reader.read_line(edit self, line: Str, class: Class) {
 
   if heading_of(line) is some((heading, value)) {
     @read_heading(heading, value, class)
-  } else if not unicode.trim(line).is_empty() and not lines.is_comment(line) {
+  } else if unicode.trim(line).is_empty() {
+    if @headings.has_title { @settle_headings() }
+  } else if not lines.is_comment(line) {
     if line.has('|') { return @read_system(tokens.split(line)) }
 
+    if @is_in_song() { @settle_headings() }
     words = unicode.words(tokens.without_label(line))
     if needs_bar_lines(words) {
       fail @mistake("these chords need bar lines (a heading goes in brackets, as in [A])")
@@ -117,7 +128,12 @@ fn heading_of(line: Str) -> (Heading, Str)? {
 
 fn Reader.read_heading(edit self, heading: Heading, value: Str, class: Class) {
   match heading {
-    :title => @headings.has_title = true
+    :title => {
+      // What the song before didn't use ends with it.
+      if @headings.has_title { @headings = Headings {} }
+      @settled = Headings {}
+      @headings.has_title = true
+    }
     :style => {
       style = class.style(value) else fail @mistake(class.no_such_style(value))
       @headings.style = Frozen.of(style)
@@ -133,10 +149,17 @@ fn Reader.read_heading(edit self, heading: Heading, value: Str, class: Class) {
   }
 }
 
+fn Reader.is_in_song(self) -> Bool {
+  @headings.has_title or @settled.has_title or not @chart.songs.is_empty()
+}
+
+fn Reader.settle_headings(edit self) { @settled.add(replace(edit @headings, Headings {})) }
+
 // Returns the style for the bars that follow.
 fn Reader.apply_headings(edit self) -> Frozen<Style> {
-  headings = replace(edit @headings, Headings {})
-  if headings.has_title {
+  @settle_headings()
+  headings = replace(edit @settled, Headings {})
+  if headings.has_title or @chart.songs.is_empty() {
     @chart.songs.push(Song {})
     @song = Progress { style: @default_style }
   }
