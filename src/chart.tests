@@ -89,6 +89,11 @@ test "a song keeps its own headings, above its title or below it" {
   expect music("{text}\n| D |").last() == "D8"
 }
 
+test "a heading's accent may be a character of its own" {
+  expect music("| D7 |\nTi\u{301}tulo: Dos\n| G |") == ["D12", "G12"]
+  expect refusal("compa\u{301}s: 2/4\n| G |") == "2: these bars are in 2/4, but vals is in 3/4"
+}
+
 test "lyrics are the lines right below the bars" {
   blocks = read("words\n| G |\nLa La\n\tdos\n[Coro]\n# a | b\n| C |\n\nfin").blocks
   expect blocks.map(block => match block {
