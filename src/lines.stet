@@ -9,5 +9,5 @@ pub fn is_comment(line: Str) -> Bool { unicode.trim(line).starts_with("#") }
 // Splits a line such as "Style: vals" into its name, in lower case, and its value.
 pub fn field(line: Str) -> (Text, Str)? {
   (name, some(value)) = line.cut(':') else return none
-  (unicode.lower(unicode.trim(name)), unicode.trim(value))
+  (unicode.name_key(name), unicode.trim(value))
 }
