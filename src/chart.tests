@@ -94,6 +94,15 @@ test "a heading's accent may be a character of its own" {
   expect refusal("compa\u{301}s: 2/4\n| G |") == "2: these bars are in 2/4, but vals is in 3/4"
 }
 
+test "charts that were joined by cat are still separate songs" {
+  expect music("\u{feff}title: Uno\r\n| D7 |\r\n\u{feff}title: Dos\r\n| G |") == ["D12", "G12"]
+}
+
+test "a break isn't hidden by a word processor's line endings" {
+  ending = each("\r", "\u{b}", "\u{2028}")
+  expect music("| D7 |\nay{ending}//{ending}pero\n| G |") == ["D12 | //G12"]
+}
+
 test "lyrics are the lines right below the bars" {
   blocks = read("words\n| G |\nLa La\n\tdos\n[Coro]\n# a | b\n| C |\n\nfin").blocks
   expect blocks.map(block => match block {
