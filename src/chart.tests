@@ -1,5 +1,5 @@
 import ./drawn_chart { Harmony, Scale, Share, draw_chart }
-import ./drawn_class { Tone, draw_class }
+import ./drawn_class { Tone, draw_class, resaved }
 import ./notes { Note, Pitch }
 import ./samples { sample_class }
 
@@ -153,6 +153,14 @@ test "every chord, break, style and key of any chart is found" (unknown: List<Pi
       time += span.length
     }
   }
+}
+
+test "a chart reads the same, however it was saved" (unknown: List<Pitch>) {
+  drawn = draw_class(unknown)
+  text = draw_chart(drawn.feels).lines.join("\n")
+  styles = class.parse(drawn.text)
+  usual = styles.style(drawn.feels[0].name)
+  expect parse(resaved(text), styles, usual) == parse(text, styles, usual)
 }
 
 fn refusal(text: Str) -> Text {

@@ -1,4 +1,4 @@
-import ./drawn_class { Hit, Job, draw_class }
+import ./drawn_class { Hit, Job, draw_class, resaved }
 import ./styles { Stroke }
 
 const sample = """
@@ -45,6 +45,11 @@ test "any class file is read as it's meant" (unknown: List<Pitch>) {
       run => hits_of(run.lead) + run.steps.map(sixteenths => Hit { job: :step, sixteenths })
     )
   }
+}
+
+test "a class file reads the same, however it was saved" (unknown: List<Pitch>) {
+  text = draw_class(unknown).text
+  expect parse(resaved(text)) == parse(text)
 }
 
 fn refusal(text: Str) -> Text {

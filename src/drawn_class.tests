@@ -5,6 +5,12 @@ import ./notes { Pitch }
 
 pub fn one_in(count: Int) -> Bool { Sim.below(count) == count - 1 }
 
+// Returns the same lines as another editor might save them, in files that were then joined.
+pub fn resaved(text: Str) -> Text {
+  ending = sim.one_of(["\n", "\r\n", "\r\r\n", "\r", "\u{b}", "\u{85}", "\u{2028}", "\u{2029}"])
+  text.lines().map(line => "{if one_in(4) { "\u{feff}" } else { "" }}{line}{ending}").join("")
+}
+
 // The letter counts from C, and the pitch is in semitones above C.
 pub data Tone { letter: Int, pitch: Int }
 
