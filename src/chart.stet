@@ -35,7 +35,7 @@ table Heading | names: Str {
 // `default_style` is for songs that don't name one.
 pub fn parse(text: Str, class: Class, default_style: Style?) -> Chart {
   var reader = Reader { default_style: default_style.map(style => Frozen.of(style)) }
-  for line in text.lines() {
+  for line in lines.split(text) {
     reader.line += 1
     reader.read_line(line, class)
   }

@@ -57,7 +57,7 @@ pub fn parse(text: Str) -> Class {
 
 fn split_entries(text: Str) -> List<Entry> {
   var entries = List<Entry>()
-  for index, line in text.lines() {
+  for index, line in lines.split(text) {
     if unicode.trim(line).is_empty() or lines.is_comment(line) { continue }
 
     (name, value) = lines.field(line)

@@ -95,10 +95,8 @@ fn read_text(file: cli.File?) -> Text {
     fail Failure { fault: :in_setup, message: "{e.unquoted()}" }
   }
 
-  text = bytes.utf8()
+  bytes.utf8()
     else fail Failure { fault: :in_setup, message: "{name_of(file)}: save this file as UTF-8" }
-
-  text.trim_prefix("\u{feff}")
 }
 
 fn name_of(file: cli.File?) -> Text {
