@@ -48,6 +48,9 @@ test "every way of writing a break" {
     "| G |\nCorte //: | C |",
     "| G |\nN.C. Coro: | C |",
     "| G |\n[N.C.] | C |",
+    "| G |\nCoro (N.C.): | C |",
+    "| G |\n[N.C., voz sola] | C |",
+    "| G |\n//Coro: | C |",
   )
   expect music(text) == ["G12 | //C12"]
 }
