@@ -55,6 +55,26 @@ test "every way of writing a break" {
   expect music(text) == ["G12 | //C12"]
 }
 
+test "a label is a break just if it has one, whatever punctuation is around it" {
+  (sign, is_break) = each(
+    ("//", true),
+    ("N.C.", true),
+    ("N.C", true),
+    ("NC", true),
+    ("1/2", false),
+    ("RANCHERA", false),
+    ("D.C.", false),
+  )
+  for before in ["", " ", "Coro ", "Coro (", "Coro,", "Coro-", "¡", "«", "*"] {
+    for after in ["", " voz", ")", ", voz", ";", "!", "»", "*", "..."] {
+      words = "{before}{sign}{after}"
+      for label in ["{words}:", "[{words}]"] {
+        expect (label, music("| G |\n{label} | C |")[0].contains("//")) == (label, is_break)
+      }
+    }
+  }
+}
+
 expect music("| G |\n# Corte: //\n# Tonalidad: G\n| C |") == ["G12 | C12"]
 expect music("| G // . . | % // | C |") == ["G4 //G8 | G4 //G8 | //C12"]
 
