@@ -241,8 +241,8 @@ fn Reader.read_bars(edit self, written: [Token], style: Frozen<Style>) -> List<F
 
 // A label is all that comes before its colon, so in "// Coro: | G |" it has taken in a break.
 fn holds_break(label: Str) -> Bool {
-  words = unicode.words(label.trim_chars(ascii_set("[]:")))
-  words.any(word => word == "//" or parse_symbol(word) is :silence)
+  words = unicode.split_where(label, c => c != '.' and not unicode.is_letter(c))
+  label.contains("//") or words.any(word => parse_symbol(word.trim_chars(".")) is :silence)
 }
 
 fn Reader.spell_out(edit self, written: [Token]) -> List<Sign> {
