@@ -197,6 +197,15 @@ expect refusal(each("", "only words", "||")) == "1: the chart has no bars, such 
 expect refusal(each("| G |\n\nC  D7", "| G |\nwords\nSol"))
   .starts_with("3: these chords need bar lines")
 
+test "chords before a stray colon aren't taken for a label" {
+  expect refusal(each("|: G | Em |\nC . D7 : |", "|: G |\nD7 : |", "| G |\nC . D7: | G |"))
+    == "2: a colon makes these chords a label: write :| for a repeat, or [A B] for a label"
+}
+
+expect music(each("A: | G |", "// B2: | G |", "A dúo: | G |", "Parte A : | G |", "[A B] | G |"))
+    .map(song => song.trim_prefix("//"))
+  == ["G12"]
+
 expect refusal(each("| G |  | C |", "| G | // | C |")).starts_with("1: a bar is empty")
 expect refusal("| G D7 |").starts_with("1: 2 symbols don't divide a bar of 3/4")
 expect refusal("| G |\ntitle: Two\n| % |") == "3: % has no bar before it to repeat"
