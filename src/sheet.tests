@@ -400,3 +400,25 @@ test "a row of chords that has lost its bar lines is always reported" (unknown: 
   if unicode.words(symbols).all(word => word is "La" | "." | "//") { return }
   expect reading_of(sim.one_of(labels) + symbols) == :refused
 }
+
+test "a colon never makes a label of several chords" (unknown: List<Pitch>) {
+  drawn = draw_class(unknown)
+  var meant = draw_chart(drawn.feels)
+  row = sim.one_of(meant.rows)
+  bars = meant.lines[row.line - 1][row.label.size..]
+  signs = signs_of(bars).filter(sign => sign is not "|" | ":" | "]").first_items(2 + Sim.below(4))
+
+  // One chord may be a section's name, as in "A:", and rule 8 lets off a sung "La".
+  symbols = signs.filter(sign => sign != "//")
+  if symbols.size < 2 or symbols.all(symbol => symbol is "La" | ".") { return }
+
+  colon = sim.one_of(["", " "]) + ":" + sim.one_of(spaces)
+  meant.lines[row.line - 1] = signs.join(sim.one_of(spaces)) + colon + sim.one_of(["|", bars])
+  read = class.parse(drawn.text)
+  _ = chart.parse(meant.lines.join("\n"), read, read.style(drawn.feels[0].name)) catch e {
+    expect e.line == row.line and e.reason.starts_with("a colon makes these chords a label")
+    return
+  }
+
+  expect meant.lines[row.line - 1] == "refused"
+}
