@@ -30,6 +30,7 @@
 - A bar is refused, and not guessed at, if it's empty or its symbols don't divide its beats, like two chords in 3/4. So is a chart with no bars.
 - On a line with no bar lines, the label is what's in brackets at its start, with or without a colon after them, or else all up to its first colon. So `Intro:G D7` is refused too. `// //` is a break, as `//` is.
 - On a line of bars, a label with `//` or `N.C.` among its words is a break too, as in `// Coro: | G |` or `Coro (N.C.): | G |`.
+- On a line of bars, a label that has only chart symbols before its colon is refused, as in `C . D7 : |`, unless it's one name with the colon right after it, like `A:`.
 - `%` repeats the last bar that's written out, with the chords that its dots held and any `//` inside it. So in `| G | . . D7 | % |` it's G G D7.
 - Repeats aren't written out, and a run may lead into `|:`.
 - Where the notes need more room, chords and lyrics are widened together, and a word that's split gets hyphens. Closing punctuation stays with its word, even if a chord is written right above it. Tabs there stop every 8 columns. Long lines aren't wrapped.

@@ -178,12 +178,23 @@ fn Reader.apply_headings(edit self) -> Frozen<Style> {
 }
 
 fn Reader.read_system(edit self, take written: List<Token>) {
+  if written.any(token => token.kind is :label and hides_chords(token.text)) {
+    advice = "write :| for a repeat, or [A B] for a label"
+    fail @mistake("a colon makes these chords a label: {advice}")
+  }
+
   style = @apply_headings()
   found = @read_bars(written, style)
   edit song = @chart.songs.last() else panic("the first line of bars starts a song")
   symbol_counts = found.map(each => each.symbol_count)
   for each in take found { song.bars.push(each.bar) }
   @chart.blocks.push(:system(System { line: @line, tokens: written, symbol_counts }))
+}
+
+// "A:" names a section, but "C . D7:" and "D7 :" are music.
+fn hides_chords(label: Str) -> Bool {
+  needs_bar_lines(unicode.words(label.trim_suffix(":")))
+    and unicode.words(label).count(word => not word.starts_with("//")) > 1
 }
 
 // A bar, and how many symbols it was written with.
