@@ -24,6 +24,7 @@ fn music(text: Str) -> List<Text> {
 expect music(each("| G | D7 |", "G|D7", "Intro: | G | D7", "|: G |\n\n[B]\n| D7 |"))
   == ["G12 | D12"]
 
+expect music(each("[Intro]: | G |", "Intro:\u{a0}| G |")) == ["G12"]
 expect music("| G . D7 | . | N.C. . G |") == ["G8 D4 | D12 | NC8 G4"]
 expect music("| G . D7 | % |\n| % |") == ["G8 D4 | G8 D4 | G8 D4"]
 
