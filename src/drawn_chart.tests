@@ -154,7 +154,9 @@ fn Writer.draw_sign(edit self, usual: Str, others: [Str], breaks: [Str]) -> Text
 }
 
 fn Writer.draw_label(edit self) -> Text {
-  sim.one_of(["", "  ", "\t"]) + @draw_sign("", ["Intro: ", "[Canción 2] "], breaks: ["// Coro:\t"])
+  indent = sim.one_of(["", "  ", "\t"])
+  label = @draw_sign("", ["Intro:", "A:", "[Canción 2]", "[A]:"], breaks: ["// Coro:", "[N.C.]:"])
+  if label.is_empty() { indent } else { indent + label + sim.one_of([" ", "\t", "\u{a0}"]) }
 }
 
 fn Writer.draw_bars(edit self, bar_count: Int) -> Text {
