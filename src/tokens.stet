@@ -47,8 +47,21 @@ pub fn split(written: Str) -> List<Token> {
 
 fn label_at(text: Str) -> Str? {
   before_bars = text.cut('|').0
-  end = try if text.starts_with("[") { before_bars.find(']') } else { before_bars.find_bytes(": ") }
-  text[..end + 1]
+  if text.starts_with("[") {
+    end = (try before_bars.find(']')) + 1
+    return text[..if starts_with_lone_colon(text[end..]) { end + 1 } else { end }]
+  }
+
+  for (at, _) in unicode.char_indices(before_bars) {
+    if starts_with_lone_colon(text[at..]) { return text[..at + 1] }
+  }
+
+  none
+}
+
+// With a space after it, a colon can't be part of :|.
+fn starts_with_lone_colon(text: Str) -> Bool {
+  text.strip_prefix(":") is some(rest) and rest.chars.first() is some(c) and c.is_space()
 }
 
 // For a line with no bar lines. A colon there can't be part of :|, so it needs no space after it.
