@@ -45,6 +45,18 @@ test "punctuation stays with its word" {
     """
 }
 
+test "opening marks and quotes stay with their word too" {
+  (written, widened) = each(
+    ("y ¿qué", "y      ¿qué"),
+    (" «¡ay", "      «¡ay"),
+    ("y \"ay", "y      \"ay"),
+    ("«ay» y", "«ay»      y"),
+    ("\"ay\" y", "\"ay\"      y"),
+    (" pa' mí", " pa'      mí"),
+  )
+  expect laid_out("G  C", written).lines()[2] == widened
+}
+
 test "a label has nothing below it, and short lyrics get no padding" {
   expect laid_out("Intro: G | C |", "ay") == """
     Intro: G       | C       |
