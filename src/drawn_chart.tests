@@ -91,7 +91,8 @@ fn draw_unplayed(take writer: Writer, feels: [Feel], has_song: Bool) -> List<Tex
 }
 
 // An accent may be part of its letter, or follow it as a character of its own.
-const syllables = "a canta sí ón ñe güe cio\u{301}n n\u{303}o É ¿qué ¡ay , ! ? … - - 🎺"
+const syllables =
+  "a canta sí ón ñe güe cio\u{301}n n\u{303}o É ¿qué ¡ay «ay» “ay” (ay) , ! ? … - - 🎺"
 
 fn draw_verse() -> Text {
   pieces = syllables.words().list()

@@ -228,7 +228,9 @@ fn word_columns(row: Str, label: Str) -> List<List<Int>> {
   bars.filter(bar => not bar.is_empty())
 }
 
-fn is_closing(column: Str) -> Bool { column is "," | "!" | "?" | "…" }
+fn is_closing(column: Str) -> Bool { column is "," | "!" | "?" | "…" | "»" | "”" | ")" }
+
+fn is_opening(column: Str) -> Bool { column is "¿" | "¡" | "«" | "“" | "(" }
 
 fn letters_before(columns: [Text], end: Int) -> Text {
   columns.first_items(end).filter(each => each is not " " | "-" and not is_closing(each)).join("")
@@ -252,6 +254,28 @@ test "every chord stays over its syllable, in every verse" (unknown: List<Pitch>
           expect widened[after[at]] == under
         }
       }
+    }
+  }
+}
+
+// Counts the hyphens that stand between a mark and its word.
+fn parted_marks(line: Str) -> Int {
+  columns = columns_of(line)
+  var count = 0
+  for at in 1..columns.size {
+    if is_opening(columns[at - 1]) and columns[at] == "-" { count += 1 }
+    if columns[at - 1] == "-" and is_closing(columns[at]) { count += 1 }
+  }
+
+  count
+}
+
+test "widening never parts a mark from its word" (unknown: List<Pitch>) {
+  handout = draw_handout(unknown)
+  for index, row in handout.chart.rows {
+    for verse in row.line..row.line + row.verse_count {
+      widened = handout.lines[verse + index + 1]
+      expect parted_marks(widened) <= parted_marks(handout.chart.lines[verse])
     }
   }
 }
