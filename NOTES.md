@@ -33,6 +33,6 @@
 - On a line of bars, a label that has only chart symbols before its colon is refused, as in `C . D7 : |`, unless it's one name with the colon right after it, like `A:`.
 - `%` repeats the last bar that's written out, with the chords that its dots held and any `//` inside it. So in `| G | . . D7 | % |` it's G G D7.
 - Repeats aren't written out, and a run may lead into `|:`.
-- Where the notes need more room, chords and lyrics are widened together, and a word that's split gets hyphens. Closing punctuation stays with its word, even if a chord is written right above it. Tabs there stop every 8 columns. Long lines aren't wrapped.
+- Where the notes need more room, chords and lyrics are widened together, and a word that's split gets hyphens. Punctuation and quotes stay with their word, even if a chord is written right above a closing mark or right after an opening one. Tabs there stop every 8 columns. Long lines aren't wrapped.
 - A line also ends at a lone CR or a word processor's line break, and a byte order mark at its start is dropped.
 - The names of styles and students match in any case, but accents count.

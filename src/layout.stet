@@ -10,8 +10,9 @@ pub data Item { text: Text, length: Int }
 pub data Cell { token: Token, items: List<Item> = [] }
 
 // Room that the lyrics have to make, so that the syllable at `chord_column` stays under its chord.
-// It can go anywhere from `from` up to that column. Both are columns of the chart as it's written.
-type Gap { from: Int, chord_column: Int, width: Int }
+// It goes from `from` up to that column, or else beside a word's punctuation, but always after
+// `earlier_chord`. All three are columns of the chart as it's written.
+type Gap { earlier_chord: Int, from: Int, chord_column: Int, width: Int }
 
 // Returns the chord row, the bass row and then the lyrics.
 pub fn rows(cells: [Cell], lyrics: [Text]) -> List<Text> {
@@ -32,6 +33,7 @@ pub fn rows(cells: [Cell], lyrics: [Text]) -> List<Text> {
       room = next.token.column - token.column
       if width > room {
         pending = Gap {
+          earlier_chord: token.column,
           from: next.token.column,
           chord_column: next.token.column,
           width: width - room,
@@ -91,6 +93,13 @@ fn stretch(line: Str, gaps: [Gap]) -> Text {
 
     if max(at, under_chord) >= glyphs.size { break }
 
+    while at > done
+        and is_inside_word(glyphs, at)
+        and starts_word(glyphs[at - 1])
+        and glyphs[at - 1].column > gap.earlier_chord {
+      at -= 1
+    }
+
     is_split = is_inside_word(glyphs, at)
 
     for glyph in glyphs[done..at] { stretched.add(glyph.text) }
@@ -111,6 +120,8 @@ fn is_inside_word(glyphs: [Glyph], at: Int) -> Bool {
 }
 
 // Punctuation stays with its word, even if a chord is written right above it.
-fn ends_word(glyph: Glyph) -> Bool { ",.;:!?…)".contains(glyph.text) }
+fn ends_word(glyph: Glyph) -> Bool { `,.;:!?…)]»”’"'`.contains(glyph.text) }
+
+fn starts_word(glyph: Glyph) -> Bool { `¿¡([«“‘"'`.contains(glyph.text) }
 
 fn is_blank(glyph: Glyph) -> Bool { unicode.trim(glyph.text).is_empty() }
