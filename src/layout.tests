@@ -57,6 +57,10 @@ test "opening marks and quotes stay with their word too" {
   expect laid_out("G  C", written).lines()[2] == widened
 }
 
+test "an opening mark isn't moved from under a chord of its own" {
+  expect laid_out("G C", "«¡ay").lines()[2] == "«------¡ay"
+}
+
 test "a label has nothing below it, and short lyrics get no padding" {
   expect laid_out("Intro: G | C |", "ay") == """
     Intro: G       | C       |

@@ -425,6 +425,15 @@ test "a row of chords that has lost its bar lines is always reported" (unknown: 
   expect reading_of(sim.one_of(labels) + symbols) == :refused
 }
 
+fn refusal(meant: DrawnChart, drawn: DrawnClass) -> Text {
+  read = class.parse(drawn.text)
+  _ = chart.parse(meant.lines.join("\n"), read, read.style(drawn.feels[0].name)) catch e {
+    return "{e.line}: {e.reason}"
+  }
+
+  "accepted"
+}
+
 test "a colon never makes a label of several chords" (unknown: List<Pitch>) {
   drawn = draw_class(unknown)
   var meant = draw_chart(drawn.feels)
@@ -438,11 +447,5 @@ test "a colon never makes a label of several chords" (unknown: List<Pitch>) {
 
   colon = sim.one_of(["", " "]) + ":" + sim.one_of(spaces)
   meant.lines[row.line - 1] = signs.join(sim.one_of(spaces)) + colon + sim.one_of(["|", bars])
-  read = class.parse(drawn.text)
-  _ = chart.parse(meant.lines.join("\n"), read, read.style(drawn.feels[0].name)) catch e {
-    expect e.line == row.line and e.reason.starts_with("a colon makes these chords a label")
-    return
-  }
-
-  expect meant.lines[row.line - 1] == "refused"
+  expect refusal(meant, drawn).starts_with("{row.line}: a colon makes these chords a label")
 }
