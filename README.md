@@ -26,7 +26,7 @@ It takes any number of charts, or standard input. `--style` is for songs that do
 
 The exit code is 0 even if spots are marked. It's 1 for a mistake in a chart, 2 for one in the options
 or the class file or for a file that can't be read as UTF-8, and 3 if output was lost. A chart with a
-mistake prints nothing, and the others still print.
+mistake prints nothing, and the others still print. A closed pipe, as with `| head`, ends it with 141.
 
 ## The class file
 
@@ -54,9 +54,9 @@ gets no runs. examples/class.txt has more styles.
       Ay,   ay,   ay,      ay,
 
 - Any line with a `|` is a line of bars, and may start with a label such as `Intro:`. The lines right
-  below it are its lyrics, up to a blank line, a heading, a comment or a line that starts with `[`. So
-  number a second verse as `2.` or `(2)`. Other words, and comments that start with `#`, are printed as
-  they are.
+  below it are its lyrics, up to a blank line, a heading, a comment, a break or a line that starts with
+  `[`. So number a second verse as `2.` or `(2)`. Other words, and comments that start with `#`, are
+  printed as they are.
 - `title:` starts a new song. `style:` and `key:` may change in the middle of one. `key:` is optional,
   and so is `meter:`, which is checked against the style. `título`, `estilo`, `tono` and `compás` work too.
 - Chords are written `G`, `F#m`, `Bb7`, `Bdim` or `Sol`, `Fa#m`, `Sib7`. Notes are named as their chord is.
@@ -85,11 +85,13 @@ For any song's bars, any style and any student, it's proved of the bass line tha
 - Every bar's notes and rests add up exactly to its meter.
 - Every note is one that the student knows. A spot is marked only where they don't know the chord's root.
 - It follows the teacher's pattern note for note, with the pattern's bars in turn, starting over after a
-  new root, a break or a new style. Only a run or N.C. takes the pattern's place.
-- Where the pattern or a run has a note that can't be played, it's marked, and never made a rest. If the
-  pattern has a note for a chord, no run leaves that chord without a note or a mark.
+  new root, a break or a new style. Only a run or N.C. takes the pattern's place, and a fifth gives way
+  to the root only as below.
+- A note of the pattern or of a run is never made a rest: an unknown fifth gives way to the root, and an
+  unknown root is marked. If the pattern has a note for a chord, no run leaves that chord without a note
+  or a mark.
 - The first note after a new root or a break is the root or a mark, and the last chord has no fifths in
-  its last bar.
+  its last bar, after any break there.
 - A run is added wherever one of the teacher's fits, in that run's rhythm, and nowhere else.
 - A run moves by half and whole steps, and lands on the next chord's root, right on the change.
 - No run leads into a chord that comes after a break, into silence or off the end of the song.
@@ -100,8 +102,8 @@ Once a line of bars has been split into its signs, and if it's accepted, it's al
 any lines below it that have no `|`. Dividing a bar among its symbols keeps each chord and break on its beat.
 
 The proofs stop there. These are only tested:
-- Reading the class file, splitting a line into signs, and what each chord, dot and `%` stands for, which
-  includes a chord's fifth and the breaks that `%` repeats.
+- Reading the class file, splitting a chart into lines, labels and signs, and what each chord, dot and `%`
+  stands for, which includes a chord's fifth and the breaks that `%` repeats.
 - That a good chart is accepted, and gets no break where none is written.
 - Breaks in a label or on a line with no bar lines, refusing music that has no bar lines, and joining lines
   into songs with their styles, keys and waiting breaks.
