@@ -145,3 +145,70 @@ test "comments, labels and words that look like music are printed" with scenario
     }
   })
 }
+
+const waltz_class = """
+  style: vals
+  meter: 3/4
+  pattern: root:q rest:h | fifth:q rest:h
+  run: root:q step:q step:q
+
+  student: Beto
+  knows: C Db D Eb E F F# G Ab A Bb B
+  """
+
+fn play_waltz(text: Str, charts: Str = "-") -> CommandResult {
+  scenarios.write_file("waltz", waltz_class)
+  run_command("-c waltz -s Beto --style vals {charts}", input: text)
+}
+
+test "no run crosses a label's break on a line of its own" with scenarios {
+  with_tool(() => {
+    expect play_waltz("| G | D7 |\n[N.C.]\n| G |\n") == CommandResult {
+      stdout: """
+        | G              | D7      |
+        | G:q >F#:q >E:q | D:q -:h |
+        [N.C.]
+        | G       |
+        | G:q -:h |
+
+        """,
+    }
+
+    verse = "| D7 |\n// Coro:\n| G |\n"
+    bridge = "Puente (N.C.):\n| D7 |\n[N.C.] Pero sigo siendo el\n| G |\n[//]\n| G |\n"
+    expect play_waltz("{verse}\n{bridge}") == CommandResult {
+      stdout: """
+        | D7      |
+        | D:q -:h |
+        // Coro:
+        | G       |
+        | G:q -:h |
+
+        Puente (N.C.):
+        | D7      |
+        | D:q -:h |
+        [N.C.] Pero sigo siendo el
+        | G       |
+        | G:q -:h |
+        [//]
+        | G       |
+        | G:q -:h |
+
+        """,
+    }
+  })
+}
+
+test "lyrics, comments and refused lines aren't taken for a label's break" with scenarios {
+  above = "| D7                   |\n"
+  words = "  // Y dijo: adiós //\n# N.C.:\n[2] canta\n(N.C.)\nCoro:\n"
+  reason = "these chords need bar lines (a heading goes in brackets, as in [A])"
+  with_tool(() => {
+    expect play_waltz("{above}{words}| G |\n") == CommandResult {
+      stdout: "{above}| D:q   >E:q   >F#:q   |\n{words}| G       |\n| G:q -:h |\n",
+    }
+
+    expect play_waltz("| G | D7 |\n[N.C.] G D7\n| G |\n")
+      == CommandResult { exit_code: 1, stderr: "bassline: stdin:2: {reason}\n" }
+  })
+}
