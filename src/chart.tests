@@ -56,7 +56,7 @@ test "every way of writing a break" {
   expect music(text) == ["G12 | //C12"]
 }
 
-test "a label is a break just if it has one, whatever punctuation is around it" {
+test "a label is a break just if it has one, wherever it stands and however it's punctuated" {
   (sign, is_break) = each(
     ("//", true),
     ("N.C.", true),
@@ -66,11 +66,12 @@ test "a label is a break just if it has one, whatever punctuation is around it" 
     ("RANCHERA", false),
     ("D.C.", false),
   )
-  for before in ["", " ", "Coro ", "Coro (", "Coro,", "Coro-", "¡", "«", "*"] {
+  bars = each(" | C |", "\n| C |", " \t\u{a0}\n| C |")
+  for before in ["", " ", "Coro ", "Coro (", "Coro,", "Coro-", "¡", "«", "*", "1:30 "] {
     for after in ["", " voz", ")", ", voz", ";", "!", "»", "*", "..."] {
       words = "{before}{sign}{after}"
       for label in ["{words}:", "[{words}]"] {
-        expect (label, music("| G |\n{label} | C |")[0].contains("//")) == (label, is_break)
+        expect (label, music("| G |\n{label}{bars}")[0].contains("//")) == (label, is_break)
       }
     }
   }
@@ -139,6 +140,13 @@ test "a verse may have a number, but a line that starts with a bracket ends the 
   blocks = read("| G |\n1. uno\n(2) dos\n3: tres\n[4] cuatro\ncinco").blocks
   expect blocks[0] is :system(system) and system.lyrics == ["1. uno", "(2) dos", "3: tres"]
   expect blocks.size == 3
+}
+
+test "a break on a line of its own ends the lyrics above it" {
+  line = each("//", "Corte: //", "[N.C.]", "[//] Pero sigo", "  // Coro:", "Coro (N.C.):")
+  blocks = read("| G |\nuno\n{line}\ndos").blocks
+  expect blocks[0] is :system(system) and system.lyrics == ["uno"]
+  expect blocks[1..] == [:text(line), :text("dos")]
 }
 
 fn tone_of(note: Note) -> Tone { Tone { letter: Int(note.letter), pitch: note.pitch } }

@@ -119,7 +119,16 @@ type Writer {
   has_break: Bool = false,
 }
 
-const remarks: List<Text> = ["", "[Coro]", "# | G // | N.C. ||", "Canta y no llores", "// Ay //"]
+const remarks: List<Text> = [
+  "",
+  "[Coro]",
+  "# | G // | N.C. ||",
+  "Canta y no llores",
+  "// Ay //",
+  "// Y dijo: adiós //",
+]
+
+const break_labels: List<Str> = ["// Coro:", "Coro (N.C.):", "[N.C.]:", "[//]"]
 
 fn Writer.draw_heading(edit self, feels: [Feel]) -> Text {
   if one_in(2) {
@@ -140,7 +149,8 @@ fn Writer.draw_other_line(edit self, feels: [Feel]) -> Text {
     else => {
       // Before a song's first row, there's nothing to break off.
       @has_break = not @measures.is_empty()
-      sim.one_of(["//", "Corte: //", "[Corte] // //"])
+      if one_in(2) { return sim.one_of(break_labels) }
+      sim.one_of(["//", "Corte: //", "[Corte] // //", "[N.C.] Pero sigo"])
     }
   }
 }
@@ -156,7 +166,7 @@ fn Writer.draw_sign(edit self, usual: Str, others: [Str], breaks: [Str]) -> Text
 
 fn Writer.draw_label(edit self) -> Text {
   indent = sim.one_of(["", "  ", "\t"])
-  label = @draw_sign("", ["Intro:", "A:", "[Canción 2]", "[A]:"], breaks: ["// Coro:", "[N.C.]:"])
+  label = @draw_sign("", ["Intro:", "A:", "[Canción 2]", "[A]:"], breaks: break_labels)
   if label.is_empty() { indent } else { indent + label + sim.one_of([" ", "\t", "\u{a0}"]) }
 }
 

@@ -363,18 +363,22 @@ table Scribble | text: Str | meaning: Meaning {
   small_la     | "la"      | :other
 }
 
-const labels: List<Text> = [
+const break_labels: List<Text> = ["[N.C.] ", " [//]", "[Coro, NC]: ", "// Coro: ", "\tCoro (N.C.):"]
+
+const plain_labels: List<Text> = [
   "", "  ", "Intro: ", "Intro:", "\tCanción 2:\t", "[A] ", " [Puente: 2 veces]", "[Intro]: ",
 ]
+
+const labels = plain_labels + break_labels
 
 const spaces: List<Text> = [" ", "\t", " \u{a0}"]
 
 type Reading = refused | as_break | as_words
 
-fn right_reading(scribbles: [Scribble]) -> Reading {
+fn right_reading(label: Str, scribbles: [Scribble]) -> Reading {
   meanings = scribbles.map(scribble => scribble.meaning)
-  if meanings.has(:other) { return :as_words }
-  if meanings.has(:music) { return :refused }
+  if meanings.has(:music) and not meanings.has(:other) { return :refused }
+  if break_labels.has(label) and (label.has('[') or scribbles.is_empty()) { return :as_break }
   if Set.of(meanings).keys() == [:stop] { :as_break } else { :as_words }
 }
 
@@ -398,7 +402,7 @@ fn reading_of(line: Str) -> Reading {
 
 fn expect_read_rightly(label: Str, scribbles: [Scribble], space: Str) {
   line = label + scribbles.map(scribble => scribble.text).join(space)
-  expect (line, reading_of(line)) == (line, right_reading(scribbles))
+  expect (line, reading_of(line)) == (line, right_reading(label, scribbles))
 }
 
 test "every short line with no bar lines is music, a break or words" {
