@@ -2,7 +2,7 @@
 
 ## Open questions about the spec
 - Is `[2] canta y no llores`, right below a verse, a second verse? Today any line that starts with `[` is a heading, like `[Coro] 2 veces`. So it and the lines below it aren't widened with the chords, and rule 7 doesn't reach them. `2.`, `(2)` and `2:` do make a verse. The alternative is that a number in brackets does too, and a rehearsal mark such as `[2] Trompetas` would then be widened.
-- Is `[N.C.]` or `// Coro:` on a line of its own a break? Today its label is set aside, as you asked, so it's words and a run crosses it, though the same label on a line of bars is a break. The alternative is a break in both places. Likewise `G D7//` and `(N.C.)` on a line of their own are words, and could be refused.
+- Should `G D7//` and `(N.C.)` on a line of their own be refused? Today they're words.
 - Is the D7 in `D7 Coro: | G |` a pickup? Today it's part of the label and gets no notes, since it looks just like `A dúo: | G |`. The other way around, `A:| G |` is a bar of A and a repeat sign, and not a label. The alternative is to refuse all three, and ask for brackets.
 - What key are the bars in before a song's first `key:`? Today it's that of the song's last chord, so if you write `key:` only where the song modulates, the earlier runs use the new key. The alternative is the last chord before that `key:`.
 - May a run's own `root` stand where the pattern rests? Today it may, so `rest:q root:q fifth:q` with `run: root:q step:q` can play on beat 1, and an earlier run can land there. The alternative is no run there.
@@ -12,7 +12,7 @@
 2. My student is never asked to play a note that they don't know.
 3. A spot that my student can't play is marked, and never passed off as a rest.
 4. A connecting run moves by step, and lands on the new chord's root right on the change.
-5. A run never crosses a written break.
+5. A run never crosses a written break, whether its label stands before the bars or on a line of its own.
 6. Outside a run, the bass plays only the root or the fifth of the chord above it, and nothing under N.C.
 7. No chord or word of my chart is lost, and each chord stays over its syllable, with its first note beneath it.
 8. A line that holds only chart symbols, with a chord or N.C. among them, is never passed off as words, apart from a sung "La".
@@ -33,7 +33,7 @@
 - A `style:`, `key:` or `meter:` may stand above its song's title, with only blank lines, comments or other headings between them, or anywhere above the first song's. One that's in the same paragraph as an earlier title stays with that song, even if it has no bars.
 - A bar is refused, and not guessed at, if it's empty or its symbols don't divide its beats, like two chords in 3/4. So is a chart with no bars.
 - On a line with no bar lines, the label is what's in brackets at its start, with or without a colon after them, or else all up to its first colon. So `Intro:G D7` is refused too. `// //` is a break, as `//` is.
-- On a line of bars, a label with `//` or `N.C.` among its words is a break too, as in `// Coro: | G |` or `Coro (N.C.): | G |`.
+- `N.C. :` or `D7 N.C.:` on a line of its own is a break, like any label with `N.C.` in it, though it's refused before bars.
 - On a line of bars, a label that has only chart symbols before its colon is refused, as in `C . D7 : |`, unless it's one name with the colon right after it, like `A:`.
 - `%` repeats the last bar that's written out, with the chords that its dots held and any `//` inside it. So in `| G | . . D7 | % |` it's G G D7.
 - Repeats aren't written out, and a run may lead into `|:`.

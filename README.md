@@ -71,11 +71,15 @@ any label at its start, such as `Intro:` or `[Intro]`:
 |-|-|-|
 | only `//` | `//`, `Corte: //` | a break, and prints as written |
 | only chords, `N.C.`, `%`, `.` and `//`, with at least one `N.C.`, `%` or chord other than a sung "La" | `N.C.`, `Intro: G D7 G`, `D7 . G //` | refused: "these chords need bar lines" |
-| anything else | `Coro: La La La`, `. . .`, `La //` | words |
+| anything else | `Coro: La La La`, `. . .`, `La //` | words, unless its label is a break |
 
 Any other word makes the line words. So a `//` or `N.C.` among words, as in `// Ay, mi amor //`, isn't a
 break, and `G D7 G x2` isn't refused. A remark such as `Tonalidad: G` looks like a label and a chord, so
 it needs a `#`.
+
+A label with `//` or `N.C.` in it is a break, as in `// Coro: | G |`. On a line with no `|` that isn't
+refused, it's one if it's in brackets or nothing follows it. So `[N.C.]`, `[N.C.] Pero sigo`, `// Coro:` and
+`Coro (N.C.):` are breaks, which take no time and print as written, but `// Y dijo: adiós //` is a lyric.
 
 NOTES.md has the finer rules, such as when a run fits.
 

@@ -103,7 +103,8 @@ fn Reader.read_line(edit self, line: Str, class: Class) {
       fail @mistake("these chords need bar lines (a heading goes in brackets, as in [A])")
     }
 
-    if not words.is_empty() and words.all(word => word == "//") {
+    if (not words.is_empty() and words.all(word => word == "//"))
+        or (tokens.certain_label(line) is some(label) and holds_break(label)) {
       @song.has_break = true
     } else if not unicode.trim(line).starts_with("[")
         and edit @chart.blocks.last() is some(:system(system)) {

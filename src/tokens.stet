@@ -71,6 +71,14 @@ pub fn without_label(line: Str) -> Str {
   after?.trim_prefix(":") else text
 }
 
+// For a line with no bar lines. Returns its label only if that's in brackets or nothing follows it,
+// since a lyric may have a colon too, as in "Y dijo: adiós".
+pub fn certain_label(line: Str) -> Str? {
+  text = unicode.trim(line)
+  if text.starts_with("[") { return label_at(text) }
+  if text.ends_with(":") and label_at(text) is none { text } else { none }
+}
+
 // A bar line needs no spaces around it.
 fn word_at(text: Str) -> Str {
   is_bar_line = is_in_bar_line(Char(text[0]))
