@@ -212,3 +212,74 @@ test "lyrics, comments and refused lines aren't taken for a label's break" with 
       == CommandResult { exit_code: 1, stderr: "bassline: stdin:2: {reason}\n" }
   })
 }
+
+const needs_key = "this song needs a \"key:\" above its first bars too"
+
+test "a chart is refused if a song's first key comes after a chord" with scenarios {
+  with_tool(() => {
+    expect play_waltz("| C | F | G7 | C ||\nkey: Db\n| Db | Ab7 | Db |]\n")
+      == CommandResult { exit_code: 1, stderr: "bassline: stdin:2: {needs_key}\n" }
+
+    second_song = "title: Dos\n| G | E7 |\ntono: La\n\n| A |\n"
+    scenarios.write_file("a.txt", "title: Uno\nkey: G\n| G |\n\n{second_song}")
+    scenarios.write_file("b.txt", "| G |\n")
+    expect play_waltz("", charts: "a.txt b.txt") == CommandResult {
+      exit_code: 1,
+      stdout: "| G       |\n| G:q -:h |\n",
+      stderr: "bassline: a.txt:7: {needs_key}\n",
+    }
+  })
+}
+
+test "the bars before a change of key keep their own" with scenarios {
+  with_tool(() => {
+    expect play_waltz("key: C\n| F | G7 | C ||\nkey: Db\n| Ab7 | Db |]\n") == CommandResult {
+      stdout: """
+        key: C
+        | F             | G7            | C       ||
+        | F:q >E:q >F:q | G:q >A:q >B:q | C:q -:h ||
+        key: Db
+        | Ab7             | Db       |]
+        | Ab:q >Bb:q >C:q | Db:q -:h |]
+
+        """,
+    }
+  })
+}
+
+test "a first key may come before a title, after N.C. or after the last bar" with scenarios {
+  songs = [
+    "title: Uno\n| G7 | C |\n",
+    "key: Db\ntitle: Dos\n| Ab7 | Db |]\n",
+    "title: Tres\n| N.C. |\nkey: Db\n| Ab7 | Db |]\n",
+    "title: Cuatro\n| G |\nkey: A\n",
+  ]
+
+  with_tool(() => {
+    expect play_waltz(songs.join("\n")) == CommandResult {
+      stdout: """
+        title: Uno
+        | G7            | C       |
+        | G:q >A:q >B:q | C:q -:h |
+
+        key: Db
+        title: Dos
+        | Ab7             | Db       |]
+        | Ab:q >Bb:q >C:q | Db:q -:h |]
+
+        title: Tres
+        | N.C. |
+        | -:h. |
+        key: Db
+        | Ab7             | Db       |]
+        | Ab:q >Bb:q >C:q | Db:q -:h |]
+
+        title: Cuatro
+        | G       |
+        | G:q -:h |
+        key: A
+
+        """,
+    }
+  })
+}
