@@ -18,6 +18,9 @@ pub type Bar {
   claim @spans.size > 0
   claim @spans.sum(span => span.length) == @style.meter.bar_length()
 
+// The chart gives no key for this bar, and it has a chord to play.
+pub fn Bar.needs_key(self) -> Bool { @key is none and @spans.any(span => span.chord is not none) }
+
 // Times are in sixteenths from the start of the bar.
 spec fn is_chord_at(spans: [Span], time: Int, chord: Chord?) -> Bool {
   last = spans.last() else return false

@@ -13,7 +13,11 @@ import ./tokens { Token }
 
 pub data Chart { blocks: List<Block> = [], songs: List<Song> = [] }
 
-pub data Song { bars: List<Bar> = [] }
+pub type Song { pub readonly bars: List<Bar> = [] }
+  // A chord with no key is played in that of the song's last chord, so no key may start after it.
+  claim every at, bar in @bars {
+    if bar.key is not none { not @bars[..at].any(earlier => earlier.needs_key()) }
+  }
 
 pub type Block = text(Text) | system(System)
 

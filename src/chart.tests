@@ -228,3 +228,19 @@ expect refusal("meter: 2/4\n| G |") == "2: these bars are in 2/4, but vals is in
 expect refusal("key: G7") == "1: \"G7\" isn't a key such as G or Am"
 expect refusal("meter: waltz") == "1: \"waltz\" isn't a meter such as 3/4"
 expect parse("| G |", sample_class(), none) fails Mistake { line: 1, .. }
+
+test "a first key is refused just if its song has a chord above it and a bar below it" {
+  (above, has_chord) =
+    each(("| G |", true), ("| N.C. . G | N.C. |", true), ("| N.C. | % | . |", false), ("||", false))
+  between = each("", "Coro", "[N.C.]", "key: A", "Coro\nkey: A", "||", "||\nkey: A")
+  (below, has_bar) = each(
+    ("| D |", true),
+    ("| N.C. |", true),
+    ("", false),
+    ("|]", false),
+    ("title: Tres\n| D |", false),
+  )
+  text = "key: C\n| C |\ntitle: Dos\n{above}\nkey: D\n{between}\n{below}"
+  refused = "5: this song needs a \"key:\" above its first bars too"
+  expect refusal(text) == if has_chord and has_bar { refused } else { "accepted" }
+}

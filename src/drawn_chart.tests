@@ -38,9 +38,11 @@ pub data DrawnChart {
   lines: List<Text> = [],
   songs: List<List<Measure>> = [],
   rows: List<Row> = [],
+  late_key_line: Int? = none,  // The first key that has chords with no key above it in its song.
 }
 
-pub fn draw_chart(feels: [Feel]) -> DrawnChart {
+// A late key is a mistake, so it's only drawn on request.
+pub fn draw_chart(feels: [Feel], allows_late_key: Bool = false) -> DrawnChart {
   // There are few chords and fewer roots, so that they often come back.
   roots = List.filled_by(1 + Sim.below(4), _ => draw_tone())
   palette = List.filled_by(2 + Sim.below(4), _ => Harmony {
@@ -51,7 +53,7 @@ pub fn draw_chart(feels: [Feel]) -> DrawnChart {
 
   var chart = DrawnChart {}
   for song in 0..1 + Sim.below(3) {
-    var writer = Writer { palette, feel: feels[0] }
+    var writer = Writer { palette, allows_late_key, feel: feels[0] }
     if song > 0 or one_in(2) {
       if one_in(3) {
         chart.lines.append(draw_unplayed(writer, feels, has_song: song > 0))
@@ -62,7 +64,14 @@ pub fn draw_chart(feels: [Feel]) -> DrawnChart {
     }
 
     for _ in 0..1 + Sim.below(3) {
-      for _ in 0..Sim.below(3) { chart.lines.push(writer.draw_other_line(feels)) }
+      for _ in 0..Sim.below(3) {
+        was_late = writer.is_late_for_key()
+        chart.lines.push(writer.draw_other_line(feels))
+        if was_late and writer.key is not none {
+          chart.late_key_line = chart.late_key_line else chart.lines.size
+        }
+      }
+
       row = Row {
         line: chart.lines.size + 1,
         label: writer.draw_label(),
@@ -112,6 +121,7 @@ type Written { shares: List<Share> = [], ends_in_break: Bool = false }
 // Writes one song.
 type Writer {
   palette: List<Harmony>,
+  allows_late_key: Bool,
   feel: Feel,
   key: Scale? = none,
   measures: List<Measure> = [],
@@ -130,8 +140,12 @@ const remarks: List<Text> = [
 
 const break_labels: List<Str> = ["// Coro:", "Coro (N.C.):", "[N.C.]:", "[//]"]
 
+fn Writer.is_late_for_key(self) -> Bool {
+  @key is none and @measures.any(measure => measure.shares.any(share => share.chord is not none))
+}
+
 fn Writer.draw_heading(edit self, feels: [Feel]) -> Text {
-  if one_in(2) {
+  if one_in(2) or (@is_late_for_key() and not @allows_late_key) {
     @feel = sim.one_of(feels)
     return "{sim.one_of(["style", "Estilo"])}: {@feel.name}"
   }

@@ -453,3 +453,11 @@ test "a colon never makes a label of several chords" (unknown: List<Pitch>) {
   meant.lines[row.line - 1] = signs.join(sim.one_of(spaces)) + colon + sim.one_of(["|", bars])
   expect refusal(meant, drawn).starts_with("{row.line}: a colon makes these chords a label")
 }
+
+test "any chart is refused at its first late key, and only if it has one" (unknown: List<Pitch>) {
+  drawn = draw_class(unknown)
+  meant = draw_chart(drawn.feels, allows_late_key: true)
+  refused =
+    meant.late_key_line.map(line => "{line}: this song needs a \"key:\" above its first bars too")
+  expect refusal(meant, drawn) == (refused else "accepted")
+}
