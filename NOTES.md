@@ -4,7 +4,6 @@
 - Is `[2] canta y no llores`, right below a verse, a second verse? Today any line that starts with `[` is a heading, like `[Coro] 2 veces`. So it and the lines below it aren't widened with the chords, and rule 7 doesn't reach them. `2.`, `(2)` and `2:` do make a verse. The alternative is that a number in brackets does too, and a rehearsal mark such as `[2] Trompetas` would then be widened.
 - Should `G D7//` and `(N.C.)` on a line of their own be refused? Today they're words.
 - Is the D7 in `D7 Coro: | G |` a pickup? Today it's part of the label and gets no notes, since it looks just like `A dúo: | G |`. The other way around, `A:| G |` is a bar of A and a repeat sign, and not a label. The alternative is to refuse all three, and ask for brackets.
-- What key are the bars in before a song's first `key:`? Today it's that of the song's last chord, so if you write `key:` only where the song modulates, the earlier runs use the new key. The alternative is the last chord before that `key:`.
 - May a run's own `root` stand where the pattern rests? Today it may, so `rest:q root:q fifth:q` with `run: root:q step:q` can play on beat 1, and an earlier run can land there. The alternative is no run there.
 
 ## Rules that must always hold
@@ -16,6 +15,7 @@
 6. Outside a run, the bass plays only the root or the fifth of the chord above it, and nothing under N.C.
 7. No chord or word of my chart is lost, and each chord stays over its syllable, with its first note beneath it.
 8. A line that holds only chart symbols, with a chord or N.C. among them, is never passed off as words, apart from a sung "La".
+9. No bar takes its key from a `key:` that's written below it, or from the chords below that `key:`.
 
 ## Other rules that a user would notice
 - A written break is `//`, `N.C.`, a double or final bar line, a closing repeat sign, or the end of a song. A new line, a blank line or a heading such as `[Coro]` isn't one, so a run can lead into the next verse.

@@ -59,6 +59,8 @@ gets no runs. examples/class.txt has more styles.
   printed as they are.
 - `title:` starts a new song. `style:` and `key:` may change in the middle of one. `key:` is optional,
   and so is `meter:`, which is checked against the style. `título`, `estilo`, `tono` and `compás` work too.
+- A song that changes key needs a `key:` above its first bars too. If its first `key:` has a chord above it
+  and any bar of the song below it, that line is a mistake in the chart. N.C. may come before it.
 - Chords are written `G`, `F#m`, `Bb7`, `Bdim` or `Sol`, `Fa#m`, `Sib7`. Notes are named as their chord is.
 - The symbols in a bar share it equally. `.` holds the chord before it, so `C . D7` is two beats of C and
   one of D7. `%` repeats the bar before, and `N.C.` is silence.

@@ -19,6 +19,17 @@ pub type Song { pub readonly bars: List<Bar> = [] }
     if bar.key is not none { not @bars[..at].any(earlier => earlier.needs_key()) }
   }
 
+// Returns false, and adds nothing, if the bar's key comes too late.
+fn Song.add(edit self, take bar: Bar) -> Bool {
+  claim result == (bar.key is none or not (old @bars).any(earlier => earlier.needs_key()))
+  claim @bars == if result { old @bars + [bar] } else { old @bars }
+
+  starts_key = bar.key is not none and @bars.last()?.key is none
+  if starts_key and @bars.any(earlier => earlier.needs_key()) { return false }
+  @bars.push(bar)
+  true
+}
+
 pub type Block = text(Text) | system(System)
 
 // A line of bars, with the lyrics below it.
@@ -57,6 +68,7 @@ type Headings {
   has_title: Bool = false,
   style: Frozen<Style>? = none,
   key: Key? = none,
+  first_key_line: Int? = none,
   meter: rhythm.Meter? = none,
 }
 
@@ -64,6 +76,7 @@ fn Headings.add(edit self, later: Headings) {
   @has_title = @has_title or later.has_title
   @style = later.style else @style
   @key = later.key else @key
+  @first_key_line = @first_key_line else later.first_key_line
   @meter = later.meter else @meter
 }
 
@@ -74,6 +87,7 @@ type Sign = share(Chord?) | stop
 type Progress {
   style: Frozen<Style>?,
   key: Key? = none,
+  first_key_line: Int? = none,
   last_bar: List<Sign> = [],
   held: Slot? = none,       // What a dot would hold.
   has_break: Bool = false,  // A break has been written since the last slot.
@@ -146,6 +160,7 @@ fn Reader.read_heading(edit self, heading: Heading, value: Str, class: Class) {
     :key => {
       key = scales.parse_key(value) else fail @mistake("\"{value}\" isn't a key such as G or Am")
       @headings.key = key
+      @headings.first_key_line = @headings.first_key_line else @line
     }
     :meter => {
       meter = rhythm.parse_meter(value) else fail @mistake("\"{value}\" isn't a meter such as 3/4")
@@ -179,6 +194,7 @@ fn Reader.apply_headings(edit self) -> Frozen<Style> {
 
   @song.style = style
   @song.key = headings.key else @song.key
+  @song.first_key_line = @song.first_key_line else headings.first_key_line
   style
 }
 
@@ -192,7 +208,13 @@ fn Reader.read_system(edit self, take written: List<Token>) {
   found = @read_bars(written, style)
   edit song = @chart.songs.last() else panic("the first line of bars starts a song")
   symbol_counts = found.map(each => each.symbol_count)
-  for each in take found { song.bars.push(each.bar) }
+  for each in take found {
+    if not song.add(each.bar) {
+      line = @song.first_key_line else panic("a bar's key comes from a heading")
+      fail Mistake { line, reason: "this song needs a \"key:\" above its first bars too" }
+    }
+  }
+
   @chart.blocks.push(:system(System { line: @line, tokens: written, symbol_counts }))
 }
 
