@@ -1,10 +1,7 @@
 # Notes
 
 ## Open questions about the spec
-- Is `[2] canta y no llores`, right below a verse, a second verse? Today any line that starts with `[` is a heading, like `[Coro] 2 veces`. So it and the lines below it aren't widened with the chords, and rule 7 doesn't reach them. `2.`, `(2)` and `2:` do make a verse. The alternative is that a number in brackets does too, and a rehearsal mark such as `[2] Trompetas` would then be widened.
-- Should `G D7//` and `(N.C.)` on a line of their own be refused? Today they're words.
-- Is the D7 in `D7 Coro: | G |` a pickup? Today it's part of the label and gets no notes, since it looks just like `A dúo: | G |`. The other way around, `A:| G |` is a bar of A and a repeat sign, and not a label. The alternative is to refuse all three, and ask for brackets.
-- May a run's own `root` stand where the pattern rests? Today it may, so `rest:q root:q fifth:q` with `run: root:q step:q` can play on beat 1, and an earlier run can land there. The alternative is no run there.
+None.
 
 ## Rules that must always hold
 1. Every bar's notes and rests add up exactly to its meter.

@@ -55,8 +55,7 @@ gets no runs. examples/class.txt has more styles.
 
 - Any line with a `|` is a line of bars, and may start with a label such as `Intro:`. The lines right
   below it are its lyrics, up to a blank line, a heading, a comment, a break or a line that starts with
-  `[`. So number a second verse as `2.` or `(2)`. Other words, and comments that start with `#`, are
-  printed as they are.
+  `[`. Other words, and comments that start with `#`, are printed as they are.
 - `title:` starts a new song. `style:` and `key:` may change in the middle of one. `key:` is optional,
   and so is `meter:`, which is checked against the style. `título`, `estilo`, `tono` and `compás` work too.
 - A song that changes key needs a `key:` above its first bars too. If its first `key:` has a chord above it
@@ -84,6 +83,20 @@ refused, it's one if it's in brackets or nothing follows it. So `[N.C.]`, `[N.C.
 `Coro (N.C.):` are breaks, which take no time and print as written, but `// Y dijo: adiós //` is a lyric.
 
 NOTES.md has the finer rules, such as when a run fits.
+
+## Limits
+
+| If you write | It's read as | Write instead |
+|-|-|-|
+| `[2] canta…` below a verse | a heading, so it and the lines below it aren't kept under their chords | `2. canta…` or `(2) canta…` |
+| `G D7//` on a line of its own | words, with no notes and no break | `\| G \| D7 // \|` |
+| `(N.C.)` on a line of its own | words, and no break | `[N.C.]`, or `\| N.C. \|` for a bar of silence |
+| `D7 Coro: \| G \|` | a label, so the D7 gets no notes | `\| D7 \|`, with `[Coro] \| G \|` on the next line |
+| `A:\| G \|` | a bar of A and a repeat sign, and no label | `[A] \| G \|` |
+
+A run's own `root` is played even where the pattern rests. So with `pattern: rest:q root:q fifth:q`,
+`run: root:q step:q` plays on beat 1 of `C . D7`, and an earlier run can land there. To keep the rest,
+leave the `root` out, as in `run: step:q`.
 
 ## What's proved, and what's tested
 

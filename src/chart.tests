@@ -78,6 +78,9 @@ test "a label is a break just if it has one, wherever it stands and however it's
 }
 
 expect music("| G |\n# Corte: //\n# Tonalidad: G\n| C |") == ["G12 | C12"]
+expect music("| G |\n{each("G D7//", "(N.C.)")}\n| C |") == ["G12 | C12"]
+expect music(each("D7 Coro: | G |", "[A] | G |")) == ["G12"]
+expect music("A:| G |") == ["A12 | //G12"]
 expect music("| G // . . | % // | C |") == ["G4 //G8 | G4 //G8 | //C12"]
 
 test "a style lasts until the next one, and a title starts a new song" {
