@@ -120,6 +120,9 @@ Once a line of bars has been split into its signs, and if it's accepted, it's al
 `||`, `|]` and `:|` in it is found where it's written, and that a break at the end of a line waits through
 any lines below it that have no `|`. Dividing a bar among its symbols keeps each chord and break on its beat.
 
+It's proved, too, that no song is accepted in which a bar with a key comes after a chord with none. Finding
+which `key:` a bar is under, and the line to name in that mistake, is only tested.
+
 The proofs stop there. These are only tested:
 - Reading the class file, splitting a chart into lines, labels and signs, and what each chord, dot and `%`
   stands for, which includes a chord's fifth and the breaks that `%` repeats.

@@ -16,12 +16,18 @@ pub data Chart { blocks: List<Block> = [], songs: List<Song> = [] }
 pub type Song { pub readonly bars: List<Bar> = [] }
   // A chord with no key is played in that of the song's last chord, so no key may start after it.
   claim every at, bar in @bars {
-    if bar.key is not none { not @bars[..at].any(earlier => earlier.needs_key()) }
+    if bar.key is not none { has_key_for_each_chord(@bars[..at]) }
   }
+
+spec fn has_key_for_each_chord(song: [Bar]) -> Bool {
+  every bar in song {
+    bar.key is not none or every span in bar.spans { span.chord is none }
+  }
+}
 
 // Returns false, and adds nothing, if the bar's key comes too late.
 fn Song.add(edit self, take bar: Bar) -> Bool {
-  claim result == (bar.key is none or not (old @bars).any(earlier => earlier.needs_key()))
+  claim result == (bar.key is none or has_key_for_each_chord(old @bars))
   claim @bars == if result { old @bars + [bar] } else { old @bars }
 
   starts_key = bar.key is not none and @bars.last()?.key is none
