@@ -1,5 +1,5 @@
 #!/bin/sh
-# Runs a whole songbook, and one very long line, through the built program.
+# Runs a whole songbook, one very long line and one very long song through the built program.
 set -eu
 
 cat > class <<'END'
@@ -31,3 +31,10 @@ awk 'BEGIN {
 "$PROGRAM" --class class --student Ana --style vals wide > out
 test "$(sed -n 2p out | tr -cd '>' | wc -c)" -eq 199998
 test "$(sed -n 3p out | tr -d -- -)" = "$(sed -n 2p wide)"
+
+awk 'BEGIN {
+  for (line = 0; line < 50000; line++) print "| N.C. |"
+  for (line = 0; line < 50000; line++) print "key: G\n| G | D7 |\n// Coro:"
+}' > long
+"$PROGRAM" --class class --student Ana --style vals long > out
+test "$(grep -cxF -- '| G:q >F#:q >E:q | D:q -:h |' out)" = 50000
