@@ -31,6 +31,7 @@ None.
 - A bar is refused, and not guessed at, if it's empty or its symbols don't divide its beats, like two chords in 3/4. So is a chart with no bars.
 - On a line with no bar lines, the label is what's in brackets at its start, with or without a colon after them, or else all up to its first colon. So `Intro:G D7` is refused too. `// //` is a break, as `//` is.
 - `N.C. :` or `D7 N.C.:` on a line of its own is a break, like any label with `N.C.` in it, though it's refused before bars.
+- A label with an inner colon and no space after that, like `1:30 (N.C.):`, is a break on a line of its own, just as it is before bars.
 - On a line of bars, a label that has only chart symbols before its colon is refused, as in `C . D7 : |`, unless it's one name with the colon right after it, like `A:`.
 - `%` repeats the last bar that's written out, with the chords that its dots held and any `//` inside it. So in `| G | . . D7 | % |` it's G G D7.
 - Repeats aren't written out, and a run may lead into `|:`.
