@@ -13,6 +13,8 @@ None.
 7. No chord or word of my chart is lost, and each chord stays over its syllable, with its first note beneath it.
 8. A line that holds only chart symbols, with a chord or N.C. among them, is never passed off as words, apart from a sung "La".
 9. No bar takes its key from a `key:` that's written below it, or from the chords below that `key:`.
+10. Every new root, and every chord after a break, gets its root or a mark before the next chord or bar line.
+11. Wherever a stop or an ending fits, it's played in my rhythm, and the last note before the silence is the root or a mark.
 
 ## Other rules that a user would notice
 - A written break is `//`, `N.C.`, a double or final bar line, a closing repeat sign, or the end of a song. A new line, a blank line or a heading such as `[Coro]` isn't one, so a run can lead into the next verse.
@@ -20,8 +22,13 @@ None.
 - Notes have no octave: a student who knows G knows every G, and one who knows F# knows Gb.
 - G/B is played as G.
 - A pattern starts over at the first bar line on or after a new root, a break or a new style. G to G7 isn't a new root.
-- The first note after a new root or a break is the root, and a song's last chord has no fifths in its last bar, whatever the pattern has there, and even if N.C. follows it. After a `//` in that bar, only what follows is the last chord.
-- A change in the middle of a bar cuts a long note, and the new chord takes the rest of it. A chord that falls wholly on the pattern's rests gets no note, unless a run that starts with `root` fits under it.
+- The first note after a new root or a break is the root, and a song's last chord has no fifths in its last bar, whatever the pattern has there, and even if N.C. follows it. Only a stop or an ending puts a fifth there. After a `//` in that bar, only what follows is the last chord.
+- A change in the middle of a bar cuts a long note, and the new chord takes the rest of it.
+- A chord's part goes on through dots and the same chord written again, so `G . G/B` is one part. A `//` or any other chord starts a new one, so in `G . G7 //` the stop has to fit the one beat of G7.
+- A song's first chord, and a chord after N.C., is a new root. The root that's added on a change is that chord's first note, so a fifth may come next. A run may land on it, follow it, cut it short or replace it.
+- If no stop fits, the pattern plays up to the silence, even if it ends on a fifth.
+- A song has one ending, on its last written chord, even if that's inside a repeat. A `|]` with chords of the same song after it gets none.
+- The time that a figure leaves over is a rest of its own, even after a rest of the figure.
 - A run fits if it lies within the old chord's part of one bar, leaves that chord a note (or a mark) of its own, has only steps that the student knows, and doesn't start its steps on the old root.
 - There's no run between chords with the same root, or where the bass rests on the change. So a style that rests on beat 1 has no runs into a bar line, unless the new chord's own run puts its root there.
 - A run that fills the gap between the two roots exactly is chosen first. Otherwise the teacher's first that fits is, by the shorter way around if it can be.
