@@ -5,6 +5,7 @@ import ./bars { Bar, Span }
 import ./cues
 import ./notes { Pitch }
 import ./parts { Event, Part }
+import ./rhythm { Meter }
 import ./runs
 import ./scales { Key }
 import ./styles { Run, Stroke }
@@ -63,17 +64,18 @@ spec fn has_its_runs(
   is_connected(line[at], plain, line.get(at + 1)?.first(), song[at], song[at].key else key, known)
 }
 
-// The harm to rule out, whatever the runs do: a chord that the student never plays though the
-// pattern has a note for it, or a new chord that opens on anything but its root or a mark.
+// The harm to rule out, whatever the runs do: a chord that the student never plays though it's new
+// or the pattern has a note for it, or a new chord that opens on anything but its root or a mark.
 spec fn is_heard(events: [Event], song: [Bar], bar: Int, at: Int) -> Bool {
   require 0 <= bar < song.size, 0 <= at < song[bar].spans.size
 
   root = song[bar].spans[at].chord?.root else return true
   first = events.first_where(event => event.sound is not :rest)
-    else return cues.only_rests(cues.strokes_under(song, bar, at))
+    else return not cues.is_fresh(song, bar, at)
+      and cues.only_rests(cues.strokes_under(song, bar, at))
 
   match first.sound {
-    :note(note) => note == root or not cues.owes_root(song, bar, at)
+    :note(note) => note == root or not cues.is_fresh(song, bar, at)
     :impossible => true
     :step(_) | :rest => false
   }
@@ -194,8 +196,7 @@ fn last_chord(bar: Bar) -> Size? {
 type Player {
   style: Text = "",
   root: Pitch? = none,
-  turn: Size = 0,           // The bars that have been played since the pattern started over.
-  owes_root: Bool = false,  // No note has been played since the chord changed.
+  turn: Size = 0,  // The bars that have been played since the pattern started over.
 }
 
 // What's remembered of the chords is true of the song, up to this span.
@@ -203,7 +204,6 @@ spec fn Player.has_heard(self, song: [Bar], bar: Int, at: Int) -> Bool {
   require 0 <= bar <= song.size, at == 0 or (bar < song.size and 0 < at <= song[bar].spans.size)
 
   @root == cues.root_before(song, bar, at)
-    and (@root is none or @owes_root == cues.is_unheard(song, bar, at))
 }
 
 // What's remembered of the pattern is true of the song, up to this span.
@@ -254,13 +254,16 @@ fn Player.play_bar(
     invariant @has_heard(song, index, at)
     invariant @has_counted(song, index, at)
 
-    // After a change in the middle of a bar, the pattern starts over at the next bar line.
-    prove @is_change(span) == cues.is_fresh(song, index, at)
-    if at > 0 and @is_change(span) { @turn = 0 }
+    is_change = @is_change(span)
+    prove is_change == cues.is_fresh(song, index, at)
+    @root = span.chord?.root.pitch
 
-    strokes = styles.excerpt(pattern, start, start + span.length)
-    events = @play_span(span, strokes, known, is_ending: at == ending)
-    played.push(Part { span, events })
+    // After a change in the middle of a bar, the pattern starts over at the next bar line.
+    if at > 0 and is_change { @turn = 0 }
+
+    written = strokes_between(pattern, start, start + span.length, bar.style.meter, is_change)
+    strokes = with_roots(written, is_change, is_ending: at == ending)
+    played.push(Part { span, events: play_span(span, strokes, known) })
     start += span.length
   }
 
@@ -272,47 +275,64 @@ fn Player.is_change(self, span: Span) -> Bool {
   span.is_after_break or span.chord?.root.pitch != @root
 }
 
-fn Player.play_span(
-  edit self,
-  span: Span,
-  take strokes: List<Stroke>,
-  known: [Pitch],
-  is_ending: Bool,
-) -> List<Event> {
-  claim if styles.total(old strokes) == span.length { parts.total(result) == span.length }
-  claim every event in result { parts.is_playable(event.sound, span.chord, known) }
-  claim parts.has_no_run(result)
-  claim @style == old @style and @turn == old @turn and @root == span.chord?.root.pitch
+// Returns a stretch of the pattern. A change that would have only rests gets a beat of its root.
+fn strokes_between(
+  pattern: [Stroke],
+  from: Int,
+  to: Int,
+  meter: Meter,
+  is_change: Bool,
+) -> List<Stroke> {
+  proved require 0 <= from < to <= styles.total(pattern)
+  claim styles.total(result) == to - from
+  claim result == cues.stretch_to_play(pattern, from, to, meter, is_change)
 
-  spec is_opening = old @owes_root or (old self).is_change(span)
-  claim if span.chord is some(chord) {
-    cues.follows(result, old strokes, chord, known, is_opening, is_ending)
-      and @owes_root == (is_opening and cues.only_rests(old strokes))
-  } else {
-    result.size == 1
+  strokes = styles.excerpt(pattern, from, to)
+  if not is_change or strokes.any(stroke => stroke.role is not :rest) { return strokes }
+
+  root = Stroke { role: :root, length: min(meter.beat_length(), to - from) }
+  [root] + styles.excerpt(pattern, from + root.length, to)
+}
+
+// A chord's first note is its root, and a song ends on the root, whatever the pattern has there.
+fn with_roots(take strokes: List<Stroke>, is_change: Bool, is_ending: Bool) -> List<Stroke> {
+  claim styles.total(result) == styles.total(old strokes) and result.size == (old strokes).size
+  claim every at, written in old strokes {
+    result[at].length == written.length
+      and result[at].role == cues.role_in(old strokes, at, is_change, is_ending)
   }
 
-  if @is_change(span) { @owes_root = true }
-  @root = span.chord?.root.pitch
-  chord = span.chord else return [Event { sound: :rest, length: span.length }]
-
-  // A chord's first note is its root, and a song ends on the root, whatever the pattern has there.
+  var owes_root = is_change
   for at, edit stroke in strokes {
-    invariant @owes_root == (is_opening and cues.only_rests((old strokes)[..at]))
+    invariant owes_root == (is_change and cues.only_rests((old strokes)[..at]))
     invariant every each, written in old strokes {
       strokes[each].length == written.length
         and strokes[each].role
           == if each < at {
-            cues.role_in(old strokes, each, is_opening, is_ending)
+            cues.role_in(old strokes, each, is_change, is_ending)
           } else {
             written.role
           }
     }
 
     if stroke.role is :rest { continue }
-    if @owes_root or is_ending { stroke.role = :root }
-    @owes_root = false
+    if owes_root or is_ending { stroke.role = :root }
+    owes_root = false
   }
 
+  strokes
+}
+
+fn play_span(span: Span, strokes: [Stroke], known: [Pitch]) -> List<Event> {
+  claim if styles.total(strokes) == span.length { parts.total(result) == span.length }
+  claim every event in result { parts.is_playable(event.sound, span.chord, known) }
+  claim parts.has_no_run(result)
+  claim if span.chord is some(chord) {
+    parts.plays(result, strokes, chord, known)
+  } else {
+    result.size == 1
+  }
+
+  chord = span.chord else return [Event { sound: :rest, length: span.length }]
   parts.play(strokes, chord, known)
 }

@@ -37,7 +37,15 @@ test "a new style starts at its first bar" {
 test "a chord's first note is its root" {
   expect played("polka", "G C | C | C") == "G:e -:e C:e -:e | C:e -:e G:e -:e | C:e -:e C:e -:e"
   expect played("son", "G | G | G") == "-:q G:q G:q | -:q D:q G:q | -:q G:q G:q"
-  expect played("vals", "G G D7 | D7 | D7 | G") == "G:q -:q -:q | D:q -:h | A:q -:h | G:q -:h"
+  expect played("vals", "G G D7 | D7 | D7 | G") == "G:q -:q D:q | D:q -:h | A:q -:h | G:q -:h"
+}
+
+test "a change that has only rests gets a beat of its root, or as much as there's room for" {
+  expect played("vals", "G C C") == "G:q C:q -:q"
+  expect played("vals", "G G //G") == "G:q -:q G:q"
+  expect played("vals", "G N.C. G") == "G:q -:q G:q"
+  expect played("vals", "G G C D D D") == "G:q C:e D:q -:e"
+  expect played("son", "G G7 G7 | C") == "G:e -:e D:q G:q | -:q C:q C:q"
 }
 
 test "a song ends on the root" {
@@ -89,7 +97,7 @@ test "there's no run where it doesn't fit" {
   expect played("walking vals", "G | N.C. | C") == "G:q -:h | -:h. | C:q -:h"
   expect played("walking vals", "G | G7") == "G:q -:h | G:q -:h"
   expect played("walking vals", "G | Em", student: "Ana") == "G:q -:h | ??:q -:h"
-  expect played("walking vals", "G G C") == "G:q -:q -:q"
+  expect played("walking vals", "G G C") == "G:q -:q C:q"
   expect played("walking bolero", "G C C C") == "G:q C:q C:q C:q"
   expect played("walking son", "G | C") == "-:q G:q G:q | -:q C:q C:q"
 }

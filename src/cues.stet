@@ -4,6 +4,7 @@ import ./bars { Bar, Span }
 import ./chords { Chord }
 import ./notes { Pitch }
 import ./parts { Event }
+import ./rhythm { Meter }
 import ./styles { Role, Stroke }
 
 pub spec fn root_before(song: [Bar], bar: Int, at: Int) -> Pitch? {
@@ -34,37 +35,43 @@ pub spec fn bars_since_start(song: [Bar], bar: Int) -> Int {
   if starts_over { 0 } else { bars_since_start(song, bar - 1) + 1 }
 }
 
+// The bar of the pattern whose turn it is.
+spec fn pattern_at(song: [Bar], bar: Int) -> [Stroke] {
+  require 0 <= bar < song.size
+
+  pattern = song[bar].style.pattern
+  pattern[bars_since_start(song, bar) % pattern.size]
+}
+
 // The part of the pattern that falls under the span.
 pub spec fn strokes_under(song: [Bar], bar: Int, at: Int) -> [Stroke] {
   require 0 <= bar < song.size, 0 <= at < song[bar].spans.size
 
-  pattern = song[bar].style.pattern
   start = song[bar].spans[..at].sum(span => span.length)
-  end = start + song[bar].spans[at].length
-  styles.stretch(pattern[bars_since_start(song, bar) % pattern.size], start, end)
+  styles.stretch(pattern_at(song, bar), start, start + song[bar].spans[at].length)
 }
 
 pub spec fn only_rests(strokes: [Stroke]) -> Bool {
   every stroke in strokes { stroke.role is :rest }
 }
 
-// Up to this place, the pattern has had no note since the last new root or break.
-pub spec fn is_unheard(song: [Bar], bar: Int, at: Int) -> Bool {
-  require 0 <= bar <= song.size, at == 0 or (bar < song.size and 0 < at <= song[bar].spans.size)
-  decreases (bar, at)
+// A change that has only rests opens with its root, for a beat or as long as there's room.
+pub spec fn stretch_to_play(
+  pattern: [Stroke],
+  from: Int,
+  to: Int,
+  meter: Meter,
+  is_change: Bool,
+) -> [Stroke] {
+  require from < to
 
-  if at == 0 {
-    return bar > 0 and is_unheard(song, bar - 1, song[bar - 1].spans.size)
+  written = styles.stretch(pattern, from, to)
+  length = min(16 / meter.unit, to - from)
+  if is_change and only_rests(written) {
+    [Stroke { role: :root, length }] + styles.stretch(pattern, from + length, to)
+  } else {
+    written
   }
-
-  (is_fresh(song, bar, at - 1) or is_unheard(song, bar, at - 1))
-    and only_rests(strokes_under(song, bar, at - 1))
-}
-
-pub spec fn owes_root(song: [Bar], bar: Int, at: Int) -> Bool {
-  require 0 <= bar < song.size, 0 <= at < song[bar].spans.size
-
-  is_fresh(song, bar, at) or is_unheard(song, bar, at)
 }
 
 pub spec fn has_no_chord(spans: [Span]) -> Bool {
@@ -111,5 +118,9 @@ pub spec fn is_on_cue(events: [Event], song: [Bar], bar: Int, at: Int, known: [P
   spans = song[bar].spans
   chord = spans[at].chord else return events.size == 1 and events[0].sound is :rest
   is_ending = has_no_chord(spans[at + 1..]) and has_no_chord_after(song, bar)
-  follows(events, strokes_under(song, bar, at), chord, known, owes_root(song, bar, at), is_ending)
+  is_change = is_fresh(song, bar, at)
+  start = spans[..at].sum(span => span.length)
+  end = start + spans[at].length
+  strokes = stretch_to_play(pattern_at(song, bar), start, end, song[bar].style.meter, is_change)
+  follows(events, strokes, chord, known, is_change, is_ending)
 }

@@ -283,3 +283,90 @@ test "a first key may come before a title, after N.C. or after the last bar" wit
     }
   })
 }
+
+fn play_styles(styles: Str, usual: Str, text: Str, knows: Str = "G A B C D E F#") -> CommandResult {
+  scenarios.write_file("class.txt", "{styles}\n\nstudent: Beto\nknows: {knows}\n")
+  run_command("--class class.txt --student Beto --style {usual}", input: text)
+}
+
+test "a new root on the pattern's rests is played, or marked and reported" with scenarios {
+  waltz = """
+    style: vals
+    meter: 3/4
+    pattern: root:q rest:h | fifth:q rest:h
+    run: root:q step:q step:q
+    """
+
+  text = "key: G\n| C . D7 | G . G7 | C . F | A7 | A7 . D |]\n"
+  with_tool(() => {
+    expect play_styles(waltz, "vals", text) == CommandResult {
+      stdout: """
+        key: G
+        | C   .   D7  | G   .   G7  | C   .   F    | A7      | A7  .   D   |]
+        | C:q -:q D:q | G:q -:q -:q | C:q -:q ??:q | A:q -:h | E:q -:q D:q |]
+
+        """,
+      stderr: "bassline: stdin:2: Beto doesn't know F\n",
+    }
+  })
+}
+
+test "an added root lasts a beat of its meter, and runs treat it as the pattern's" with scenarios {
+  three_styles = """
+    style: lenta
+    meter: 4/4
+    pattern: root:q rest:q fifth:q rest:q
+    run: step:q
+
+    style: son
+    meter: 3/4
+    pattern: rest:q root:q fifth:q
+    run: step:q
+
+    style: seis
+    meter: 6/8
+    pattern: root:q. rest:q.
+    run: step:e
+    """
+
+  text = """
+    title: Uno
+    key: G
+    | G . . C | G |]
+
+    title: Dos
+    style: son
+    key: G
+    | G | C D7 . | G |]
+
+    title: Tres
+    style: seis
+    key: G
+    | G D7 | G // . |]
+
+    """
+
+  with_tool(() => {
+    expect play_styles(three_styles, "lenta", text) == CommandResult {
+      stdout: """
+        title: Uno
+        key: G
+        | G   .   .    C   | G               |]
+        | G:q -:q >B:q C:q | G:q -:q G:q -:q |]
+
+        title: Dos
+        style: son
+        key: G
+        | G            | C   D7  .   | G           |]
+        | -:q G:q >B:q | C:q D:q A:q | -:q G:q G:q |]
+
+        title: Tres
+        style: seis
+        key: G
+        | G        D7            | G    // .       |]
+        | G:q >E:e D:e -:e >F#:e | G:q. // G:e -:q |]
+
+        """,
+    }
+  })
+}

@@ -63,6 +63,12 @@ fn pattern_hits(song: [Measure], stretches: [Stretch]) -> List<List<Hit>> {
     pattern = song[stretch.bar].feel.pattern
     turn = (stretch.bar - pattern_start(song, stretches, stretch.bar)) % pattern.size
     var hits = hits_between(pattern[turn], stretch.start, stretch.end)
+    if is_fresh(stretches, at) and hits.all(hit => hit.job is :rest) {
+      beat = min(16 / song[stretch.bar].feel.unit, stretch.end - stretch.start)
+      hits = hits_between(hits, beat, stretch.end - stretch.start)
+      hits.insert(0, Hit { job: :root, sixteenths: beat })
+    }
+
     if is_fresh(stretches, at) { has_sounded = false }
     for edit hit in hits {
       if hit.job is :fifth and (not has_sounded or at == last_chord) { hit.job = :root }

@@ -50,6 +50,12 @@ pub fn Meter.bar_length(self) -> Length {
   Int(@beats) * (16 / @unit)
 }
 
+pub fn Meter.beat_length(self) -> Length {
+  claim result * @unit == 16
+
+  16 / @unit
+}
+
 pub fn Meter.name(self) -> Text { "{@beats}/{@unit}" }
 
 // Reads a meter such as 3/4.

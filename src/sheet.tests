@@ -157,6 +157,42 @@ test "the printed line keeps every rule" (unknown: List<Pitch>) {
   }
 }
 
+// Returns the words of each chord's part of each bar, with the bar's index.
+fn parts_of(bars: [Text], song: [Measure]) -> List<(Int, List<Placed>)> {
+  var found = List<(Int, List<Placed>)>()
+  for bar in 0..song.size {
+    placed = place_words(bars[bar..bar + 1], song[bar..bar + 1])
+    for at, here in placed {
+      if at == 0 or here.is_after_break or here.chord != placed[at - 1].chord {
+        found.push((bar, []))
+      }
+
+      found[found.size - 1].1.push(here)
+    }
+  }
+
+  found
+}
+
+fn Word.is_root_or_mark(self, chord: Harmony) -> Bool {
+  @name == "??" or (@pitch() == chord.root.pitch and not @is_step)
+}
+
+test "every change is heard before the next chord or bar line" (unknown: List<Pitch>) {
+  handout = draw_handout(unknown)
+  for song, bars in handout.songs() {
+    var root: Int? = none
+    for (_, part) in parts_of(bars, handout.chart.songs[song]) {
+      before = replace(edit root, part[0].chord?.root.pitch)
+      chord = part[0].chord else continue
+      if part[0].is_after_break or root != before {
+        first = part.first_where(here => here.word.name != "-")
+        expect first?.word.is_root_or_mark(chord) == true
+      }
+    }
+  }
+}
+
 fn in_sixteenths(bar: Str) -> Text {
   bar.words().map(text => "{text.cut(':').0}:{read_word(text).sixteenths}").join(" ")
 }
