@@ -76,7 +76,7 @@ fn split_entries(text: Str) -> List<Entry> {
 }
 
 fn parse_style(entry: Entry) -> Style {
-  entry.allow_only(["meter", "pattern", "run"])
+  entry.allow_only(["meter", "pattern", "run", "stop", "ending"])
   written = entry.single("meter")
   meter = rhythm.parse_meter(written.value)
     else fail written.mistake("\"{written.value}\" isn't a meter such as 3/4 or 6/8")
@@ -87,8 +87,12 @@ fn parse_style(entry: Entry) -> Style {
   }
 
   for field in entry.fields {
-    if field.name == "run" {
-      style.add_run(field.value) catch e { fail field.mistake(e.reason) }
+    {
+      if field.name == "run" { style.add_run(field.value) }
+      if field.name == "stop" { style.add_stop(field.value) }
+      if field.name == "ending" { style.add_ending(field.value) }
+    } catch e {
+      fail field.mistake(e.reason)
     }
   }
 

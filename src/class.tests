@@ -41,6 +41,8 @@ test "any class file is read as it's meant" (unknown: List<Pitch>) {
     style = class.style(feel.name) else panic("every style is read")
     expect style.meter.bar_length() == feel.sixteenths()
     expect style.pattern.map(bar => hits_of(bar)) == feel.pattern
+    expect style.stops.map(figure => hits_of(figure)) == feel.stops
+    expect style.endings.map(figure => hits_of(figure)) == feel.endings
     expect feel.runs == style.runs.map(
       run => hits_of(run.lead) + run.steps.map(sixteenths => Hit { job: :step, sixteenths })
     )

@@ -42,11 +42,19 @@ pub fn draw_tone() -> Tone {
 
 pub type Job = root | fifth | rest | step
 
-// One word of a pattern or a run.
+// One word of a pattern, a run or a figure.
 pub data Hit { job: Job, sixteenths: Int }
 
 // A style. Its runs end in steps.
-pub data Feel { name: Text, beats: Int, unit: Int, pattern: List<List<Hit>>, runs: List<List<Hit>> }
+pub data Feel {
+  name: Text,
+  beats: Int,
+  unit: Int,
+  pattern: List<List<Hit>>,
+  runs: List<List<Hit>>,
+  stops: List<List<Hit>>,
+  endings: List<List<Hit>>,
+}
 
 pub fn Feel.sixteenths(self) -> Int { 16 * @beats / @unit }
 
@@ -87,14 +95,27 @@ fn draw_run() -> List<Hit> {
   jobs.map(job => Hit { job, sixteenths: sim.one_of([2, 2, 4, 4, 1]) })
 }
 
+fn draw_figure() -> List<Hit> {
+  var jobs: List<Job> = if one_in(4) { [:rest, :root] } else { [:root] }
+  if one_in(2) { jobs.append([sim.one_of([Job.fifth, :fifth, :rest]), :root]) }
+  if one_in(4) { jobs.push(:rest) }
+  jobs.map(job => Hit { job, sixteenths: sim.one_of([4, 4, 2, 2, 1, 6]) })
+}
+
+fn draw_choices(bar_length: Int, draw: fn() -> List<Hit>) -> List<List<Hit>> {
+  List
+    .filled_by(Sim.below(4), _ => draw())
+    .filter(hits => hits.sum(hit => hit.sixteenths) <= bar_length)
+}
+
 fn draw_feel(name: Str) -> Feel {
   (beats, unit) = sim.one_of([(3, 4), (2, 4), (4, 4), (6, 8), (2, 2), (12, 8), (5, 16)])
   sixteenths = 16 * beats / unit
   pattern = List.filled_by(1 + Sim.below(3), _ => draw_pattern_bar(sixteenths))
-  runs = List
-    .filled_by(Sim.below(4), _ => draw_run())
-    .filter(run => run.sum(hit => hit.sixteenths) <= sixteenths)
-  Feel { name, beats, unit, pattern, runs }
+  runs = draw_choices(sixteenths, () => draw_run())
+  stops = draw_choices(sixteenths, () => draw_figure())
+  endings = draw_choices(sixteenths, () => draw_figure())
+  Feel { name, beats, unit, pattern, runs, stops, endings }
 }
 
 // The class has one student, Eva.
@@ -107,6 +128,8 @@ pub fn draw_class(unknown: [Pitch]) -> DrawnClass {
     text.add("style: {feel.name}\nmeter: {feel.beats}/{feel.unit}\n")
     text.add("pattern: {feel.pattern.map(bar => hits_text(bar)).join(" | ")}\n")
     for run in feel.runs { text.add("run: {hits_text(run)}\n") }
+    for stop in feel.stops { text.add("stop: {hits_text(stop)}\n") }
+    for ending in feel.endings { text.add("ending: {hits_text(ending)}\n") }
   }
 
   var known = List<Int>()

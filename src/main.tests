@@ -370,3 +370,18 @@ test "an added root lasts a beat of its meter, and runs treat it as the pattern'
     }
   })
 }
+
+test "a wrong figure is a mistake in the class file, at its line" with scenarios {
+  (figures, mistake) = each(
+    (
+      "stop: rest:q root:q\nending: root:q fifth:q rest:q",
+      "5: the ending's first and last notes have to be the root",
+    ),
+    ("stop: root:h root:h", "4: the stop lasts 16 sixteenths, but a bar of 3/4 has 12"),
+  )
+  waltz = "style: vals\nmeter: 3/4\npattern: root:q rest:h\n{figures}"
+  with_tool(() => {
+    expect play_styles(waltz, "vals", "| G |\n")
+      == CommandResult { exit_code: 2, stderr: "bassline: class.txt:{mistake}\n" }
+  })
+}

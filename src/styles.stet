@@ -22,15 +22,30 @@ pub spec fn is_well_formed(run: Run) -> Bool {
   run.steps.size > 0 and (run.lead.size == 0 or run.lead[0].role is :root)
 }
 
+// A stop or an ending, which is played in place of the pattern under one chord.
+pub type Figure = List<Stroke>
+
+// The figure has a note, and its first and last notes are the root.
+pub spec fn is_framed_by_roots(figure: [Stroke]) -> Bool {
+  figure.first_where(stroke => stroke.role is not :rest)?.role == :root
+    and figure.last_where(stroke => stroke.role is not :rest)?.role == :root
+}
+
 pub type Style {
   pub readonly name: Text,
   pub readonly meter: Meter,
   pub readonly pattern: List<List<Stroke>>,  // Bars that are played in turn.
-  pub readonly runs: List<Run> = [],         // In the teacher's order of preference.
+
+  // Each of these is in the teacher's order of preference.
+  pub readonly runs: List<Run> = [],
+  pub readonly stops: List<Figure> = [],
+  pub readonly endings: List<Figure> = [],
 }
   claim @pattern.size > 0
   claim every bar in @pattern { total(bar) == @meter.bar_length() }
   claim every run in @runs { is_well_formed(run) }
+  claim every figure in @stops { is_framed_by_roots(figure) }
+  claim every figure in @endings { is_framed_by_roots(figure) }
 
 // A style that can't be played, and why, in words for the teacher.
 pub data Invalid { reason: Text }
@@ -82,6 +97,31 @@ pub fn Style.add_run(edit self, text: Str) {
   }
 
   @runs.push(run)
+}
+
+pub fn Style.add_stop(edit self, text: Str) { @stops.push(parse_figure("the stop", text, @meter)) }
+
+pub fn Style.add_ending(edit self, text: Str) {
+  @endings.push(parse_figure("the ending", text, @meter))
+}
+
+// Reads a figure such as "root:q fifth:q root:q".
+fn parse_figure(what: Str, text: Str, meter: Meter) -> Figure {
+  claim if succeeds { is_framed_by_roots(result) }
+
+  figure = text.words().map(word => parse_stroke(word))
+  first = figure.first_where(stroke => stroke.role is not :rest)
+    else fail Invalid { reason: "{what} needs a note, such as root:q" }
+
+  last = figure.last_where(stroke => stroke.role is not :rest)
+  if first.role != :root or last?.role != :root {
+    fail Invalid { reason: "{what}'s first and last notes have to be the root" }
+  }
+
+  length = figure.sum(stroke => stroke.length)
+  if length > meter.bar_length() { fail Invalid { reason: wrong_length(what, length, meter) } }
+
+  figure
 }
 
 fn wrong_length(what: Str, length: Int, meter: Meter) -> Text {

@@ -39,3 +39,18 @@ expect run_refusal(each("", "root:q")) == "a run needs a step, such as step:q"
 expect run_refusal("step:q rest:q") == "nothing may come between a run's steps and the next chord"
 expect run_refusal("fifth:q step:q") == "a run has to start with a root or a step"
 expect run_refusal("step:h step:h") == "the run lasts 16 sixteenths, but a bar of 3/4 has 12"
+
+fn figure_refusal(text: Str) -> Text {
+  _ = parse_figure("the stop", text, waltz) catch e { return e.reason }
+  "accepted"
+}
+
+expect figure_refusal(each("root:s", "root:h.", "rest:e root:e fifth:e root:e rest:q"))
+  == "accepted"
+
+expect figure_refusal(each("", "rest:q rest:q")) == "the stop needs a note, such as root:q"
+expect figure_refusal("root:q step:q root:q") == "\"step\" isn't root, fifth or rest"
+expect figure_refusal("root:h. rest:s") == "the stop lasts 13 sixteenths, but a bar of 3/4 has 12"
+
+expect figure_refusal(each("fifth:q", "rest:q fifth:q root:q", "root:q fifth:q rest:q"))
+  == "the stop's first and last notes have to be the root"
