@@ -237,7 +237,7 @@ fn Reader.read_bars(edit self, written: [Token], style: Frozen<Style>) -> List<F
   // Every //, ||, |] and :| is a break just where it's written, and so is one left from before.
   claim if succeeds {
     every at, token in written {
-      if token.kind is :break_sign | :stop_line {
+      if token.kind is :break_sign | :break_line {
         has_break_at(result, place_after(written[..at + 1]), @song.has_break)
       }
     }
@@ -255,12 +255,12 @@ fn Reader.read_bars(edit self, written: [Token], style: Frozen<Style>) -> List<F
     invariant at < written.size or bar.size == 0
     invariant if old @song.has_break { breaks_before(found, 0, @song.has_break) }
     invariant every done in 0..at {
-      if written[done].kind is :break_sign | :stop_line {
+      if written[done].kind is :break_sign | :break_line {
         is_kept(place_after(written[..done + 1]), found, bar, @song.has_break)
       }
     }
 
-    is_bar_line = token.kind is :bar_line | :stop_line
+    is_bar_line = token.kind is :bar_line | :break_line
     if token.kind is :label and holds_break(token.text) { @song.has_break = true }
     if token.kind is :symbol | :break_sign { bar.push(token) }
     if not is_bar_line and at < written.size - 1 { continue }
@@ -275,7 +275,7 @@ fn Reader.read_bars(edit self, written: [Token], style: Frozen<Style>) -> List<F
       @song.has_break = true
     }
 
-    if token.kind is :stop_line { @song.has_break = true }
+    if token.kind is :break_line { @song.has_break = true }
     bar.clear()
     is_open = true
   }

@@ -4,7 +4,7 @@ import unicode
 pub type Kind =
   | label       // "Intro:" or "[Intro]" at the start of the line.
   | bar_line    // | or |:
-  | stop_line   // A bar line that's also a break: || or |] or :|
+  | break_line  // A bar line that's also a break: || or |] or :|
   | break_sign  // //
   | symbol      // A chord, or anything else that takes time.
 
@@ -91,6 +91,6 @@ fn kind_of(word: Str) -> Kind {
   match word {
     "|" | "|:" => :bar_line
     "//" => :break_sign
-    else => if word.has('|') { :stop_line } else { :symbol }
+    else => if word.has('|') { :break_line } else { :symbol }
   }
 }

@@ -5,11 +5,11 @@ fn described(line: Str) -> List<Text> {
 expect described("|G  D7// // |")
   == ["0 bar_line |", "1 symbol G", "4 symbol D7//", "9 break_sign //", "12 bar_line |"]
 
-expect described("|: G:|") == ["0 bar_line |:", "3 symbol G", "4 stop_line :|"]
+expect described("|: G:|") == ["0 bar_line |:", "3 symbol G", "4 break_line :|"]
 expect described("Canción 2: G |") == ["0 label Canción 2:", "11 symbol G", "13 bar_line |"]
 expect described("[Intro] | G") == ["0 label [Intro]", "8 bar_line |", "10 symbol G"]
 expect described("G♭\t|\u{a0}C") == ["0 symbol G♭", "8 bar_line |", "10 symbol C"]
-expect split(each("||", "|]", ":||", "||:", ":|:")).map(token => token.kind) == [:stop_line]
+expect split(each("||", "|]", ":||", "||:", ":|:")).map(token => token.kind) == [:break_line]
 
 test "any line splits into tokens that stand in order" (line: Text) {
   expect split(line).map(token => token.column).is_sorted()

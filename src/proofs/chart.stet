@@ -13,7 +13,7 @@ spec fn place_after(written: [Token]) -> Place {
   before = place_after(written[..written.size - 1])
   match last.kind {
     :symbol => Place { bars: before.bars, symbols: before.symbols + 1 }
-    :bar_line | :stop_line if before.symbols > 0 => Place { bars: before.bars + 1, symbols: 0 }
+    :bar_line | :break_line if before.symbols > 0 => Place { bars: before.bars + 1, symbols: 0 }
     else => before
   }
 }
