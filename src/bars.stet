@@ -4,11 +4,18 @@ import ./rhythm { Length }
 import ./scales { Key }
 import ./styles { Style }
 
+// No run crosses a break of either kind.
+pub type Break =
+  | bar_line  // ||, |] or :|, which the band plays up to.
+  | stop      // A //, or N.C. in a label, with or without such a bar line.
+
 // What one symbol in a bar stands for. There's no chord under N.C.
-pub data Slot { chord: Chord?, is_after_break: Bool = false }
+pub data Slot { chord: Chord?, break_before: Break? = none }
 
 // The time that one chord takes within one bar.
-pub data Span { chord: Chord?, is_after_break: Bool, length: Length }
+pub data Span { chord: Chord?, break_before: Break?, length: Length }
+
+pub fn Span.is_after_break(self) -> Bool { @break_before is not none }
 
 pub type Bar {
   pub readonly style: Frozen<Style>,
@@ -30,22 +37,19 @@ spec fn is_chord_at(spans: [Span], time: Int, chord: Chord?) -> Bool {
 
 spec fn length_of(spans: [Span]) -> Int { spans.sum(span => span.length) }
 
-// A span that comes after a break starts at just this time.
-pub spec fn breaks_at(spans: [Span], time: Int) -> Bool {
-  last = spans.last() else return false
+// The break before a span that starts at just this time.
+pub spec fn break_at(spans: [Span], time: Int) -> Break? {
+  last = spans.last() else return none
   before = spans[..spans.size - 1]
-  if time < length_of(before) {
-    breaks_at(before, time)
-  } else {
-    last.is_after_break and time == length_of(before)
-  }
+  if time < length_of(before) { return break_at(before, time) }
+  if time == length_of(before) { last.break_before } else { none }
 }
 
 spec fn is_slot_at(spans: [Span], time: Int, slots: [Slot], share: Int) -> Bool {
   share > 0
     and slots.get(time / share) is some(slot)
     and is_chord_at(spans, time, slot.chord)
-    and breaks_at(spans, time) == (slot.is_after_break and time % share == 0)
+    and break_at(spans, time) == if time % share == 0 { slot.break_before } else { none }
 }
 
 // Gives each slot an equal share of the bar. Returns none unless a share is a whole number of
@@ -55,7 +59,7 @@ pub fn divide(style: Frozen<Style>, slots: [Slot], key: Key? = none) -> Bar? {
 
   claim if result is some(bar) {
     every index, slot in slots {
-      breaks_at(bar.spans, index * (style.meter.bar_length() / slots.size)) == slot.is_after_break
+      break_at(bar.spans, index * (style.meter.bar_length() / slots.size)) == slot.break_before
     }
   }
 
@@ -79,15 +83,15 @@ pub fn divide(style: Frozen<Style>, slots: [Slot], key: Key? = none) -> Bar? {
 
     spec before = spans
 
-    if edit spans.last() is some(last) and last.chord == slot.chord and not slot.is_after_break {
+    if edit spans.last() is some(last) and last.chord == slot.chord and slot.break_before is none {
       last.length += share
     } else {
-      spans.push(Span { chord: slot.chord, is_after_break: slot.is_after_break, length: share })
+      spans.push(Span { chord: slot.chord, break_before: slot.break_before, length: share })
     }
 
     // Lengthening the last span, or adding one, changes nothing earlier in the bar.
     prove every time in 0..index * share {
-      breaks_at(spans, time) == breaks_at(before, time)
+      break_at(spans, time) == break_at(before, time)
         and is_chord_at(spans, time, slots[time / share].chord)
           == is_chord_at(before, time, slots[time / share].chord)
     }

@@ -15,6 +15,6 @@ expect lengths("polka", "G G G G G D7") is none
 
 test "a break splits a chord that goes on" {
   chord = chords.parse("G")
-  bar = divide(sample_style("polka"), [Slot { chord }, Slot { chord, is_after_break: true }])
-  expect bar?.spans.map(span => span.is_after_break) == [false, true]
+  bar = divide(sample_style("polka"), [Slot { chord }, Slot { chord, break_before: :stop }])
+  expect bar?.spans.map(span => span.break_before) == [none, :stop]
 }

@@ -272,7 +272,7 @@ fn Player.play_bar(
 
 // G to G7 isn't a change for the bass, but the same chord after a break is.
 fn Player.is_change(self, span: Span) -> Bool {
-  span.is_after_break or span.chord?.root.pitch != @root
+  span.is_after_break() or span.chord?.root.pitch != @root
 }
 
 // Returns a stretch of the pattern. A change that would have only rests gets a beat of its root.

@@ -7,7 +7,7 @@ fn song_of(style: Str, text: Str) -> List<Bar> {
   text.split('|').map(bar => {
     slots = bar.words().map(word => Slot {
       chord: chords.parse(word.trim_prefix("//")),
-      is_after_break: word.starts_with("//"),
+      break_before: if word.starts_with("//") { :stop } else { none },
     })
 
     bars.divide(sample_style(style), slots) else panic("the test's bars divide evenly")

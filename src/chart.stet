@@ -2,7 +2,7 @@
 part proofs/chart
 
 import unicode
-import ./bars { Bar, Slot }
+import ./bars { Bar, Break, Slot }
 import ./chords { Chord }
 import ./class { Class }
 import ./lines { Mistake }
@@ -95,8 +95,8 @@ type Progress {
   key: Key? = none,
   first_key_line: Int? = none,
   last_bar: List<Sign> = [],
-  held: Slot? = none,       // What a dot would hold.
-  has_break: Bool = false,  // A break has been written since the last slot.
+  held: Slot? = none,      // What a dot would hold.
+  waiting: Break? = none,  // What's been written since the last slot.
 }
 
 type Reader {
@@ -112,7 +112,7 @@ fn Reader.mistake(self, reason: Str) -> Mistake { Mistake { line: @line, reason 
 
 fn Reader.read_line(edit self, line: Str, class: Class) {
   // A break waits for the next bar, whatever words and headings come first.
-  claim if old @song.has_break and not line.has('|') { @song.has_break }
+  claim if not line.has('|') { includes(@song.waiting, old @song.waiting) }
 
   if heading_of(line) is some((heading, value)) {
     @read_heading(heading, value, class)
@@ -129,7 +129,7 @@ fn Reader.read_line(edit self, line: Str, class: Class) {
 
     if (not words.is_empty() and words.all(word => word == "//"))
         or (tokens.certain_label(line) is some(label) and holds_break(label)) {
-      @song.has_break = true
+      @song.waiting = :stop
     } else if not unicode.trim(line).starts_with("[")
         and edit @chart.blocks.last() is some(:system(system)) {
       return system.lyrics.push(tokens.expand_tabs(line))
@@ -235,15 +235,18 @@ type Found { bar: Bar, symbol_count: Size }
 
 fn Reader.read_bars(edit self, written: [Token], style: Frozen<Style>) -> List<Found> {
   // Every //, ||, |] and :| is a break just where it's written, and so is one left from before.
+  // A stop stays a stop, whatever bar lines are beside it.
   claim if succeeds {
     every at, token in written {
       if token.kind is :break_sign | :break_line {
-        has_break_at(result, place_after(written[..at + 1]), @song.has_break)
+        includes(break_in(result, place_after(written[..at + 1]), @song.waiting), break_of(token))
       }
     }
   }
 
-  claim if succeeds and old @song.has_break { breaks_before(result, 0, @song.has_break) }
+  claim if succeeds {
+    includes(break_before(result, 0, @song.waiting), old @song.waiting)
+  }
 
   var found = List<Found>(), bar = List<Token>(), is_open = false
   for at, token in written {
@@ -253,15 +256,21 @@ fn Reader.read_bars(edit self, written: [Token], style: Frozen<Style>) -> List<F
     }
 
     invariant at < written.size or bar.size == 0
-    invariant if old @song.has_break { breaks_before(found, 0, @song.has_break) }
+    invariant includes(break_before(found, 0, @song.waiting), old @song.waiting)
     invariant every done in 0..at {
       if written[done].kind is :break_sign | :break_line {
-        is_kept(place_after(written[..done + 1]), found, bar, @song.has_break)
+        is_kept(
+          break_of(written[done]),
+          place_after(written[..done + 1]),
+          found,
+          bar,
+          @song.waiting,
+        )
       }
     }
 
     is_bar_line = token.kind is :bar_line | :break_line
-    if token.kind is :label and holds_break(token.text) { @song.has_break = true }
+    if token.kind is :label and holds_break(token.text) { @song.waiting = :stop }
     if token.kind is :symbol | :break_sign { bar.push(token) }
     if not is_bar_line and at < written.size - 1 { continue }
 
@@ -272,10 +281,10 @@ fn Reader.read_bars(edit self, written: [Token], style: Frozen<Style>) -> List<F
     } else if is_open and is_bar_line {
       fail @mistake("a bar is empty: write % to repeat the one before, or N.C. for silence")
     } else if not bar.is_empty() {
-      @song.has_break = true
+      @song.waiting = :stop
     }
 
-    if token.kind is :break_line { @song.has_break = true }
+    if token.kind is :break_line and @song.waiting is none { @song.waiting = :bar_line }
     bar.clear()
     is_open = true
   }
@@ -290,7 +299,7 @@ fn holds_break(label: Str) -> Bool {
 }
 
 fn Reader.spell_out(edit self, written: [Token]) -> List<Sign> {
-  claim @song.has_break == old @song.has_break
+  claim @song.waiting == old @song.waiting
   claim if succeeds {
     if symbols_in(written) == 1 {
       (not has_sign_after(written, 0) or result.first() == :stop)
@@ -313,7 +322,7 @@ fn Reader.spell_out(edit self, written: [Token]) -> List<Sign> {
 
   var signs = List<Sign>()
   for at, token in written {
-    invariant signs.size == at and @song.has_break == old @song.has_break
+    invariant signs.size == at and @song.waiting == old @song.waiting
     invariant every done in 0..at {
       (signs[done] is :stop) == (written[done].kind is not :symbol)
     }
@@ -333,11 +342,15 @@ fn Reader.spell_out(edit self, written: [Token]) -> List<Sign> {
 
 fn Reader.read_bar(edit self, written: [Token], style: Frozen<Style>) -> Bar {
   spec count = symbols_in(written)
-  claim if succeeds and old @song.has_break { bars.breaks_at(result.spans, 0) }
+  claim if succeeds { includes(bars.break_at(result.spans, 0), old @song.waiting) }
   claim if succeeds and count > 0 {
     every symbols: Int {
       if has_sign_after(written, symbols) {
-        if symbols == count { @song.has_break } else { breaks_after(result, symbols, count) }
+        if symbols == count {
+          @song.waiting == :stop
+        } else {
+          break_after(result, symbols, count) == :stop
+        }
       }
     }
   }
@@ -346,22 +359,23 @@ fn Reader.read_bar(edit self, written: [Token], style: Frozen<Style>) -> Bar {
   var slots = List<Slot>()
   for at, sign in signs {
     invariant slots.size == signs[..at].count(each => each is not :stop)
-    invariant if old @song.has_break or (at > 0 and signs[0] is :stop) {
-      slots.get(0)?.is_after_break else @song.has_break
+    invariant includes(break_before_slot(slots, 0, @song.waiting), old @song.waiting)
+    invariant if at > 0 and signs[0] is :stop {
+      break_before_slot(slots, 0, @song.waiting) == :stop
     }
 
-    invariant if at > 0 { @song.has_break == (signs[at - 1] is :stop) }
+    invariant if at > 0 and signs[at - 1] is :stop { @song.waiting == :stop }
     invariant if count != 1 { slots.size == symbols_in(written[..at]) }
     invariant if count != 1 {
       every symbols: Int {
         if has_sign_after(written[..at], symbols) {
-          0 <= symbols <= slots.size and (slots.get(symbols)?.is_after_break else @song.has_break)
+          0 <= symbols <= slots.size and break_before_slot(slots, symbols, @song.waiting) == :stop
         }
       }
     }
 
-    if sign is :share(chord) { slots.push(Slot { chord, is_after_break: @song.has_break }) }
-    @song.has_break = sign is :stop
+    if sign is :share(chord) { slots.push(Slot { chord, break_before: @song.waiting }) }
+    @song.waiting = if sign is :stop { :stop } else { none }
   }
 
   bars.divide(style, slots, @song.key) else {

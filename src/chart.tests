@@ -5,7 +5,12 @@ import ./samples { sample_class }
 
 fn read(text: Str) -> Chart { parse(text, sample_class(), sample_class().style("vals")) }
 
-// Gives each span's root and length, with // before one that follows a break.
+table sign_for(kind: Break) -> Str {
+  :bar_line => "||"
+  :stop     => "//"
+}
+
+// Gives each span's root and length, after the sign for any break before it.
 fn music(text: Str) -> List<Text> {
   read(text).songs.map(
     song => song.bars
@@ -13,7 +18,7 @@ fn music(text: Str) -> List<Text> {
         bar => bar.spans
           .map(span => {
             root = span.chord?.root.name(:english) else "NC"
-            "{if span.is_after_break { "//" } else { "" }}{root}{span.length}"
+            "{if span.break_before is some(kind) { sign_for(kind) } else { "" }}{root}{span.length}"
           })
           .join(" ")
       )
@@ -33,7 +38,7 @@ test "% repeats the chord that a dot held in the bar before" {
   expect music("| N.C. | . . G | % |") == ["NC12 | NC8 G4 | NC8 G4"]
 }
 
-test "every way of writing a break" {
+test "every way of writing a stop" {
   text = each(
     "| G // | C |",
     "| G | // C |",
@@ -41,10 +46,9 @@ test "every way of writing a break" {
     "| G |\n// | C |",
     "| G |\n//\n| C |",
     "| G |\nay\n\n[Corte] //\nay\n| C |",
-    "| G || C |",
-    "| G |]\n| C |",
-    "| G |\n||: C |",
-    "|: G :| C |",
+    "| G // || C |",
+    "| G || // C |",
+    "| G :|\n[N.C.]\n||: C |",
     "| G |\n// Coro: | C |",
     "| G |\nCorte //: | C |",
     "| G |\nN.C. Coro: | C |",
@@ -54,6 +58,11 @@ test "every way of writing a break" {
     "| G |\n//Coro: | C |",
   )
   expect music(text) == ["G12 | //C12"]
+}
+
+test "a double, final or repeat bar line is a break, but no stop" {
+  text = each("| G || C |", "| G |]\n| C |", "| G |\n||: C |", "|: G :| C |")
+  expect music(text) == ["G12 | ||C12"]
 }
 
 test "a label is a break just if it has one, wherever it stands and however it's punctuated" {
@@ -80,7 +89,7 @@ test "a label is a break just if it has one, wherever it stands and however it's
 expect music("| G |\n# Corte: //\n# Tonalidad: G\n| C |") == ["G12 | C12"]
 expect music("| G |\n{each("G D7//", "(N.C.)")}\n| C |") == ["G12 | C12"]
 expect music(each("D7 Coro: | G |", "[A] | G |")) == ["G12"]
-expect music("A:| G |") == ["A12 | //G12"]
+expect music("A:| G |") == ["A12 | ||G12"]
 expect music("| G // . . | % // | C |") == ["G4 //G8 | G4 //G8 | //C12"]
 
 test "a style lasts until the next one, and a title starts a new song" {
@@ -182,7 +191,9 @@ test "every chord, break, style and key of any chart is found" (unknown: List<Pi
       for passed in 0..span.length {
         share = measure.at(time + passed)
         expect is_read_as(span.chord, share.chord)
-        expect (text, at, span.is_after_break and passed == 0) == (text, at, share.is_after_break)
+        expect (text, at, span.is_after_break() and passed == 0) == (text, at, share.is_after_break)
+        expect (text, at, span.break_before == :stop and passed == 0)
+          == (text, at, share.is_after_stop)
       }
 
       time += span.length

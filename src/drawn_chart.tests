@@ -18,8 +18,8 @@ pub data Harmony { root: Tone, color: Color, is_solfege: Bool }
 
 pub data Scale { tonic: Tone, is_minor: Bool }
 
-// The part of a bar that one chord, dot or N.C. takes.
-pub data Share { chord: Harmony?, is_after_break: Bool }
+// The part of a bar that one chord, dot or N.C. takes. A stop is any break but a bar line.
+pub data Share { chord: Harmony?, is_after_break: Bool = false, is_after_stop: Bool = false }
 
 pub data Measure { feel: Feel, key: Scale?, shares: List<Share> }
 
@@ -27,7 +27,7 @@ pub data Measure { feel: Feel, key: Scale?, shares: List<Share> }
 pub fn Measure.at(self, time: Int) -> Share {
   length = @feel.sixteenths() / @shares.size
   share = @shares[time / length]
-  Share { chord: share.chord, is_after_break: share.is_after_break and time % length == 0 }
+  if time % length == 0 { share } else { Share { chord: share.chord } }
 }
 
 // A line of bars, and how many lines of lyrics are below it. Lines count from 1.
@@ -127,6 +127,7 @@ type Writer {
   measures: List<Measure> = [],
   last_written: Written = Written {},
   has_break: Bool = false,
+  has_stop: Bool = false,
 }
 
 const remarks: List<Text> = [
@@ -163,6 +164,7 @@ fn Writer.draw_other_line(edit self, feels: [Feel]) -> Text {
     else => {
       // Before a song's first row, there's nothing to break off.
       @has_break = not @measures.is_empty()
+      @has_stop = @has_break
       if one_in(2) { return sim.one_of(break_labels) }
       sim.one_of(["//", "Corte: //", "[Corte] // //", "[N.C.] Pero sigo"])
     }
@@ -174,8 +176,10 @@ fn Writer.draw_sign(edit self, usual: Str, others: [Str], breaks: [Str]) -> Text
   if not one_in(4) { return usual }
   at = Sim.below(others.size + breaks.size)
   if at < others.size { return others[at] }
+  sign = breaks[at - others.size]
   @has_break = true
-  breaks[at - others.size]
+  if sign.contains("//") or sign.contains("N.C.") { @has_stop = true }
+  sign
 }
 
 fn Writer.draw_label(edit self) -> Text {
@@ -214,8 +218,10 @@ fn Writer.draw_bar(edit self) -> Text {
 
   var shares = @last_written.shares
   if @has_break { shares[0].is_after_break = true }
+  if @has_stop { shares[0].is_after_stop = true }
   @measures.push(Measure { feel: @feel, key: @key, shares })
   @has_break = @last_written.ends_in_break
+  @has_stop = @has_break
   if words.has("%") { words.push(@draw_sign("", [""], breaks: ["//"])) }
   words.join(sim.one_of([" ", "   ", "\t", "\u{a0}"]))
 }
@@ -240,7 +246,7 @@ fn Writer.write_out(edit self, count: Int) -> List<Text> {
       words.push("{drawn.root.name(drawn.is_solfege)}{drawn.color.suffix}{bass}")
     }
 
-    shares.push(Share { chord, is_after_break })
+    shares.push(Share { chord, is_after_break, is_after_stop: is_after_break })
   }
 
   @last_written = Written { shares, ends_in_break: one_in(12) }

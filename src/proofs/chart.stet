@@ -18,24 +18,38 @@ spec fn place_after(written: [Token]) -> Place {
   }
 }
 
-// The bar has a break after so many of its symbols.
-spec fn breaks_after(bar: Bar, symbols: Int, symbol_count: Int) -> Bool {
-  symbol_count > 0
-    and bars.breaks_at(bar.spans, symbols * (bar.style.meter.bar_length() / symbol_count))
+// The break that a //, ||, |] or :| is written for.
+spec fn break_of(token: Token) -> Break {
+  if token.kind is :break_sign { :stop } else { :bar_line }
 }
 
-// The next bar starts after a break. If it isn't on this line, the break has to be waiting for it.
-spec fn breaks_before(found: [Found], index: Int, is_waiting: Bool) -> Bool {
-  if found.get(index) is some(next) { bars.breaks_at(next.bar.spans, 0) } else { is_waiting }
+// What's written isn't lost. A stop is all that a bar line's break is, and more.
+spec fn includes(found: Break?, written: Break?) -> Bool {
+  written is none or found == written or found == :stop
 }
 
-spec fn has_break_at(found: [Found], place: Place, is_waiting: Bool) -> Bool {
-  if place.symbols == 0 { return breaks_before(found, place.bars, is_waiting) }
-  here = found.get(place.bars) else return false
+// The bar's break after so many of its symbols.
+spec fn break_after(bar: Bar, symbols: Int, symbol_count: Int) -> Break? {
+  if symbol_count <= 0 { return none }
+  bars.break_at(bar.spans, symbols * (bar.style.meter.bar_length() / symbol_count))
+}
+
+// The break before a bar. If that bar isn't on this line, it's the one that's waiting for it.
+spec fn break_before(found: [Found], index: Int, waiting: Break?) -> Break? {
+  if found.get(index) is some(next) { bars.break_at(next.bar.spans, 0) } else { waiting }
+}
+
+spec fn break_before_slot(slots: [Slot], index: Int, waiting: Break?) -> Break? {
+  if slots.get(index) is some(next) { next.break_before } else { waiting }
+}
+
+spec fn break_in(found: [Found], place: Place, waiting: Break?) -> Break? {
+  if place.symbols == 0 { return break_before(found, place.bars, waiting) }
+  here = found.get(place.bars) else return none
   if place.symbols == here.symbol_count {
-    breaks_before(found, place.bars + 1, is_waiting)
+    break_before(found, place.bars + 1, waiting)
   } else {
-    breaks_after(here.bar, place.symbols, here.symbol_count)
+    break_after(here.bar, place.symbols, here.symbol_count)
   }
 }
 
@@ -47,9 +61,15 @@ spec fn has_sign_after(written: [Token], symbols: Int) -> Bool {
 }
 
 // The break is in a bar that's been read, or waiting, or in the bar that's still open.
-spec fn is_kept(place: Place, found: [Found], open: [Token], is_waiting: Bool) -> Bool {
+spec fn is_kept(
+  written: Break,
+  place: Place,
+  found: [Found],
+  open: [Token],
+  waiting: Break?,
+) -> Bool {
   0 <= place.bars <= found.size
-    and (has_break_at(found, place, is_waiting)
+    and (includes(break_in(found, place, waiting), written)
       or (place.bars == found.size and has_sign_after(open, place.symbols)))
 }
 
