@@ -8,7 +8,7 @@ import ./parts { Event, Part }
 import ./rhythm { Meter }
 import ./runs
 import ./scales { Key }
-import ./styles { Run, Stroke }
+import ./styles { Figure, Run, Stroke }
 
 // Each bar has a part for each of its spans.
 pub type Line = List<List<Part>>
@@ -27,7 +27,7 @@ spec fn has_no_runs(played: [Part]) -> Bool {
   every part in played { parts.has_no_run(part.events) }
 }
 
-// The bar is played as the teacher's pattern has it.
+// The bar is played as the teacher's pattern, stops and endings have it.
 spec fn follows_pattern(played: [Part], song: [Bar], bar: Int, known: [Pitch]) -> Bool {
   require 0 <= bar < song.size
 
@@ -261,8 +261,14 @@ fn Player.play_bar(
     // After a change in the middle of a bar, the pattern starts over at the next bar line.
     if at > 0 and is_change { @turn = 0 }
 
-    written = strokes_between(pattern, start, start + span.length, bar.style.meter, is_change)
-    strokes = with_roots(written, is_change, is_ending: at == ending)
+    is_ending = at == ending
+    strokes = if figure_for(song, index, at, is_ending) is some(figure) {
+      padded(figure, span.length)
+    } else {
+      written = strokes_between(pattern, start, start + span.length, bar.style.meter, is_change)
+      with_roots(written, is_change, is_ending)
+    }
+
     played.push(Part { span, events: play_span(span, strokes, known) })
     start += span.length
   }
@@ -273,6 +279,40 @@ fn Player.play_bar(
 // G to G7 isn't a change for the bass, but the same chord after a break is.
 fn Player.is_change(self, span: Span) -> Bool {
   span.is_after_break() or span.chord?.root.pitch != @root
+}
+
+// Returns the stop or the ending that takes the pattern's place, if one is called for and fits.
+fn figure_for(song: [Bar], index: Size, at: Size, is_ending: Bool) -> Figure? {
+  proved require index < song.size and at < song[index].spans.size
+  proved require song[index].spans[at].chord is none
+    or is_ending == cues.is_last_chord(song, index, at)
+  claim result == cues.figure_at(song, index, at)
+
+  bar = song[index]
+  span = bar.spans[at]
+  if span.chord is none { return none }
+  if is_ending {
+    return first_fit(bar.style.endings, span.length) else first_fit(bar.style.stops, span.length)
+  }
+
+  // Another chord is still to come, so this isn't the song's last span.
+  next = bar.spans.get(at + 1) else song[index + 1].spans[0]
+  band_stops = next.break_before == :stop or next.chord is none
+  if band_stops { first_fit(bar.style.stops, span.length) } else { none }
+}
+
+fn first_fit(figures: [Figure], length: Int) -> Figure? {
+  figures.first_where(figure => figure.sum(stroke => stroke.length) <= length)
+}
+
+// Any time that the figure leaves over is one more rest.
+fn padded(take figure: Figure, length: Int) -> List<Stroke> {
+  proved require styles.total(figure) <= length
+  claim styles.total(result) == length and result == cues.filled_out(old figure, length)
+
+  left = length - figure.sum(stroke => stroke.length)
+  if left > 0 { figure.push(Stroke { role: :rest, length: left }) }
+  figure
 }
 
 // Returns a stretch of the pattern. A change that would have only rests gets a beat of its root.

@@ -1,11 +1,11 @@
-// What the teacher's pattern asks for under each chord of a song, before any runs. It's only for
+// What the teacher's style asks for under each chord of a song, before any runs. It's only for
 // claims. A place in the song is a bar's index, and a span's index in that bar.
 import ./bars { Bar, Span }
 import ./chords { Chord }
 import ./notes { Pitch }
 import ./parts { Event }
-import ./rhythm { Meter }
-import ./styles { Role, Stroke }
+import ./rhythm { Length, Meter }
+import ./styles { Figure, Role, Stroke }
 
 pub spec fn root_before(song: [Bar], bar: Int, at: Int) -> Pitch? {
   require 0 <= bar <= song.size, at == 0 or (bar < song.size and 0 < at <= song[bar].spans.size)
@@ -84,6 +84,44 @@ pub spec fn has_no_chord_after(song: [Bar], bar: Int) -> Bool {
   }
 }
 
+// Only N.C. comes after this place.
+pub spec fn is_last_chord(song: [Bar], bar: Int, at: Int) -> Bool {
+  require 0 <= bar < song.size, 0 <= at < song[bar].spans.size
+
+  has_no_chord(song[bar].spans[at + 1..]) and has_no_chord_after(song, bar)
+}
+
+// A // or N.C. comes right after this place.
+pub spec fn is_before_stop(song: [Bar], bar: Int, at: Int) -> Bool {
+  require 0 <= bar < song.size, 0 <= at < song[bar].spans.size
+
+  next = song[bar].spans.get(at + 1) else song.get(bar + 1)?.spans.first()
+  next is some(span) and (span.chord is none or span.break_before == :stop)
+}
+
+// The teacher's figures for this place, from the most wanted to the least.
+pub spec fn figures_at(song: [Bar], bar: Int, at: Int) -> [Figure] {
+  require 0 <= bar < song.size, 0 <= at < song[bar].spans.size
+
+  style = song[bar].style
+  if song[bar].spans[at].chord is none { return [] }
+  if is_last_chord(song, bar, at) { return style.endings + style.stops }
+  if is_before_stop(song, bar, at) { style.stops } else { [] }
+}
+
+pub spec fn figure_at(song: [Bar], bar: Int, at: Int) -> Figure? {
+  require 0 <= bar < song.size, 0 <= at < song[bar].spans.size
+
+  figures_at(song, bar, at)
+    .first_where(figure => styles.total(figure) <= song[bar].spans[at].length)
+}
+
+// The figure, and one rest for any time that's left.
+pub spec fn filled_out(figure: [Stroke], length: Length) -> [Stroke] {
+  left = length - styles.total(figure)
+  figure + if left > 0 { [Stroke { role: :rest, length: left }] } else { [] }
+}
+
 // The events are the strokes, except that a chord opens with its root, and a song ends on it.
 pub spec fn follows(
   events: [Event],
@@ -111,16 +149,19 @@ pub spec fn role_in(strokes: [Stroke], at: Int, is_opening: Bool, is_ending: Boo
   if strokes[at].role is :fifth and needs_root { :root } else { strokes[at].role }
 }
 
-// The events are what the pattern has at this place. Under N.C. they're one rest.
+// The events are the figure for this place, or else the pattern. Under N.C. they're one rest.
 pub spec fn is_on_cue(events: [Event], song: [Bar], bar: Int, at: Int, known: [Pitch]) -> Bool {
   require 0 <= bar < song.size, 0 <= at < song[bar].spans.size
 
   spans = song[bar].spans
   chord = spans[at].chord else return events.size == 1 and events[0].sound is :rest
-  is_ending = has_no_chord(spans[at + 1..]) and has_no_chord_after(song, bar)
+  if figure_at(song, bar, at) is some(figure) {
+    return parts.plays(events, filled_out(figure, spans[at].length), chord, known)
+  }
+
   is_change = is_fresh(song, bar, at)
   start = spans[..at].sum(span => span.length)
   end = start + spans[at].length
   strokes = stretch_to_play(pattern_at(song, bar), start, end, song[bar].style.meter, is_change)
-  follows(events, strokes, chord, known, is_change, is_ending)
+  follows(events, strokes, chord, known, is_change, is_last_chord(song, bar, at))
 }

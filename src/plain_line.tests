@@ -1,4 +1,4 @@
-// The bass line, worked out slowly from the rules in NOTES.md. It shares no code with the program.
+// The bass line, worked out slowly from README.md and NOTES.md. It shares no code with the program.
 import ./drawn_chart { Harmony, Measure, Scale }
 import ./drawn_class { Hit, Tone, naturals }
 
@@ -56,6 +56,27 @@ fn hits_between(hits: [Hit], from: Int, to: Int) -> List<Hit> {
     .map(same => Hit { job: hits[same[0]].job, sixteenths: same.size })
 }
 
+// Returns the stop or the ending that's played there, with any rest that follows it.
+fn figure_hits(song: [Measure], stretches: [Stretch], at: Int) -> List<Hit>? {
+  here = stretches[at]
+  feel = song[here.bar].feel
+  var choices = List<List<Hit>>()
+  if stretches[at + 1..].all(later => later.chord is none) {
+    choices = feel.endings + feel.stops
+  } else {
+    next = song[stretches[at + 1].bar].at(stretches[at + 1].start)
+    if next.is_after_stop or next.chord is none { choices = feel.stops }
+  }
+
+  for hits in choices {
+    left = here.end - here.start - hits.sum(hit => hit.sixteenths)
+    if left == 0 { return hits }
+    if left > 0 { return hits + [Hit { job: :rest, sixteenths: left }] }
+  }
+
+  none
+}
+
 fn pattern_hits(song: [Measure], stretches: [Stretch]) -> List<List<Hit>> {
   last_chord = stretches.find_last_where(stretch => stretch.chord is not none)
   var all = List<List<Hit>>(), has_sounded = false
@@ -75,7 +96,7 @@ fn pattern_hits(song: [Measure], stretches: [Stretch]) -> List<List<Hit>> {
       if hit.job is not :rest { has_sounded = true }
     }
 
-    all.push(hits)
+    all.push(figure_hits(song, stretches, at) else hits)
   }
 
   all

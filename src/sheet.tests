@@ -5,7 +5,7 @@ import tasks
 import unicode
 import ./class
 import ./drawn_chart { DrawnChart, Harmony, Measure, draw_chart }
-import ./drawn_class { DrawnClass, draw_class, naturals, solfege }
+import ./drawn_class { DrawnClass, Hit, draw_class, naturals, solfege }
 import ./plain_line { plain_line }
 import ./samples { sample_class }
 
@@ -71,7 +71,9 @@ type Placed {
   word: Word,
   chord: Harmony?,
   is_after_break: Bool,
+  is_after_stop: Bool,
   has_patterns_rest: Bool,  // One of the pattern's bars rests for all of this time.
+  is_in_figure: Bool = false,
 }
 
 fn rests_during(measure: Measure, from: Int, to: Int) -> Bool {
@@ -97,6 +99,7 @@ fn place_words(bars: [Text], song: [Measure]) -> List<Placed> {
         word,
         chord: share.chord,
         is_after_break: share.is_after_break,
+        is_after_stop: share.is_after_stop,
         has_patterns_rest: rests_during(measure, time, end),
       })
 
@@ -122,9 +125,9 @@ fn expect_rules_kept(placed: [Placed], known: [Int]) {
       continue
     }
 
-    // Under a chord, a rest is the teacher's: it's in the pattern, or just before a run's steps.
+    // Under a chord, a rest is the teacher's: in the pattern, in a figure or before a run's steps.
     if here.word.name == "-" {
-      expect here.has_patterns_rest or placed[at + 1].word.is_step
+      expect here.has_patterns_rest or here.is_in_figure or placed[at + 1].word.is_step
       continue
     }
 
@@ -150,10 +153,44 @@ fn expect_rules_kept(placed: [Placed], known: [Int]) {
   }
 }
 
+// Wherever a stop or an ending fits, expects its rhythm, with the root or a mark as the last note.
+// Returns all of the song's words, with those of the figures flagged.
+fn with_figures_checked(bars: [Text], song: [Measure]) -> List<Placed> {
+  found = parts_of(bars, song)
+  last_chord = found.find_last_where(((_, part)) => part[0].chord is not none)
+  var placed = List<Placed>()
+  for at, (bar, part) in found {
+    var is_in_figure = false
+    if part[0].chord is some(chord)
+        and (at == last_chord
+          or found[at + 1].1[0].is_after_stop
+          or found[at + 1].1[0].chord is none) {
+      feel = song[bar].feel
+      figures = if at == last_chord { feel.endings + feel.stops } else { feel.stops }
+      room = part.sum(here => here.word.sixteenths)
+      if figures.first_where(hits => hits.sum(hit => hit.sixteenths) <= room) is some(figure) {
+        expect_figure(part.map(here => here.word), figure, chord)
+        is_in_figure = true
+      }
+    }
+
+    placed.append(part.map(here => Placed { ..here, is_in_figure }))
+  }
+
+  placed
+}
+
+fn expect_figure(words: [Word], figure: [Hit], chord: Harmony) {
+  expect words[..figure.size].map(word => (word.name == "-", word.sixteenths))
+    == figure.map(hit => (hit.job is :rest, hit.sixteenths))
+  expect words[figure.size..].map(word => word.name) is [] | ["-"]
+  expect words.last_where(word => word.name != "-")?.is_root_or_mark(chord) == true
+}
+
 test "the printed line keeps every rule" (unknown: List<Pitch>) {
   handout = draw_handout(unknown)
   for at, bars in handout.songs() {
-    expect_rules_kept(place_words(bars, handout.chart.songs[at]), handout.class.known)
+    expect_rules_kept(with_figures_checked(bars, handout.chart.songs[at]), handout.class.known)
   }
 }
 
