@@ -5,7 +5,7 @@ import ./bars { Bar, Span }
 import ./cues
 import ./notes { Pitch }
 import ./parts { Event, Part }
-import ./rhythm { Meter }
+import ./rhythm { Length, Meter }
 import ./runs
 import ./scales { Key }
 import ./styles { Figure, Run, Stroke }
@@ -81,6 +81,18 @@ spec fn is_heard(events: [Event], song: [Bar], bar: Int, at: Int) -> Bool {
   }
 }
 
+// Nor may anything spoil a stop or an ending that fits, or leave the band on a fifth there.
+spec fn keeps_figure(events: [Event], song: [Bar], bar: Int, at: Int, known: [Pitch]) -> Bool {
+  require 0 <= bar < song.size, 0 <= at < song[bar].spans.size
+
+  span = song[bar].spans[at]
+  chord = span.chord else return true
+  figure = cues.figure_at(song, bar, at) else return true
+  parts.plays(events, cues.filled_out(figure, span.length), chord, known)
+    and events.last_where(event => event.sound is not :rest) is some(last)
+    and (last.sound == :note(chord.root) or last.sound is :impossible)
+}
+
 pub fn arrange(song: [Bar], known: [Pitch]) -> Line {
   claim result.size == song.size
   claim every at, bar in song { is_bar_for(result[at], bar, known) }
@@ -91,7 +103,7 @@ pub fn arrange(song: [Bar], known: [Pitch]) -> Line {
     result[at].sum(part => parts.total(part.events)) == bar.style.meter.bar_length()
   }
 
-  // The line is the teacher's pattern, with one of the teacher's runs wherever one fits.
+  // The line is the teacher's pattern and figures, with one of the runs wherever one fits.
   spec plain = follow_patterns(song, known)
   claim every at, played in plain {
     follows_pattern(played, song, at, known)
@@ -102,6 +114,12 @@ pub fn arrange(song: [Bar], known: [Pitch]) -> Line {
     every at, part in played { is_heard(part.events, song, bar, at) }
   } by {
     bar_is_heard(result, plain[bar], song, bar, home_key(song), known)
+  }
+
+  claim every bar, played in result {
+    every at, part in played { keeps_figure(part.events, song, bar, at, known) }
+  } by {
+    bar_keeps_figures(result, plain[bar], song, bar, home_key(song), known)
   }
 
   var line = follow_patterns(song, known)
@@ -301,12 +319,12 @@ fn figure_for(song: [Bar], index: Size, at: Size, is_ending: Bool) -> Figure? {
   if band_stops { first_fit(bar.style.stops, span.length) } else { none }
 }
 
-fn first_fit(figures: [Figure], length: Int) -> Figure? {
+fn first_fit(figures: [Figure], length: Length) -> Figure? {
   figures.first_where(figure => figure.sum(stroke => stroke.length) <= length)
 }
 
 // Any time that the figure leaves over is one more rest.
-fn padded(take figure: Figure, length: Int) -> List<Stroke> {
+fn padded(take figure: Figure, length: Length) -> List<Stroke> {
   proved require styles.total(figure) <= length
   claim styles.total(result) == length and result == cues.filled_out(old figure, length)
 

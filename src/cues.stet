@@ -111,6 +111,7 @@ pub spec fn figures_at(song: [Bar], bar: Int, at: Int) -> [Figure] {
 
 pub spec fn figure_at(song: [Bar], bar: Int, at: Int) -> Figure? {
   require 0 <= bar < song.size, 0 <= at < song[bar].spans.size
+  claim if result is some(figure) { styles.is_framed_by_roots(figure) }
 
   figures_at(song, bar, at)
     .first_where(figure => styles.total(figure) <= song[bar].spans[at].length)

@@ -1,5 +1,5 @@
-// Why every chord is heard: the pattern opens it on its root, and a run keeps that note or plays
-// it.
+// Why every chord is heard: the pattern or a figure opens it on its root, and a run keeps that note
+// or plays it. And why every figure is played whole.
 part of bass
 
 proof fn pattern_is_heard(events: [Event], song: [Bar], bar: Int, at: Int, known: [Pitch]) {
@@ -40,5 +40,30 @@ proof fn bar_is_heard(
         is some(run) {
       run_is_heard(part.events, plain[at], run, song, bar, at, known)
     }
+  }
+}
+
+proof fn figure_is_kept(events: [Event], song: [Bar], bar: Int, at: Int, known: [Pitch]) {
+  require 0 <= bar < song.size, 0 <= at < song[bar].spans.size
+  require cues.is_on_cue(events, song, bar, at, known)
+  claim keeps_figure(events, song, bar, at, known)
+}
+
+// A figure comes before a break, silence or the song's end, so no run can start in it.
+proof fn bar_keeps_figures(
+  line: [List<Part>],
+  plain: [Part],
+  song: [Bar],
+  bar: Int,
+  home: Key?,
+  known: [Pitch],
+) {
+  require 0 <= bar < song.size, line.size == song.size
+  require every at, each in song { is_bar_for(line[at], each, known) }
+  require follows_pattern(plain, song, bar, known),
+    has_its_runs(line, plain, song, bar, home, known)
+  claim every at, part in line[bar] { keeps_figure(part.events, song, bar, at, known) } by {
+    figure_is_kept(plain[at].events, song, bar, at, known)
+    prove if cues.figure_at(song, bar, at) is not none { part == plain[at] }
   }
 }
