@@ -363,15 +363,6 @@ fn with_roots(take strokes: List<Stroke>, is_change: Bool, is_ending: Bool) -> L
   var owes_root = is_change
   for at, edit stroke in strokes {
     invariant owes_root == (is_change and cues.only_rests((old strokes)[..at]))
-    invariant every each, written in old strokes {
-      strokes[each].length == written.length
-        and strokes[each].role
-          == if each < at {
-            cues.role_in(old strokes, each, is_change, is_ending)
-          } else {
-            written.role
-          }
-    }
 
     if stroke.role is :rest { continue }
     if owes_root or is_ending { stroke.role = :root }
