@@ -1,8 +1,8 @@
 # bassline
 
 Adds a guitarrón line beneath mariachi chord charts. It plays roots and fifths in the teacher's
-pattern for the song's style, adds short runs into chord changes, and uses only the notes that a
-student knows.
+pattern for the song's style, adds short runs into chord changes, plays the teacher's stops and
+endings, and uses only the notes that a student knows.
 
 Build it with `stet build -o bassline`, and then:
 
@@ -12,8 +12,8 @@ It takes any number of charts, or standard input. `--style` is for songs that do
 
     $ printf '| G | G | C | Em |\n  Ay, ay, ay, ay\n' |
         ./bassline --class examples/class.txt --student Ana --style 'ranchera valseada'
-    | G       | G            | C       | Em       |
-    | G:q -:h | G:q -:q >D:q | C:q -:h | ??:q -:h |
+    | G       | G            | C       | Em             |
+    | G:q -:h | G:q -:q >D:q | C:q -:h | ??:q ??:q ??:q |
       Ay,       ay,            ay,       ay
     bassline: stdin:1: Ana doesn't know E
 
@@ -35,6 +35,9 @@ mistake prints nothing, and the others still print. A closed pipe, as with `| he
     pattern: root:q rest:h | fifth:q rest:h
     run: root:q step:q step:q
     run: root:q rest:q step:q
+    stop: root:q
+    stop: root:e
+    ending: root:q fifth:q root:q
 
     student: Beto
     knows: Sol La Si Do Re Mi Fa#
@@ -42,6 +45,26 @@ mistake prints nothing, and the others still print. A closed pipe, as with `| he
 A pattern's bars are played in turn, and each has to fill the meter. A `run` is the rhythm to play just
 before a chord change, in place of the pattern: at most a bar, ending in steps. A style with no `run`
 gets no runs. examples/class.txt has more styles.
+
+Every change is heard. If a new root, or a chord after a break, has only the pattern's rests in its first
+part, its root is played right on the change, so `C . D7` gets `C:q -:q D:q`. A chord's *part* is its stretch
+of one bar. The note lasts a beat (the meter's lower number), or the whole part if that's shorter. A held
+chord, or G to G7, gets no such note.
+
+### Stops and endings
+
+A style may have any number of `stop` and `ending` figures, in order of preference. A figure has roots,
+fifths and rests, and lasts a bar at most. It needs a note, and its first and last notes have to be `root`.
+
+| This part | Takes |
+|-|-|
+| the last part of a song's last chord, whatever follows it | the first `ending` that fits, or else the first `stop` that fits |
+| any other chord's part just before `//` or N.C., whether that's among the bars, repeated by `%`, in a label or on a line of its own | the first `stop` that fits |
+| one just before `\|\|`, `:\|` or `\|]` alone | the pattern, since the band doesn't stop there |
+
+A figure fits a part that's at least as long. It replaces the whole part, and any time left over is one more
+rest. The figures are those of that bar's style, and if none fits, the pattern is played. An unknown fifth
+gives way to the root, and an unknown root is marked. A run may land on a figure unless it opens with a rest.
 
 ## Charts
 
@@ -104,30 +127,35 @@ For any song's bars, any style and any student, it's proved of the bass line tha
 - Every bar's notes and rests add up exactly to its meter.
 - Every note is one that the student knows. A spot is marked only where they don't know the chord's root.
 - It follows the teacher's pattern note for note, with the pattern's bars in turn, starting over after a
-  new root, a break or a new style. Only a run or N.C. takes the pattern's place, and a fifth gives way
-  to the root only as below.
-- A note of the pattern or of a run is never made a rest: an unknown fifth gives way to the root, and an
-  unknown root is marked. If the pattern has a note for a chord, no run leaves that chord without a note
-  or a mark.
-- The first note after a new root or a break is the root or a mark, and the last chord has no fifths in
-  its last bar, after any break there.
+  new root, a break or a new style. Only a run, a figure, N.C. or the beat of root on a change that has
+  only rests takes the pattern's place, and a fifth gives way to the root only as below.
+- A note of the pattern, a run or a figure is never made a rest: an unknown fifth gives way to the root,
+  and an unknown root is marked. If the pattern has a note for a chord, no run or figure leaves that chord
+  without a note or a mark.
+- Every new root, and every chord after a break, gets a note before the next chord or bar line, and the
+  first is its root or a mark.
+- The last chord has no fifths but a figure's in its last part.
+- The last chord's last part, and a chord's part just before a stop or N.C., plays the first of its figures
+  that fits, if any does, whole and in the teacher's rhythm. That figure's last note is the root or a mark.
+  No other part plays a figure.
 - A run is added wherever one of the teacher's fits, in that run's rhythm, and nowhere else.
 - A run moves by half and whole steps, and lands on the next chord's root, right on the change.
 - No run leads into a chord that comes after a break, into silence or off the end of the song.
 - Outside a run, every note is its chord's root or fifth, and there's none under N.C.
 
 Once a line of bars has been split into its signs, and if it's accepted, it's also proved that each `//`,
-`||`, `|]` and `:|` in it is found where it's written, and that a break at the end of a line waits through
-any lines below it that have no `|`. Dividing a bar among its symbols keeps each chord and break on its beat.
+`||`, `|]` and `:|` in it is found where it's written, each `//` as a stop, and that a break or a stop at the
+end of a line waits through any lines below it that have no `|`. Dividing a bar among its symbols keeps each
+chord, break and stop on its beat.
 
 It's proved, too, that no song is accepted in which a bar with a key comes after a chord with none. Finding
 which `key:` a bar is under, and the line to name in that mistake, is only tested.
 
 The proofs stop there. These are only tested:
 - Reading the class file, splitting a chart into lines, labels and signs, and what each chord, dot and `%`
-  stands for, which includes a chord's fifth and the breaks that `%` repeats.
-- That a good chart is accepted, and gets no break where none is written.
-- Breaks in a label or on a line with no bar lines, refusing music that has no bar lines, and joining lines
+  stands for, which includes a chord's fifth and the stops that `%` repeats.
+- That a good chart is accepted, gets no break where none is written, and no stop for a bar line alone.
+- Stops in a label or on a line with no bar lines, refusing music that has no bar lines, and joining lines
   into songs with their styles, keys and waiting breaks.
 - Which notes a run would step through, by its key and chord, and which run is chosen if several fit. The
   proof that a run is added where it fits takes those notes as the program finds them.

@@ -531,3 +531,20 @@ test "a run lands on a figure that opens with its root, but not with a rest" wit
     }
   })
 }
+
+const example_class: [u8] = embed "../examples/class.txt"
+
+test "each style of examples/class.txt has a stop and an ending" with scenarios {
+  (style, row) = each(
+    ("ranchera valseada", "| G:q -:h // | G:q D:q G:q |"),
+    ("ranchera lenta", "| G:q -:h. // | G:q D:q G:q -:q |"),
+    ("polka", "| G:e -:q. // | G:e D:e G:e -:e |"),
+    ("bolero", "| G:q -:h. // | G:q D:q G:h |"),
+    ("son", "| G:q -:h // | G:q D:q G:q |"),
+  )
+  with_tool(() => {
+    scenarios.write_file("example", example_class)
+    printed = run_command("-c example -s Ana --style '{style}'", input: "| G // | G |")
+    expect printed.stdout.lines()[1] == row
+  })
+}
