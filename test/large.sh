@@ -1,5 +1,5 @@
 #!/bin/sh
-# Runs a whole songbook, one very long line and one very long song through the built program.
+# Runs a whole songbook, one very long line and two very long songs through the built program.
 set -eu
 
 cat > class <<'END'
@@ -38,3 +38,18 @@ awk 'BEGIN {
 }' > long
 "$PROGRAM" --class class --student Ana --style vals long > out
 test "$(grep -cxF -- '| G:q >F#:q >E:q | D:q -:h |' out)" = 50000
+
+cat >> class <<'END'
+style: ranchera
+meter: 3/4
+pattern: root:q rest:h | fifth:q rest:h
+stop: root:q root:q
+ending: root:q fifth:q root:q
+END
+awk 'BEGIN {
+  for (line = 0; line < 50000; line++) print "| C . D7 | G | G |\nCorte: //"
+  for (line = 0; line < 50000; line++) print "| N.C. |"
+}' > stops
+"$PROGRAM" --class class --student Ana --style ranchera stops > out
+test "$(grep -cxF -- '| C:q -:q D:q | G:q -:h | G:q G:q -:q |' out)" = 49999
+test "$(grep -cxF -- '| C:q -:q D:q | G:q -:h | G:q D:q G:q |' out)" = 1
