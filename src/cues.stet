@@ -19,7 +19,7 @@ pub spec fn is_fresh(song: [Bar], bar: Int, at: Int) -> Bool {
   require 0 <= bar < song.size, 0 <= at < song[bar].spans.size
 
   span = song[bar].spans[at]
-  span.is_after_break() or span.chord?.root.pitch != root_before(song, bar, at)
+  span.break_before is not none or span.chord?.root.pitch != root_before(song, bar, at)
 }
 
 // The pattern starts over at the first bar line on or after a new root, a break or a new style.

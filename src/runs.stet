@@ -26,7 +26,7 @@ spec fn leads_to(events: [Event], target: Note) -> Bool {
 pub spec fn lands(part: Part, next: Part?) -> Bool {
   parts.has_no_run(part.events)
     or (next is some(landing)
-      and not landing.span.is_after_break()
+      and landing.span.break_before is none
       and landing.span.chord is some(chord)
       and landing.events.size > 0
       and landing.events[0].sound == :note(chord.root)
@@ -58,7 +58,7 @@ spec fn fits(
 spec fn can_lead(plain: Part, next: Part?, run: Run, key: Key, known: [Pitch]) -> Bool {
   landing = next else return false
   target = landing.span.chord?.root else return false
-  not landing.span.is_after_break()
+  landing.span.break_before is none
     and landing.events.first()?.sound == :note(target)
     and plain.span.chord?.root.pitch != target.pitch
     and (fits(plain, run, target, :rising, key, known)
