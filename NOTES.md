@@ -1,7 +1,7 @@
 # Notes
 
 ## Open questions about the spec
-None.
+- Should a run lead into a slash chord's bass note? SPEC.md and rule 4 have every run land on the root, so `C | G/B` gets no run where G/B opens on B. It can get one where G/B opens on G: in a stop or an ending, or for a student who doesn't know B.
 
 ## Rules that must always hold
 1. Every bar's notes and rests add up exactly to its meter.
@@ -9,27 +9,28 @@ None.
 3. A spot that my student can't play is marked, and never passed off as a rest.
 4. A connecting run moves by step, and lands on the new chord's root right on the change.
 5. A run never crosses a written break, whether its label stands before the bars or on a line of its own.
-6. Outside a run, the bass plays only the root or the fifth of the chord above it, and nothing under N.C.
+6. Outside a run, the bass plays only the root, the fifth or the written bass note of the chord above it, and nothing under N.C.
 7. No chord or word of my chart is lost, and each chord stays over its syllable, with its first note beneath it.
 8. A line that holds only chart symbols, with a chord or N.C. among them, is never passed off as words, apart from a sung "La".
 9. No bar takes its key from a `key:` that's written below it, or from the chords below that `key:`.
-10. Every new root, and every chord after a break, gets its root or a mark before the next chord or bar line.
+10. Every new root or bass note, and every chord after a break, gets a note before the next chord or bar line: its bass note where rule 12 asks for that, and otherwise its root or a mark.
 11. Wherever a stop or an ending fits, it's played in my rhythm, and the last note before the silence is the root or a mark.
+12. Under a slash chord whose bass note my student knows, every note but a run's step, a stop or an ending is that bass note.
 
 ## Other rules that a user would notice
 - A written break is `//`, `N.C.`, a double or final bar line, a closing repeat sign, or the end of a song. A new line, a blank line or a heading such as `[Coro]` isn't one, so a run can lead into the next verse.
-- An unknown fifth gives way to the root. An unknown root is marked, even if the student knows the fifth.
+- An unknown fifth gives way to the root. An unknown root is marked wherever it's to be played, even if the student knows the fifth. So a stop on Em/G is marked for one who knows G but not E.
 - Notes have no octave: a student who knows G knows every G, and one who knows F# knows Gb.
-- G/B is played as G.
-- A pattern starts over at the first bar line on or after a new root, a break or a new style. G to G7 isn't a new root.
-- The first note after a new root or a break is the root, and a song's last chord has no fifths in its last bar, whatever the pattern has there, and even if N.C. follows it. Only a stop or an ending puts a fifth there. After a `//` in that bar, only what follows is the last chord.
+- A bass note goes by its pitch, so `F#/Gb` is plain F#, and `D/F# D/Gb` isn't a change. A new root over the same bass note, as in `G/B Bm`, is one.
+- A pattern starts over at the first bar line on or after a new root or bass note, a break or a new style. G to G7 isn't a new root.
+- Unless a bass note is played, the first note after a change or a break is the root, and a song's last chord has no fifths in its last bar, whatever the pattern has there, and even if N.C. follows it. Only a stop or an ending puts a fifth there. After a `//` in that bar, only what follows is the last chord.
 - A change in the middle of a bar cuts a long note, and the new chord takes the rest of it.
-- A chord's part goes on through dots and the same chord written again, so `G . G/B` is one part. A `//` or any other chord starts a new one, so in `G . G7 //` the stop has to fit the one beat of G7.
+- A chord's part goes on through dots and the same chord written again, so `G . G/G` is one part. A `//` or any other chord starts a new one, so in `G . G7 //` or `G . G/B //` the stop has to fit the last beat.
 - A song's first chord, and a chord after N.C., is a new root. The root that's added on a change is that chord's first note, so a fifth may come next. A run may land on it, follow it, cut it short or replace it.
-- If no stop fits, the pattern plays up to the silence, even if it ends on a fifth.
+- If no stop fits, the pattern plays up to the silence, even if it ends on a fifth or a bass note. So a song that ends on G/B with no figure ends on B, if the student knows it.
 - A song has one ending, on its last written chord, even if that's inside a repeat. A `|]` with chords of the same song after it gets none.
 - The time that a figure leaves over is a rest of its own, even after a rest of the figure.
-- A run fits if it lies within the old chord's part of one bar, leaves that chord a note (or a mark) of its own, has only steps that the student knows, and doesn't start its steps on the old root.
+- A run fits if it lies within the old chord's part of one bar, leaves that chord a note (or a mark) of its own, has only steps that the student knows, and doesn't start its steps on the old root. They may start on its bass note, so `G/B | C` can get `B:q -:q >B:q`.
 - There's no run between chords with the same root, or where the bass rests on the change. So a style that rests on beat 1 has no runs into a bar line, unless the new chord gets its root there from a figure, from its own run or because its part has only rests.
 - A run that fills the gap between the two roots exactly is chosen first. Otherwise the teacher's first that fits is, by the shorter way around if it can be.
 - A run's notes come from the key, except where the old chord has its own sharp or flat. A note of the key bends to avoid a step and a half, as F does in E F# G# A.
