@@ -19,20 +19,27 @@ pub table Quality | third: Int? | fifth: Int | seventh: Int? | suffixes: Str {
   suspended       | none        | 7          | 10            | "7sus 7sus4"
 }
 
-// The naming is the one that the chart used for this chord, which its bass notes follow.
-pub data Chord { root: Note, quality: Quality, naming: Naming }
+pub data Chord {
+  root: Note,
+  quality: Quality,
+  bass: Note?,     // The note after a slash, unless it's the root again.
+  naming: Naming,  // The one that the chart used for the root, which all of its notes follow.
+}
 
 pub fn Chord.fifth(self) -> Note { @root.up(4, @quality.fifth) }
 
 // Reads a symbol such as G, F#m7(b5), Re7 or G/B.
 pub fn parse(symbol: Str) -> Chord? {
-  (name, bass) = symbol.cut('/')
-  if bass is some(written) and notes.parse(written) is none { return none }
+  (name, after_slash) = symbol.cut('/')
+  var bass: Note? = none
+  if after_slash is some(written) { bass = try notes.parse(written) }
 
   // Both namings are tried, because Fadd9 starts like Fa, and Do like D.
   for naming in Naming.all {
     (root, suffix) = notes.parse_start(name, naming) else continue
-    if parse_quality(suffix) is some(quality) { return Chord { root, quality, naming } }
+    quality = parse_quality(suffix) else continue
+    if bass?.pitch == root.pitch { bass = none }
+    return Chord { root, quality, bass, naming }
   }
 
   none

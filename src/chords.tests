@@ -14,6 +14,19 @@ expect root_and_fifth("Fa#dim") == "Fa# Do"
 expect parse("Lam")?.quality == :minor
 expect parse(each("", "H7", "Gx", "G/", "G/7", "G()", "Dos", "x2")) is none
 
+fn bass_of(symbol: Str) -> Text? {
+  chord = try parse(symbol)
+  chord.bass?.name(chord.naming)
+}
+
+expect bass_of(each("G/B", "G7/B", "Em/Si")) == "B"
+expect bass_of(each("Do/E", "Do/Mi", "DO/MI")) == "Mi"
+expect bass_of(each("D/Gb", "D/Sol♭")) == "Gb"
+expect parse("G") is some(Chord { bass: none, .. })
+expect parse(each("G/G", "G/Sol")) == parse("G")
+expect parse("F#m/Gb") == parse("F#m")
+expect parse(each("G/Bm", "G/B/D", "G//", "/B")) is none
+
 test "every suffix belongs to one quality" {
   quality = each(Quality.all)
   for suffix in quality.suffixes.words() { expect parse("C{suffix}")?.quality == quality }

@@ -14,7 +14,8 @@ pub table Color | suffix: Str | third: Int? | fifth: Int | seventh: Int? {
   suspended     | "sus4"      | none        | 7          | none
 }
 
-pub data Harmony { root: Tone, color: Color, is_solfege: Bool }
+// G/G has no bass note, since it's plain G.
+pub data Harmony { root: Tone, color: Color, is_solfege: Bool, bass: Tone? = none }
 
 pub data Scale { tonic: Tone, is_minor: Bool }
 
@@ -51,9 +52,13 @@ pub fn draw_chart(feels: [Feel], allows_late_key: Bool = false) -> DrawnChart {
     is_solfege: one_in(3),
   })
 
+  // So do the notes after a slash, which may be roots too. Some charts have none.
+  basses =
+    List.filled_by(Sim.below(4), _ => if one_in(3) { sim.one_of(roots) } else { draw_tone() })
+
   var chart = DrawnChart {}
   for song in 0..1 + Sim.below(3) {
-    var writer = Writer { palette, allows_late_key, feel: feels[0] }
+    var writer = Writer { palette, basses, allows_late_key, feel: feels[0] }
     if song > 0 or one_in(2) {
       if one_in(3) {
         chart.lines.append(draw_unplayed(writer, feels, has_song: song > 0))
@@ -121,6 +126,7 @@ type Written { shares: List<Share> = [], ends_in_break: Bool = false }
 // Writes one song.
 type Writer {
   palette: List<Harmony>,
+  basses: List<Tone>,
   allows_late_key: Bool,
   feel: Feel,
   key: Scale? = none,
@@ -240,10 +246,9 @@ fn Writer.write_out(edit self, count: Int) -> List<Text> {
     } else if one_in(10) {
       words.push(sim.one_of(["N.C.", "N.C", "NC"]))
     } else {
-      drawn = sim.one_of(@palette)
+      (drawn, symbol) = @draw_chord()
       chord = drawn
-      bass = if one_in(10) { "/" + draw_tone().name(drawn.is_solfege) } else { "" }
-      words.push("{drawn.root.name(drawn.is_solfege)}{drawn.color.suffix}{bass}")
+      words.push(symbol)
     }
 
     shares.push(Share { chord, is_after_break, is_after_stop: is_after_break })
@@ -252,4 +257,15 @@ fn Writer.write_out(edit self, count: Int) -> List<Text> {
   @last_written = Written { shares, ends_in_break: one_in(12) }
   if @last_written.ends_in_break { words.push("//") }
   words
+}
+
+// Returns a chord, and how it's written.
+fn Writer.draw_chord(self) -> (Harmony, Text) {
+  var chord = sim.one_of(@palette)
+  name = "{chord.root.name(chord.is_solfege)}{chord.color.suffix}"
+  if @basses.is_empty() or not one_in(2) { return (chord, name) }
+
+  bass = sim.one_of(@basses)
+  if bass.pitch != chord.root.pitch { chord.bass = bass }
+  (chord, "{name}/{bass.name(is_solfege: one_in(3))}")
 }
