@@ -2,6 +2,7 @@
 part proofs/bass
 
 import ./bars { Bar, Span }
+import ./chords { Footing }
 import ./cues
 import ./notes { Pitch }
 import ./parts { Event, Part }
@@ -213,7 +214,7 @@ fn last_chord(bar: Bar) -> Size? {
 // What the player remembers from one bar to the next.
 type Player {
   style: Text = "",
-  root: Pitch? = none,
+  footing: Footing? = none,
   turn: Size = 0,  // The bars that have been played since the pattern started over.
 }
 
@@ -221,7 +222,7 @@ type Player {
 spec fn Player.has_heard(self, song: [Bar], bar: Int, at: Int) -> Bool {
   require 0 <= bar <= song.size, at == 0 or (bar < song.size and 0 < at <= song[bar].spans.size)
 
-  @root == cues.root_before(song, bar, at)
+  @footing == cues.chord_before(song, bar, at)?.footing()
 }
 
 // What's remembered of the pattern is true of the song, up to this span.
@@ -274,7 +275,7 @@ fn Player.play_bar(
 
     is_change = @is_change(span)
     prove is_change == cues.is_fresh(song, index, at)
-    @root = span.chord?.root.pitch
+    @footing = span.chord?.footing()
 
     // After a change in the middle of a bar, the pattern starts over at the next bar line.
     if at > 0 and is_change { @turn = 0 }
@@ -294,9 +295,9 @@ fn Player.play_bar(
   played
 }
 
-// G to G7 isn't a change for the bass, but the same chord after a break is.
+// G to G7 isn't a change for the bass, but G to G/B is, and so is the same chord after a break.
 fn Player.is_change(self, span: Span) -> Bool {
-  span.is_after_break() or span.chord?.root.pitch != @root
+  span.is_after_break() or span.chord?.footing() != @footing
 }
 
 // Returns the stop or the ending that takes the pattern's place, if one is called for and fits.

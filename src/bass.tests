@@ -48,6 +48,13 @@ test "a change that has only rests gets a beat of its root, or as much as there'
   expect played("son", "G G7 G7 | C") == "G:e -:e D:q G:q | -:q C:q C:q"
 }
 
+test "a new bass note is a change, even for a student who doesn't know it" {
+  expect played("vals", "D | D/F# | D7/Gb | D7/F# | D | D/D | G", student: "Ana")
+    == "D:q -:h | D:q -:h | A:q -:h | D:q -:h | D:q -:h | A:q -:h | G:q -:h"
+  expect played("vals", "D D D/F# | D/F# | D/F# D/F# D/E | G", student: "Ana")
+    == "D:q -:q D:q | D:q -:h | A:q -:q D:q | G:q -:h"
+}
+
 test "a song ends on the root" {
   expect played("vals", "G | G") == "G:q -:h | G:q -:h"
   expect played("vals", "G | G | N.C. | N.C.") == "G:q -:h | G:q -:h | -:h. | -:h."

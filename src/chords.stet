@@ -1,5 +1,5 @@
 // Chord symbols, and the notes that they stand for.
-import ./notes { Naming, Note }
+import ./notes { Naming, Note, Pitch }
 
 // A chord's tones, in semitones above its root. Higher extensions don't matter to the bass.
 pub table Quality | third: Int? | fifth: Int | seventh: Int? | suffixes: Str {
@@ -27,6 +27,13 @@ pub data Chord {
 }
 
 pub fn Chord.fifth(self) -> Note { @root.up(4, @quality.fifth) }
+
+// The pitches that make a change when they're new. A plain chord's bass is its root.
+pub data Footing { root: Pitch, bass: Pitch }
+
+pub fn Chord.footing(self) -> Footing {
+  Footing { root: @root.pitch, bass: (@bass else @root).pitch }
+}
 
 // Reads a symbol such as G, F#m7(b5), Re7 or G/B.
 pub fn parse(symbol: Str) -> Chord? {

@@ -7,22 +7,27 @@ import ./parts { Event }
 import ./rhythm { Length, Meter }
 import ./styles { Figure, Role, Stroke }
 
-pub spec fn root_before(song: [Bar], bar: Int, at: Int) -> Pitch? {
+pub spec fn chord_before(song: [Bar], bar: Int, at: Int) -> Chord? {
   require 0 <= bar <= song.size, at == 0 or (bar < song.size and 0 < at <= song[bar].spans.size)
 
-  if at > 0 { return song[bar].spans[at - 1].chord?.root.pitch }
-  if bar > 0 { song[bar - 1].spans.last()?.chord?.root.pitch } else { none }
+  if at > 0 { return song[bar].spans[at - 1].chord }
+  if bar > 0 { song[bar - 1].spans.last()?.chord } else { none }
 }
 
-// The span comes after a break, or has a new root.
+spec fn lowest_pitch(chord: Chord?) -> Pitch? { chord?.bass?.pitch else chord?.root.pitch }
+
+// The span comes after a break, or has a new root or bass note.
 pub spec fn is_fresh(song: [Bar], bar: Int, at: Int) -> Bool {
   require 0 <= bar < song.size, 0 <= at < song[bar].spans.size
 
   span = song[bar].spans[at]
-  span.break_before is not none or span.chord?.root.pitch != root_before(song, bar, at)
+  before = chord_before(song, bar, at)
+  span.break_before is not none
+    or span.chord?.root.pitch != before?.root.pitch
+    or lowest_pitch(span.chord) != lowest_pitch(before)
 }
 
-// The pattern starts over at the first bar line on or after a new root, a break or a new style.
+// The pattern starts over at the first bar line on or after a change, a break or a new style.
 pub spec fn bars_since_start(song: [Bar], bar: Int) -> Int {
   require 0 <= bar < song.size
   claim 0 <= result <= bar

@@ -31,6 +31,7 @@ fn is_fresh(stretches: [Stretch], at: Int) -> Bool {
   at == 0
     or stretches[at].is_after_break
     or stretches[at].chord?.root.pitch != stretches[at - 1].chord?.root.pitch
+    or stretches[at].chord?.bass?.pitch != stretches[at - 1].chord?.bass?.pitch
 }
 
 // Returns the bar that the pattern last started over at, as seen from this one.

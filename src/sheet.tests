@@ -112,13 +112,16 @@ fn place_words(bars: [Text], song: [Measure]) -> List<Placed> {
   placed
 }
 
+fn is_change(before: Harmony?, here: Placed) -> Bool {
+  here.is_after_break
+    or here.chord?.root.pitch != before?.root.pitch
+    or here.chord?.bass?.pitch != before?.bass?.pitch
+}
+
 fn expect_rules_kept(placed: [Placed], known: [Int]) {
   var owes_root = true
   for at, here in placed {
-    if here.is_after_break
-        or (at > 0 and placed[at - 1].chord?.root.pitch != here.chord?.root.pitch) {
-      owes_root = true
-    }
+    if at > 0 and is_change(placed[at - 1].chord, here) { owes_root = true }
 
     chord = here.chord else {
       expect here.word.name == "-"
@@ -218,11 +221,11 @@ fn Word.is_root_or_mark(self, chord: Harmony) -> Bool {
 test "every change is heard before the next chord or bar line" (unknown: List<Pitch>) {
   handout = draw_handout(unknown)
   for song, bars in handout.songs() {
-    var root: Int? = none
+    var latest: Harmony? = none
     for (_, part) in parts_of(bars, handout.chart.songs[song]) {
-      before = replace(edit root, part[0].chord?.root.pitch)
+      before = replace(edit latest, part[0].chord)
       chord = part[0].chord else continue
-      if part[0].is_after_break or root != before {
+      if is_change(before, part[0]) {
         first = part.first_where(here => here.word.name != "-")
         expect first?.word.is_root_or_mark(chord) == true
       }
