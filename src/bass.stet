@@ -2,7 +2,7 @@
 part proofs/bass
 
 import ./bars { Bar, Span }
-import ./chords { Footing }
+import ./chords { Chord, Footing }
 import ./cues
 import ./notes { Pitch }
 import ./parts { Event, Part }
@@ -67,16 +67,18 @@ spec fn has_its_runs(
 
 // The harm to rule out, whatever the runs do: a chord that the student never plays though it's new
 // or the pattern has a note for it, or a new chord that opens on anything but its root or a mark.
-spec fn is_heard(events: [Event], song: [Bar], bar: Int, at: Int) -> Bool {
+// Outside a figure, a bass note that the student knows stands for the root.
+spec fn is_heard(events: [Event], song: [Bar], bar: Int, at: Int, known: [Pitch]) -> Bool {
   require 0 <= bar < song.size, 0 <= at < song[bar].spans.size
 
-  root = song[bar].spans[at].chord?.root else return true
+  chord = song[bar].spans[at].chord else return true
+  bass = if cues.figure_at(song, bar, at) is none { parts.known_bass(chord, known) } else { none }
   first = events.first_where(event => event.sound is not :rest)
     else return not cues.is_fresh(song, bar, at)
       and cues.only_rests(cues.strokes_under(song, bar, at))
 
   match first.sound {
-    :note(note) => note == root or not cues.is_fresh(song, bar, at)
+    :note(note) => note == (bass else chord.root) or not cues.is_fresh(song, bar, at)
     :impossible => true
     :step(_) | :rest => false
   }
@@ -89,7 +91,7 @@ spec fn keeps_figure(events: [Event], song: [Bar], bar: Int, at: Int, known: [Pi
   span = song[bar].spans[at]
   chord = span.chord else return true
   figure = cues.figure_at(song, bar, at) else return true
-  parts.plays(events, cues.filled_out(figure, span.length), chord, known)
+  parts.plays(events, cues.filled_out(figure, span.length), Chord { ..chord, bass: none }, known)
     and events.last_where(event => event.sound is not :rest) is some(last)
     and (last.sound == :note(chord.root) or last.sound is :impossible)
 }
@@ -112,7 +114,7 @@ pub fn arrange(song: [Bar], known: [Pitch]) -> Line {
   }
 
   claim every bar, played in result {
-    every at, part in played { is_heard(part.events, song, bar, at) }
+    every at, part in played { is_heard(part.events, song, bar, at, known) }
   } by {
     bar_is_heard(result, plain[bar], song, bar, home_key(song), known)
   }
@@ -281,14 +283,14 @@ fn Player.play_bar(
     if at > 0 and is_change { @turn = 0 }
 
     is_ending = at == ending
-    strokes = if figure_for(song, index, at, is_ending) is some(figure) {
-      padded(figure, span.length)
+    events = if figure_for(song, index, at, is_ending) is some(figure) {
+      play_span(span.chord?.without_slash(), span.length, padded(figure, span.length), known)
     } else {
       written = strokes_between(pattern, start, start + span.length, bar.style.meter, is_change)
-      with_roots(written, is_change, is_ending)
+      play_span(span.chord, span.length, with_roots(written, is_change, is_ending), known)
     }
 
-    played.push(Part { span, events: play_span(span, strokes, known) })
+    played.push(Part { span, events })
     start += span.length
   }
 
@@ -373,16 +375,16 @@ fn with_roots(take strokes: List<Stroke>, is_change: Bool, is_ending: Bool) -> L
   strokes
 }
 
-fn play_span(span: Span, strokes: [Stroke], known: [Pitch]) -> List<Event> {
-  claim if styles.total(strokes) == span.length { parts.total(result) == span.length }
-  claim every event in result { parts.is_playable(event.sound, span.chord, known) }
+fn play_span(above: Chord?, length: Length, strokes: [Stroke], known: [Pitch]) -> List<Event> {
+  claim if styles.total(strokes) == length { parts.total(result) == length }
+  claim every event in result { parts.is_playable(event.sound, above, known) }
   claim parts.has_no_run(result)
-  claim if span.chord is some(chord) {
+  claim if above is some(chord) {
     parts.plays(result, strokes, chord, known)
   } else {
     result.size == 1
   }
 
-  chord = span.chord else return [Event { sound: :rest, length: span.length }]
+  chord = above else return [Event { sound: :rest, length }]
   parts.play(strokes, chord, known)
 }

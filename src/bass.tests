@@ -108,3 +108,20 @@ test "there's no run where it doesn't fit" {
   expect played("walking bolero", "G C C C") == "G:q C:q C:q C:q"
   expect played("walking son", "G | C") == "-:q G:q G:q | -:q C:q C:q"
 }
+
+test "a new root over the same bass note is a change" {
+  expect played("vals", "G/B G/B Bm | Bm Bm G/B") == "B:q -:q B:q | B:q -:q B:q"
+}
+
+test "a run leads into a slash chord only if that opens on its root" {
+  expect played("walking vals", "G | D/F# | //G") == "G:q -:h | F#:q -:h | G:q -:h"
+  expect played("walking vals", "G | D/F# | //G", student: "Ana")
+    == "G:q >B:q >C:q | D:q -:h | G:q -:h"
+}
+
+test "a run's steps go by the root of a slash chord, and not by its bass note" {
+  expect played("walking vals", "G/B | Em") == "B:q -:q >F#:q | E:q -:h"
+  expect played("walking vals", "C/B | Am") == "B:q -:q >B:q | A:q -:h"
+  expect played("walking vals", "C/G | G") == "G:q >B:q >A:q | G:q -:h"
+  expect played("walking vals", "G | G/B | G") == "G:q -:h | B:q -:h | G:q -:h"
+}

@@ -28,6 +28,8 @@ pub data Chord {
 
 pub fn Chord.fifth(self) -> Note { @root.up(4, @quality.fifth) }
 
+pub fn Chord.without_slash(self) -> Chord { Chord { ..self, bass: none } }
+
 // The pitches that make a change when they're new. A plain chord's bass is its root.
 pub data Footing { root: Pitch, bass: Pitch }
 

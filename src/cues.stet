@@ -162,7 +162,8 @@ pub spec fn is_on_cue(events: [Event], song: [Bar], bar: Int, at: Int, known: [P
   spans = song[bar].spans
   chord = spans[at].chord else return events.size == 1 and events[0].sound is :rest
   if figure_at(song, bar, at) is some(figure) {
-    return parts.plays(events, filled_out(figure, spans[at].length), chord, known)
+    unslashed = Chord { ..chord, bass: none }
+    return parts.plays(events, filled_out(figure, spans[at].length), unslashed, known)
   }
 
   is_change = is_fresh(song, bar, at)

@@ -548,3 +548,155 @@ test "each style of examples/class.txt has a stop and an ending" with scenarios 
     expect printed.stdout.lines()[1] == row
   })
 }
+
+test "a slash chord's bass note takes the place of the pattern's roots and fifths" with scenarios {
+  bolero = """
+    style: bolero
+    meter: 4/4
+    pattern: root:h fifth:q root:q
+    """
+
+  text = "| C | G/B | Am | D7/F# | G |\n"
+  with_tool(() => {
+    expect play_styles(bolero, "bolero", text) == CommandResult {
+      stdout: """
+        | C           | G/B         | Am          | D7/F#          | G           |
+        | C:h G:q C:q | B:h B:q B:q | A:h E:q A:q | F#:h F#:q F#:q | G:h G:q G:q |
+
+        """,
+    }
+  })
+}
+
+test "a new bass note on the pattern's rests gets its beat" with scenarios {
+  vals = """
+    style: vals
+    meter: 3/4
+    pattern: root:q rest:h | fifth:q rest:h
+    """
+
+  text = "| G . G/B | C . D7/F# | G/B . G | G |\n"
+  with_tool(() => {
+    expect play_styles(vals, "vals", text) == CommandResult {
+      stdout: """
+        | G   .   G/B | C   .   D7/F# | G/B .   G   | G       |
+        | G:q -:q B:q | C:q -:q F#:q  | B:q -:q G:q | G:q -:h |
+
+        """,
+    }
+  })
+}
+
+test "a held bass note isn't a change, and G/G is plain G" with scenarios {
+  vals = """
+    style: vals
+    meter: 3/4
+    pattern: root:q rest:h | fifth:q rest:h
+    """
+
+  text = "| G/B | % | . . G7/B | G | G/G | D7 |\n"
+  with_tool(() => {
+    expect play_styles(vals, "vals", text) == CommandResult {
+      stdout: """
+        | G/B     | %       | .   .   G7/B | G       | G/G     | D7      |
+        | B:q -:h | B:q -:h | B:q -:q -:q  | G:q -:h | D:q -:h | D:q -:h |
+
+        """,
+    }
+  })
+}
+
+test "a run that leaves a slash chord starts on its bass note" with scenarios {
+  valseada = """
+    style: valseada
+    meter: 3/4
+    pattern: root:q rest:h | fifth:q rest:h
+    run: root:q step:q step:q
+    """
+
+  text = "| G/B | C | G |\n"
+  with_tool(() => {
+    expect play_styles(valseada, "valseada", text) == CommandResult {
+      stdout: """
+        | G/B           | C             | G       |
+        | B:q >A:q >B:q | C:q >B:q >A:q | G:q -:h |
+
+        """,
+    }
+  })
+}
+
+test "an unknown bass note gives way to the chord, and a known one needs no root" with scenarios {
+  bolero = """
+    style: bolero
+    meter: 4/4
+    pattern: root:h fifth:q root:q
+    """
+
+  text = "| G/B | Em/G | Em/B | G G/B | C |\n"
+  with_tool(() => {
+    expect play_styles(bolero, "bolero", text, knows: "G A C D") == CommandResult {
+      stdout: """
+        | G/B         | Em/G        | Em/B           | G   G/B     | C           |
+        | G:h D:q G:q | G:h G:q G:q | ??:h ??:q ??:q | G:h G:q G:q | C:h C:q C:q |
+
+        """,
+      stderr: "bassline: stdin:1: Beto doesn't know E\n",
+    }
+  })
+}
+
+test "stops and endings ignore the slash" with scenarios {
+  ranchera = """
+    style: ranchera
+    meter: 3/4
+    pattern: root:q rest:h | fifth:q rest:h
+    stop: root:q
+    ending: root:q fifth:q root:q
+    """
+
+  text = "| G/B | G/B // | D7/F# . D7 || G/D |]\n"
+  with_tool(() => {
+    expect play_styles(ranchera, "ranchera", text) == CommandResult {
+      stdout: """
+        | G/B     | G/B     // | D7/F# .   D7  || G/D         |]
+        | B:q -:h | G:q -:h // | F#:q  -:q D:q || G:q D:q G:q |]
+
+        """,
+    }
+  })
+}
+
+test "a bass note is spelled as written, and named as its chord is" with scenarios {
+  son = """
+    style: son
+    meter: 3/4
+    pattern: rest:q root:q fifth:q
+    """
+
+  text = "| Sol/Si | Do/E | D7/Fa# | D/Gb | G/B |\n"
+  with_tool(() => {
+    expect play_styles(son, "son", text) == CommandResult {
+      stdout: """
+        | Sol/Si        | Do/E          | D7/Fa#        | D/Gb          | G/B         |
+        | -:q Si:q Si:q | -:q Mi:q Mi:q | -:q F#:q F#:q | -:q Gb:q Gb:q | -:q B:q B:q |
+
+        """,
+    }
+  })
+}
+
+test "a figure under a slash chord needs the root, and a run may land on it" with scenarios {
+  text = "key: G\n| Em/G | Em/G // | G . G/B // | D7 | G/B |]\n"
+  with_tool(() => {
+    expect play_styles(waltz_with_figures, "vals", text, knows: "G A B C D") == CommandResult {
+      stdout: """
+        key: G
+        | Em/G    | Em/G          // | G   .   G/B     // | D7            | G/B         |]
+        | G:q -:h | ??:q ??:q -:q // | G:q -:q G:e -:e // | D:q >B:q >A:q | G:q D:q G:q |]
+
+        """,
+      stderr: "bassline: stdin:2: Beto doesn't know E\n",
+    }
+  })
+}

@@ -6,7 +6,7 @@ import ./rhythm { Length }
 import ./styles { Role, Stroke }
 
 pub type Sound =
-  | note(Note)  // The chord's root or fifth.
+  | note(Note)  // The chord's root, fifth or bass note.
   | step(Note)  // A note of a connecting run.
   | rest
   | impossible  // The pattern has a note here, but the student knows none that will do.
@@ -22,7 +22,9 @@ pub spec fn is_playable(sound: Sound, chord: Chord?, known: [Pitch]) -> Bool {
   match sound {
     :note(note) => known.has(note.pitch)
       and chord is some(above)
-      and (note == above.root or note.pitch == (above.root.pitch + above.quality.fifth) % 12)
+      and (note == above.root
+        or note == above.bass
+        or note.pitch == (above.root.pitch + above.quality.fifth) % 12)
     :step(note) => known.has(note.pitch) and chord is not none
     :rest => true
     :impossible => chord is some(above) and not known.has(above.root.pitch)
@@ -40,11 +42,19 @@ pub spec fn has_no_run(events: [Event]) -> Bool {
   every event in events { event.sound is not :step(_) }
 }
 
+// The note after the chord's slash, if the student knows it.
+pub spec fn known_bass(chord: Chord, known: [Pitch]) -> Note? {
+  bass = try chord.bass
+  if known.has(bass.pitch) { bass } else { none }
+}
+
 // The sound is just what this student should make for the role. So it's a rest only for a rest.
 pub spec fn is_sound_for(sound: Sound, role: Role, chord: Chord, known: [Pitch]) -> Bool {
   fifth = (chord.root.pitch + chord.quality.fifth) % 12
   if role is :rest {
     sound is :rest
+  } else if known_bass(chord, known) is some(bass) {
+    sound == :note(bass)
   } else if role is :fifth and known.has(fifth) {
     sound is :note(note) and note.pitch == fifth
   } else if known.has(chord.root.pitch) {
@@ -61,15 +71,19 @@ pub spec fn plays(events: [Event], strokes: [Stroke], chord: Chord, known: [Pitc
   }
 }
 
-// An unknown fifth gives way to the root, but nothing stands in for the root.
+// A bass note that the student knows takes the place of both root and fifth. Otherwise an unknown
+// fifth gives way to the root, but nothing stands in for the root.
 fn choose(role: Role, chord: Chord, known: [Pitch]) -> Sound {
   claim is_playable(result, chord, known) and result is not :step(_)
   claim is_sound_for(result, role, chord, known)
   claim (result is :rest) == (role is :rest)
-  claim if role is :root and known.has(chord.root.pitch) { result == :note(chord.root) }
+  claim if role is :root and known.has(chord.root.pitch) {
+    result == :note(known_bass(chord, known) else chord.root)
+  }
 
   match role {
     :rest => :rest
+    :root | :fifth if chord.bass is some(bass) and known.has(bass.pitch) => :note(bass)
     :fifth if known.has(chord.fifth().pitch) => :note(chord.fifth())
     :root | :fifth => if known.has(chord.root.pitch) { :note(chord.root) } else { :impossible }
   }

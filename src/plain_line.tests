@@ -180,6 +180,7 @@ fn words_of(phrase: Phrase, chord: Harmony, known: [Int]) -> List<Text> {
     name = match hit.job {
       :rest => "-"
       :step => ">{phrase.steps[at - first_step].name(chord.is_solfege)}"
+      _ if chord.bass is some(bass) and known.has(bass.pitch) => bass.name(chord.is_solfege)
       :fifth if known.has(fifth.pitch) => fifth.name(chord.is_solfege)
       else => if known.has(chord.root.pitch) { chord.root.name(chord.is_solfege) } else { "??" }
     }
@@ -188,14 +189,23 @@ fn words_of(phrase: Phrase, chord: Harmony, known: [Int]) -> List<Text> {
   })
 }
 
+// A stop or an ending ignores the slash.
+fn chord_to_play(song: [Measure], stretches: [Stretch], at: Int) -> Harmony? {
+  var chord = try stretches[at].chord
+  if figure_hits(song, stretches, at) is not none { chord.bass = none }
+  chord
+}
+
 // Returns each bar's words, with their lengths in sixteenths, as in "G:4 >A:4 >B:4".
 pub fn plain_line(song: [Measure], known: [Int]) -> List<Text> {
   stretches = stretches_of(song)
   var phrases = pattern_hits(song, stretches).map(hits => Phrase { hits })
   for at in reverse 1..stretches.size {
-    (some(chord), some(next)) = (stretches[at - 1].chord, stretches[at].chord) else continue
+    chord = stretches[at - 1].chord else continue
+    next = chord_to_play(song, stretches, at) else continue
     if stretches[at].is_after_break or next.root.pitch == chord.root.pitch { continue }
     if phrases[at].hits[0].job is :rest or not known.has(next.root.pitch) { continue }
+    if next.bass is some(bass) and known.has(bass.pitch) { continue }
 
     measure = song[stretches[at - 1].bar]
     key = measure.key else home_key(stretches) else panic("the song has a chord")
@@ -205,7 +215,7 @@ pub fn plain_line(song: [Measure], known: [Int]) -> List<Text> {
 
   var bars = List.filled(song.size, List<Text>())
   for at, stretch in stretches {
-    if stretch.chord is some(chord) {
+    if chord_to_play(song, stretches, at) is some(chord) {
       bars[stretch.bar].append(words_of(phrases[at], chord, known))
     } else {
       bars[stretch.bar].push("-:{stretch.end - stretch.start}")

@@ -117,7 +117,7 @@ pub fn connect(edit part: Part, next: Part?, runs: [Run], key: Key, known: [Pitc
   }
 }
 
-// Returns the part's root, if a run may land on it.
+// Returns the part's root, if a run may land on it. None lands on a slash chord's bass note.
 fn landing_note(part: Part) -> Note? {
   root = try part.span.chord?.root
   if not part.span.is_after_break() and part.events.first()?.sound == :note(root) {

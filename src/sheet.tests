@@ -118,6 +118,13 @@ fn is_change(before: Harmony?, here: Placed) -> Bool {
     or here.chord?.bass?.pitch != before?.bass?.pitch
 }
 
+// Returns the name of a slash chord's bass note, if that's to be played here.
+fn Placed.bass_name(self, known: [Int]) -> Text? {
+  chord = try @chord
+  bass = try chord.bass
+  if known.has(bass.pitch) and not @is_in_figure { bass.name(chord.is_solfege) } else { none }
+}
+
 fn expect_rules_kept(placed: [Placed], known: [Int]) {
   var owes_root = true
   for at, here in placed {
@@ -136,6 +143,11 @@ fn expect_rules_kept(placed: [Placed], known: [Int]) {
 
     root = chord.root.pitch
     is_first = replace(edit owes_root, false)
+    if here.bass_name(known) is some(bass) and not here.word.is_step {
+      expect here.word.name == bass
+      continue
+    }
+
     pitch = here.word.pitch() else {
       expect here.word.name == "??" and not known.has(root)
       continue
@@ -157,11 +169,11 @@ fn expect_rules_kept(placed: [Placed], known: [Int]) {
 }
 
 // Wherever a stop or an ending fits, expects its rhythm, with the root or a mark as the last note.
-// Returns all of the song's words, with those of the figures flagged.
-fn with_figures_checked(bars: [Text], song: [Measure]) -> List<Placed> {
+// Returns the words of each part, with those of the figures flagged.
+fn with_figures_checked(bars: [Text], song: [Measure]) -> List<List<Placed>> {
   found = parts_of(bars, song)
   last_chord = found.find_last_where(((_, part)) => part[0].chord is not none)
-  var placed = List<Placed>()
+  var placed = List<List<Placed>>()
   for at, (bar, part) in found {
     var is_in_figure = false
     if part[0].chord is some(chord)
@@ -177,7 +189,7 @@ fn with_figures_checked(bars: [Text], song: [Measure]) -> List<Placed> {
       }
     }
 
-    placed.append(part.map(here => Placed { ..here, is_in_figure }))
+    placed.push(part.map(here => Placed { ..here, is_in_figure }))
   }
 
   placed
@@ -193,7 +205,8 @@ fn expect_figure(words: [Word], figure: [Hit], chord: Harmony) {
 test "the printed line keeps every rule" (unknown: List<Pitch>) {
   handout = draw_handout(unknown)
   for at, bars in handout.songs() {
-    expect_rules_kept(with_figures_checked(bars, handout.chart.songs[at]), handout.class.known)
+    placed = with_figures_checked(bars, handout.chart.songs[at]).flat_map(part => part)
+    expect_rules_kept(placed, handout.class.known)
   }
 }
 
@@ -222,12 +235,16 @@ test "every change is heard before the next chord or bar line" (unknown: List<Pi
   handout = draw_handout(unknown)
   for song, bars in handout.songs() {
     var latest: Harmony? = none
-    for (_, part) in parts_of(bars, handout.chart.songs[song]) {
+    for part in with_figures_checked(bars, handout.chart.songs[song]) {
       before = replace(edit latest, part[0].chord)
       chord = part[0].chord else continue
       if is_change(before, part[0]) {
         first = part.first_where(here => here.word.name != "-")
-        expect first?.word.is_root_or_mark(chord) == true
+        if part[0].bass_name(handout.class.known) is some(bass) {
+          expect first?.word.name == bass and first?.word.is_step == false
+        } else {
+          expect first?.word.is_root_or_mark(chord) == true
+        }
       }
     }
   }

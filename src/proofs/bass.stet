@@ -1,11 +1,11 @@
-// Why every chord is heard: the pattern or a figure opens it on its root, and a run keeps that note
-// or plays it. And why every figure is played whole.
+// Why every chord is heard: the pattern or a figure opens it on its root or bass note, and a run
+// keeps that note or plays it. And why every figure is played whole.
 part of bass
 
 proof fn pattern_is_heard(events: [Event], song: [Bar], bar: Int, at: Int, known: [Pitch]) {
   require 0 <= bar < song.size, 0 <= at < song[bar].spans.size
   require cues.is_on_cue(events, song, bar, at, known)
-  claim is_heard(events, song, bar, at)
+  claim is_heard(events, song, bar, at, known)
 }
 
 proof fn run_is_heard(
@@ -18,9 +18,10 @@ proof fn run_is_heard(
   known: [Pitch],
 ) {
   require 0 <= bar < song.size, 0 <= at < song[bar].spans.size
-  require plain.span == song[bar].spans[at], is_heard(plain.events, song, bar, at)
+  require plain.span == song[bar].spans[at], is_heard(plain.events, song, bar, at, known)
+  require cues.figure_at(song, bar, at) is none
   require styles.is_well_formed(run), runs.ends_with(events, plain, run, known)
-  claim is_heard(events, song, bar, at)
+  claim is_heard(events, song, bar, at, known)
 }
 
 proof fn bar_is_heard(
@@ -32,12 +33,16 @@ proof fn bar_is_heard(
   known: [Pitch],
 ) {
   require 0 <= bar < song.size, line.size == song.size, is_bar_for(plain, song[bar], known)
+  require every at, each in song { is_bar_for(line[at], each, known) }
   require follows_pattern(plain, song, bar, known),
     has_its_runs(line, plain, song, bar, home, known)
-  claim every at, part in line[bar] { is_heard(part.events, song, bar, at) } by {
+  claim every at, part in line[bar] { is_heard(part.events, song, bar, at, known) } by {
     pattern_is_heard(plain[at].events, song, bar, at, known)
-    if song[bar].style.runs.first_where(run => runs.ends_with(part.events, plain[at], run, known))
-        is some(run) {
+    if cues.figure_at(song, bar, at) is not none {
+      prove part == plain[at]  // No run starts in a figure.
+    } else if song[bar].style.runs.first_where(
+      run => runs.ends_with(part.events, plain[at], run, known)
+    ) is some(run) {
       run_is_heard(part.events, plain[at], run, song, bar, at, known)
     }
   }
