@@ -96,6 +96,14 @@ spec fn keeps_figure(events: [Event], song: [Bar], bar: Int, at: Int, known: [Pi
     and (last.sound == :note(chord.root) or last.sound is :impossible)
 }
 
+// Nor may a root, a fifth or a mark get in among the bass notes that the teacher has written.
+spec fn keeps_bass(events: [Event], chord: Chord?, known: [Pitch]) -> Bool {
+  bass = chord?.bass else return true
+  not known.has(bass.pitch) or every event in events {
+    event.sound == :note(bass) or event.sound is :rest | :step(_)
+  }
+}
+
 pub fn arrange(song: [Bar], known: [Pitch]) -> Line {
   claim result.size == song.size
   claim every at, bar in song { is_bar_for(result[at], bar, known) }
@@ -123,6 +131,15 @@ pub fn arrange(song: [Bar], known: [Pitch]) -> Line {
     every at, part in played { keeps_figure(part.events, song, bar, at, known) }
   } by {
     bar_keeps_figures(result, plain[bar], song, bar, home_key(song), known)
+  }
+
+  claim every bar, played in result {
+    every at, part in played {
+      cues.figure_at(song, bar, at) is not none
+        or keeps_bass(part.events, song[bar].spans[at].chord, known)
+    }
+  } by {
+    bar_keeps_bass(result, plain[bar], song, bar, home_key(song), known)
   }
 
   var line = follow_patterns(song, known)

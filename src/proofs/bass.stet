@@ -1,5 +1,5 @@
 // Why every chord is heard: the pattern or a figure opens it on its root or bass note, and a run
-// keeps that note or plays it. And why every figure is played whole.
+// keeps that note or plays it. And why every figure is played whole, and every bass note is kept.
 part of bass
 
 proof fn pattern_is_heard(events: [Event], song: [Bar], bar: Int, at: Int, known: [Pitch]) {
@@ -70,5 +70,23 @@ proof fn bar_keeps_figures(
   claim every at, part in line[bar] { keeps_figure(part.events, song, bar, at, known) } by {
     figure_is_kept(plain[at].events, song, bar, at, known)
     prove if cues.figure_at(song, bar, at) is not none { part == plain[at] }
+  }
+}
+
+// Before its steps, a run has only the pattern's notes, and its own, which are chosen the same way.
+proof fn bar_keeps_bass(
+  line: [List<Part>],
+  plain: [Part],
+  song: [Bar],
+  bar: Int,
+  home: Key?,
+  known: [Pitch],
+) {
+  require 0 <= bar < song.size, line.size == song.size, is_bar_for(plain, song[bar], known)
+  require follows_pattern(plain, song, bar, known),
+    has_its_runs(line, plain, song, bar, home, known)
+  claim every at, part in line[bar] {
+    cues.figure_at(song, bar, at) is not none
+      or keeps_bass(part.events, song[bar].spans[at].chord, known)
   }
 }
