@@ -1,5 +1,5 @@
 #!/bin/sh
-# Runs a whole songbook, one very long line and two very long songs through the built program.
+# Runs a whole songbook, one very long line and three very long songs through the built program.
 set -eu
 
 cat > class <<'END'
@@ -53,3 +53,10 @@ awk 'BEGIN {
 "$PROGRAM" --class class --student Ana --style ranchera stops > out
 test "$(grep -cxF -- '| C:q -:q D:q | G:q -:h | G:q G:q -:q |' out)" = 49999
 test "$(grep -cxF -- '| C:q -:q D:q | G:q -:h | G:q D:q G:q |' out)" = 1
+
+awk 'BEGIN {
+  for (line = 0; line < 50000; line++) print "| C | G/B | Am | G . G/B | G |"
+}' > slashes
+"$PROGRAM" --class class --student Ana --style vals slashes > out
+row='| C:q -:h | B:q >F#:q >G:q | A:q >B:q >A:q | G:q -:q B:q | G:q >A:q >B:q |'
+test "$(grep -cxF -- "$row" out)" = 49999
