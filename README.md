@@ -2,7 +2,7 @@
 
 Adds a guitarrón line beneath mariachi chord charts. It plays roots and fifths in the teacher's
 pattern for the song's style, adds short runs into chord changes, plays the teacher's stops and
-endings, and uses only the notes that a student knows.
+endings and the bass notes of slash chords, and uses only the notes that a student knows.
 
 Build it with `stet build -o bassline`, and then:
 
@@ -107,6 +107,26 @@ refused, it's one if it's in brackets or nothing follows it. So `[N.C.]`, `[N.C.
 
 NOTES.md has the finer rules, such as when a run fits.
 
+### Slash chords
+
+Under a slash chord, the note after the slash is played wherever the pattern, or a run that leaves the
+chord, has a `root` or a `fifth`. That goes for the chord's first note too.
+
+    $ echo '| C | G/B | Am | D7/F# | G |' | ./bassline --class examples/class.txt --student Beto --style son
+    | C           | G/B         | Am          | D7/F#         | G           |
+    | -:q C:q G:q | -:q B:q B:q | -:q A:q E:q | -:q F#:q F#:q | G:q D:q G:q |
+
+- The note is spelled as written and named as its chord is, so `D/Gb` gets `Gb`, and `Do/E` gets `Mi`.
+  `G/G` is plain G.
+- A new bass note over the same root, as in `G G/B` or `G/B G`, is a change, as a new root is. It starts a
+  new part, the pattern starts over, and it gets its one beat if that part has only rests. So `G . G/B` in
+  a waltz is `G:q -:q B:q`. `G/B G7/B` isn't a change.
+- A student who knows the bass note plays it, even without knowing the root. For one who doesn't, it's
+  still a change, but the chord gets its root and fifth. Only an unknown root is then marked and reported.
+- Stops and endings ignore the slash, and keep the chord's own root and fifth.
+- A run's steps are chosen by the two roots, and there's no run between chords with the same root.
+- A run always lands on the root. So none leads into a slash chord that opens on its bass note.
+
 ## Limits
 
 | If you write | It's read as | Write instead |
@@ -127,21 +147,23 @@ For any song's bars, any style and any student, it's proved of the bass line tha
 - Every bar's notes and rests add up exactly to its meter.
 - Every note is one that the student knows. A spot is marked only where they don't know the chord's root.
 - It follows the teacher's pattern note for note, with the pattern's bars in turn, starting over after a
-  new root, a break or a new style. Only a run, a figure, N.C. or the beat of root on a change that has
-  only rests takes the pattern's place, and a fifth gives way to the root only as below.
+  new root or bass note, a break or a new style. Only a run, a figure, N.C. or the one beat on a change
+  that has only rests takes the pattern's place, and a root or a fifth gives way only as below.
+- Under a slash chord whose bass note the student knows, every note but a run's step or a figure's is that
+  bass note, and only a figure can have a mark. Figures ignore the slash.
 - A note of the pattern, a run or a figure is never made a rest: an unknown fifth gives way to the root,
   and an unknown root is marked. If the pattern has a note for a chord, no run or figure leaves that chord
   without a note or a mark.
-- Every new root, and every chord after a break, gets a note before the next chord or bar line, and the
-  first is its root or a mark.
-- The last chord has no fifths but a figure's in its last part.
+- Every new root or bass note, and every chord after a break, gets a note before the next chord or bar
+  line. The first is its bass note where that's played, and otherwise its root or a mark.
+- The last chord has no fifths in its last part but a figure's, or one that's written after its slash.
 - The last chord's last part, and a chord's part just before a stop or N.C., plays the first of its figures
   that fits, if any does, whole and in the teacher's rhythm. That figure's last note is the root or a mark.
   No other part plays a figure.
 - A run is added wherever one of the teacher's fits, in that run's rhythm, and nowhere else.
 - A run moves by half and whole steps, and lands on the next chord's root, right on the change.
 - No run leads into a chord that comes after a break, into silence or off the end of the song.
-- Outside a run, every note is its chord's root or fifth, and there's none under N.C.
+- Outside a run, every note is its chord's root, fifth or bass note, and there's none under N.C.
 
 Once a line of bars has been split into its signs, and if it's accepted, it's also proved that each `//`,
 `||`, `|]` and `:|` in it is found where it's written, each `//` as a stop, and that a break or a stop at the
@@ -153,14 +175,14 @@ which `key:` a bar is under, and the line to name in that mistake, is only teste
 
 The proofs stop there. These are only tested:
 - Reading the class file, splitting a chart into lines, labels and signs, and what each chord, dot and `%`
-  stands for, which includes a chord's fifth and the stops that `%` repeats.
+  stands for, which includes a chord's fifth and bass note, that `G/G` is G, and the stops that `%` repeats.
 - That a good chart is accepted, gets no break where none is written, and no stop for a bar line alone.
 - Stops in a label or on a line with no bar lines, refusing music that has no bar lines, and joining lines
   into songs with their styles, keys and waiting breaks.
 - Which notes a run would step through, by its key and chord, and which run is chosen if several fit. The
   proof that a run is added where it fits takes those notes as the program finds them.
-- Printing and aligning the sheet, and reporting the marks.
+- Naming the notes, printing and aligning the sheet, and reporting the marks.
 
-The tests draw class files and charts with several songs, every kind of sign, solfège, changes of style and
-key, and up to three verses of Spanish with accents and tabs. They check the rules and the alignment on the
-printed sheet, and compare its notes with those of a plain model, src/plain_line.tests.
+The tests draw class files and charts with several songs, every kind of sign, solfège, slash chords,
+changes of style and key, and up to three verses of Spanish with accents and tabs. They check the rules and
+the alignment on the printed sheet, and compare its notes with those of a plain model, src/plain_line.tests.
