@@ -143,45 +143,50 @@ leave the `root` out, as in `run: step:q`.
 
 ## What's proved, and what's tested
 
-For any song's bars, any style and any student, it's proved of the bass line that's worked out that:
+The proofs cover working out the notes, and a little of reading a chart. Below, a *figure* is one of the
+teacher's stops or endings, a *part* is a chord's stretch of one bar, and a *mark* is `??`.
+
+For any song, style and student, once they've been read, it's proved that:
 - Every bar's notes and rests add up exactly to its meter.
-- Every note is one that the student knows. A spot is marked only where they don't know the chord's root.
-- It follows the teacher's pattern note for note, with the pattern's bars in turn, starting over after a
-  new root or bass note, a break or a new style. Only a run, a figure, N.C. or the one beat on a change
-  that has only rests takes the pattern's place, and a root or a fifth gives way only as below.
-- Under a slash chord whose bass note the student knows, every note but a run's step or a figure's is that
-  bass note, and only a figure can have a mark. Figures ignore the slash.
-- A note of the pattern, a run or a figure is never made a rest: an unknown fifth gives way to the root,
-  and an unknown root is marked. If the pattern has a note for a chord, no run or figure leaves that chord
-  without a note or a mark.
+- Every note is one that the student knows. A note that they don't know is never passed off as a rest: an
+  unknown fifth gives way to the root, and an unknown root is marked. Nothing else is marked.
+- Apart from a run's steps, every note is its chord's root, fifth or bass note. There's none under N.C.
+- The line follows the teacher's pattern note for note, except as the other rules here say. The pattern's
+  bars are played in turn, and start over after a new root or bass note, a break or a new style.
 - Every new root or bass note, and every chord after a break, gets a note before the next chord or bar
-  line. The first is its bass note where that's played, and otherwise its root or a mark.
-- The last chord has no fifths in its last part but a figure's, or one that's written after its slash.
-- The last chord's last part, and a chord's part just before a stop or N.C., plays the first of its figures
-  that fits, if any does, whole and in the teacher's rhythm. That figure's last note is the root or a mark.
-  No other part plays a figure.
-- A run is added wherever one of the teacher's fits, in that run's rhythm, and nowhere else.
-- A run moves by half and whole steps, and lands on the next chord's root, right on the change.
+  line, even if the pattern has only rests there. Its first note is the root or a mark, unless the next rule
+  makes it the bass note.
+- Under a slash chord whose bass note the student knows, every note but a run's step or a figure's is that
+  bass note. Figures ignore the slash, so only they can have a mark there.
+- If the pattern has a note for a chord, no run or figure leaves that chord without a note or a mark.
+- A figure is played only in the last chord's last part, or in a part just before `//` or N.C. There the
+  first that fits is played whole, in the teacher's rhythm, and its last note is the root or a mark.
+- If no figure fits the last chord's last part, the pattern's fifths there become roots, or the bass note.
+- A run is added wherever one of the teacher's fits, in that run's rhythm, and nowhere else. None fits
+  unless the next chord opens on a new root, so none leads into a slash chord's bass note.
+- From its first step on, a run moves by half and whole steps, and lands on the next chord's root, right on
+  the change. It may leap to that first step, as in `G:q -:q >D:q` before C.
 - No run leads into a chord that comes after a break, into silence or off the end of the song.
-- Outside a run, every note is its chord's root, fifth or bass note, and there's none under N.C.
 
-Once a line of bars has been split into its signs, and if it's accepted, it's also proved that each `//`,
-`||`, `|]` and `:|` in it is found where it's written, each `//` as a stop, and that a break or a stop at the
-end of a line waits through any lines below it that have no `|`. Dividing a bar among its symbols keeps each
-chord, break and stop on its beat.
+Of reading a chart that's accepted, it's proved that:
+- Once a line of bars has been split into its label, chords and other signs, each `//`, `||`, `|]` and `:|`
+  among those signs is a break where it's written, and each `//` stops the band.
+- A break at the end of a line isn't lost over any lines below it that have no `|`.
+- Dividing a bar among its symbols keeps each chord and break on its beat.
+- Within a song, no bar that has a key comes after a chord that has none.
 
-It's proved, too, that no song is accepted in which a bar with a key comes after a chord with none. Finding
-which `key:` a bar is under, and the line to name in that mistake, is only tested.
-
-The proofs stop there. These are only tested:
-- Reading the class file, splitting a chart into lines, labels and signs, and what each chord, dot and `%`
-  stands for, which includes a chord's fifth and bass note, that `G/G` is G, and the stops that `%` repeats.
-- That a good chart is accepted, gets no break where none is written, and no stop for a bar line alone.
-- Stops in a label or on a line with no bar lines, refusing music that has no bar lines, and joining lines
-  into songs with their styles, keys and waiting breaks.
-- Which notes a run would step through, by its key and chord, and which run is chosen if several fit. The
-  proof that a run is added where it fits takes those notes as the program finds them.
-- Naming the notes, printing and aligning the sheet, and reporting the marks.
+The rest is only tested, and a slip there could still put a wrong note on the sheet:
+- Reading the class file, and splitting a chart into lines, labels, chords and other signs.
+- What each chord, dot and `%` stands for. That includes a chord's fifth and bass note, that `G/G` is G, and
+  any `//` that `%` repeats.
+- That a good chart is accepted, that it gets no break where none is written, and that a bar line alone
+  doesn't stop the band.
+- Finding a break in a label or on a line with no bar lines, and refusing chords that have no bar lines.
+- Joining lines into songs: which style and key each bar is under, and that a break at the end of one line
+  of bars is handed on to the next.
+- Which notes a run steps through, and which run is chosen if several fit. The proof that a run is added
+  where it fits takes those notes as the program finds them.
+- Naming the notes, printing and aligning the sheet, and reporting marks and mistakes.
 
 The tests draw class files and charts with several songs, every kind of sign, solfège, slash chords,
 changes of style and key, and up to three verses of Spanish with accents and tabs. They check the rules and
