@@ -700,3 +700,43 @@ test "a figure under a slash chord needs the root, and a run may land on it" wit
     }
   })
 }
+
+const waltz_with_runs = """
+  style: vals
+  meter: 3/4
+  pattern: root:q rest:h | fifth:q rest:h
+  run: root:q step:q step:q
+  run: root:q rest:q step:q
+  """
+
+const every_note = "C C# D Eb E F F# G Ab A Bb B"
+
+test "a step has a name that a beginner can read" with scenarios {
+  with_tool(() => {
+    expect play_styles(waltz_with_runs, "vals", "key: A#\n| A# | D# |\n", knows: every_note)
+      == CommandResult {
+        stdout: """
+          key: A#
+          | A#             | D#       |
+          | A#:q >C:q >D:q | D#:q -:h |
+
+          """,
+      }
+  })
+}
+
+test "so has a fifth, but roots and bass notes print as they're written" with scenarios {
+  son = "style: son\nmeter: 3/4\npattern: rest:q root:q fifth:q"
+  text = "| A# | Baug | Ebdim | La# | E#aug |\n| Gbdim | Cbdim | Fb | C#/E# | G |\n"
+  with_tool(() => {
+    expect play_styles(son, "son", text, knows: every_note) == CommandResult {
+      stdout: """
+        | A#           | Baug        | Ebdim        | La#            | E#aug         |
+        | -:q A#:q F:q | -:q B:q G:q | -:q Eb:q A:q | -:q La#:q Fa:q | -:q E#:q C#:q |
+        | Gbdim        | Cbdim        | Fb           | C#/E#         | G           |
+        | -:q Gb:q C:q | -:q Cb:q F:q | -:q Fb:q B:q | -:q E#:q E#:q | -:q G:q G:q |
+
+        """,
+    }
+  })
+}
