@@ -28,6 +28,16 @@ pub fn Note.up(self, letters: Int, semitones: Int) -> Note {
   }
 }
 
+// A beginner can read the name: it isn't E#, B#, Cb or Fb, and has at most one sharp or flat.
+pub spec fn is_familiar(note: Note) -> Bool {
+  match (note.pitch - note.letter.natural).floor_mod(12) {
+    0 => true
+    1 => note.letter is not :e | :b
+    11 => note.letter is not :c | :f
+    else => false
+  }
+}
+
 pub fn Note.name(self, naming: Naming) -> Text {
   sharps = (@pitch - @letter.natural + 6).floor_mod(12) - 6
   accidentals = if sharps < 0 { "b".repeat(-sharps) } else { "#".repeat(sharps) }

@@ -17,15 +17,19 @@ pub data Part { span: Span, events: List<Event> }
 
 pub spec fn total(events: [Event]) -> Int { events.sum(event => event.length) }
 
-// The sound is a rest, a mark, or a note that the student knows. Under N.C. it's a rest.
+// The sound is a rest, a mark, or a note that the student knows, under a name that's familiar or
+// that the teacher wrote. Under N.C. it's a rest.
 pub spec fn is_playable(sound: Sound, chord: Chord?, known: [Pitch]) -> Bool {
   match sound {
     :note(note) => known.has(note.pitch)
       and chord is some(above)
       and (note == above.root
         or note == above.bass
-        or note.pitch == (above.root.pitch + above.quality.fifth) % 12)
-    :step(note) => known.has(note.pitch) and chord is not none
+        or (note.pitch == (above.root.pitch + above.quality.fifth) % 12
+          and notes.is_familiar(note)))
+    :step(note) => known.has(note.pitch)
+      and chord is some(above)
+      and if note.pitch == above.root.pitch { note == above.root } else { notes.is_familiar(note) }
     :rest => true
     :impossible => chord is some(above) and not known.has(above.root.pitch)
   }
@@ -56,7 +60,7 @@ pub spec fn is_sound_for(sound: Sound, role: Role, chord: Chord, known: [Pitch])
   } else if known_bass(chord, known) is some(bass) {
     sound == :note(bass)
   } else if role is :fifth and known.has(fifth) {
-    sound is :note(note) and note.pitch == fifth
+    sound is :note(note) and note.pitch == fifth and notes.is_familiar(note)
   } else if known.has(chord.root.pitch) {
     sound == :note(chord.root)
   } else {

@@ -250,6 +250,25 @@ test "every change is heard before the next chord or bar line" (unknown: List<Pi
   }
 }
 
+const familiar_names = """
+  C C# Db D D# Eb E F F# Gb G G# Ab A A# Bb B
+  Do Do# Reb Re Re# Mib Mi Fa Fa# Solb Sol Sol# Lab La La# Sib Si
+  """
+
+test "every note has a familiar name, or the one that the teacher wrote" (unknown: List<Pitch>) {
+  handout = draw_handout(unknown)
+  for song, bars in handout.songs() {
+    for here in with_figures_checked(bars, handout.chart.songs[song]).flat_map(part => part) {
+      (some(chord), some(pitch)) = (here.chord, here.word.pitch()) else continue
+      if pitch == chord.root.pitch {
+        expect here.word.name == chord.root.name(chord.is_solfege)
+      } else if here.word.is_step or here.bass_name(handout.class.known) is none {
+        expect familiar_names.words().has(here.word.name)
+      }
+    }
+  }
+}
+
 fn in_sixteenths(bar: Str) -> Text {
   bar.words().map(text => "{text.cut(':').0}:{read_word(text).sixteenths}").join(" ")
 }
