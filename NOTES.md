@@ -16,6 +16,7 @@
 10. Every new root or bass note, and every chord after a break, gets a note before the next chord or bar line: its bass note where rule 12 asks for that, and otherwise its root or a mark.
 11. Wherever a stop or an ending fits, it's played in my rhythm, and the last note before the silence is the root or a mark.
 12. Under a slash chord whose bass note my student knows, every note but a run's step, a stop or an ending is that bass note.
+13. No note is printed as E#, B#, Cb or Fb, or with a double sharp or flat, unless I wrote it so.
 
 ## Other rules that a user would notice
 - A written break is `//`, `N.C.`, a double or final bar line, a closing repeat sign, or the end of a song. A new line, a blank line or a heading such as `[Coro]` isn't one, so a run can lead into the next verse.

@@ -84,6 +84,9 @@ gives way to the root, and an unknown root is marked. A run may land on a figure
 - A song that changes key needs a `key:` above its first bars too. If its first `key:` has a chord above it
   and any bar of the song below it, that line is a mistake in the chart. N.C. may come before it.
 - Chords are written `G`, `F#m`, `Bb7`, `Bdim` or `Sol`, `Fa#m`, `Sib7`. Notes are named as their chord is.
+- Roots and bass notes print as written, and a step on its chord's root prints as that root does. A fifth or
+  any other step is never E#, B#, Cb or Fb, or a double sharp or flat. It gets the natural name of its pitch,
+  or else one sharp for sharps and one flat for flats. So A#'s fifth is `F`, and B## is `C#`.
 - The symbols in a bar share it equally. `.` holds the chord before it, so `C . D7` is two beats of C and
   one of D7. `%` repeats the bar before, and `N.C.` is silence.
 - `//` is a break, which takes no time. No run crosses it, nor `N.C.`, `||`, `|]` or `:|`.
@@ -151,6 +154,8 @@ For any song, style and student, once they've been read, it's proved that:
 - Every note is one that the student knows. A note that they don't know is never passed off as a rest: an
   unknown fifth gives way to the root, and an unknown root is marked. Nothing else is marked.
 - Apart from a run's steps, every note is its chord's root, fifth or bass note. There's none under N.C.
+- No fifth or step is spelled as E#, B#, Cb or Fb, or with a double sharp or flat, except that a step on its
+  chord's root is spelled as that root is.
 - The line follows the teacher's pattern note for note, except as the other rules here say. The pattern's
   bars are played in turn, and start over after a new root or bass note, a break or a new style.
 - Every new root or bass note, and every chord after a break, gets a note before the next chord or bar
@@ -186,7 +191,8 @@ The rest is only tested, and a slip there could still put a wrong note on the sh
   of bars is handed on to the next.
 - Which notes a run steps through, and which run is chosen if several fit. The proof that a run is added
   where it fits takes those notes as the program finds them.
-- Naming the notes, printing and aligning the sheet, and reporting marks and mistakes.
+- Whether a fifth or a step gets a sharp or a flat, and turning a note's spelling into its printed name.
+- Printing and aligning the sheet, and reporting marks and mistakes.
 
 The tests draw class files and charts with several songs, every kind of sign, solfège, slash chords,
 changes of style and key, and up to three verses of Spanish with accents and tabs. They check the rules and

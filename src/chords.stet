@@ -26,7 +26,7 @@ pub data Chord {
   naming: Naming,  // The one that the chart used for the root, which all of its notes follow.
 }
 
-pub fn Chord.fifth(self) -> Note { @root.up(4, @quality.fifth) }
+pub fn Chord.fifth(self) -> Note { @root.up(4, @quality.fifth).simplified() }
 
 pub fn Chord.without_slash(self) -> Chord { Chord { ..self, bass: none } }
 

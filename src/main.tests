@@ -740,3 +740,17 @@ test "so has a fifth, but roots and bass notes print as they're written" with sc
     }
   })
 }
+
+test "a fifth is named for itself, even if the bass note has its pitch" with scenarios {
+  with_tool(() => {
+    printed = play_styles(waltz_with_figures, "vals", "| A#/E# |\n", knows: every_note)
+    expect printed.stdout.lines()[1] == "| A#:q F:q A#:q |"
+  })
+}
+
+test "a step on its chord's root prints as that root does" with scenarios {
+  with_tool(() => {
+    printed = play_styles(waltz_with_runs, "vals", "key: F#\n| E#dim | F# |\n", knows: every_note)
+    expect printed.stdout.lines()[2] == "| E#:q >D#:q >E#:q | F#:q -:h |"
+  })
+}

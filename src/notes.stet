@@ -38,8 +38,24 @@ pub spec fn is_familiar(note: Note) -> Bool {
   }
 }
 
+// Flats count as negative.
+fn Note.sharps(self) -> Int { (@pitch - @letter.natural + 6).floor_mod(12) - 6 }
+
+// Spells the pitch as a natural, or else with one sharp for sharps and one flat for flats.
+pub fn Note.simplified(self) -> Note {
+  claim result.pitch == @pitch and is_familiar(result)
+  claim if is_familiar(self) { result == self }
+
+  letter = letter_at(@pitch)
+    else letter_at(@pitch - @sharps().sign())
+    else panic("a pitch with no letter lies between two that have one")
+  Note { letter, pitch: @pitch }
+}
+
+fn letter_at(pitch: Int) -> Letter? { Letter.all.first_where(letter => letter.natural == pitch) }
+
 pub fn Note.name(self, naming: Naming) -> Text {
-  sharps = (@pitch - @letter.natural + 6).floor_mod(12) - 6
+  sharps = @sharps()
   accidentals = if sharps < 0 { "b".repeat(-sharps) } else { "#".repeat(sharps) }
   "{letter_name(@letter, naming)}{accidentals}"
 }

@@ -16,3 +16,16 @@ test "an interval keeps its spelling" {
   expect parse("Eb")?.up(4, 6).name(:english) == "Bbb"
   expect parse("C")?.up(-1, -2).name(:solfege) == "Sib"
 }
+
+test "a simpler name is a natural, or else keeps to sharps or to flats" {
+  (from, semitones, simpler) = each(
+    ("E", 1, "F"),
+    ("C", -1, "B"),
+    ("C", 2, "D"),
+    ("B", 2, "C#"),
+    ("F", -2, "Eb"),
+    ("F", 3, "G#"),
+    ("G", -1, "Gb"),
+  )
+  expect parse(from)?.up(0, semitones).simplified() == parse(simpler)
+}

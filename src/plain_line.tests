@@ -172,6 +172,14 @@ fn with_best_run(
   first_fit
 }
 
+// Returns the name of a fifth or a step.
+fn easy_name(tone: Tone, chord: Harmony) -> Text {
+  if tone.pitch == chord.root.pitch { return chord.root.name(chord.is_solfege) }
+  names = if tone.name(is_solfege: false).has('b') { "CDDEEFGGAABB" } else { "CCDDEFFGGAAB" }
+  letter = "CDEFGAB".find(names[tone.pitch]) else panic("each pitch has a letter")
+  Tone { letter, pitch: tone.pitch }.name(chord.is_solfege)
+}
+
 fn words_of(phrase: Phrase, chord: Harmony, known: [Int]) -> List<Text> {
   fifth = chord.root.up(4, chord.color.fifth)
   first_step = phrase.hits.size - phrase.steps.size
@@ -179,9 +187,9 @@ fn words_of(phrase: Phrase, chord: Harmony, known: [Int]) -> List<Text> {
     hit = phrase.hits[at]
     name = match hit.job {
       :rest => "-"
-      :step => ">{phrase.steps[at - first_step].name(chord.is_solfege)}"
+      :step => ">{easy_name(phrase.steps[at - first_step], chord)}"
       _ if chord.bass is some(bass) and known.has(bass.pitch) => bass.name(chord.is_solfege)
-      :fifth if known.has(fifth.pitch) => fifth.name(chord.is_solfege)
+      :fifth if known.has(fifth.pitch) => easy_name(fifth, chord)
       else => if known.has(chord.root.pitch) { chord.root.name(chord.is_solfege) } else { "??" }
     }
 

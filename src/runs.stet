@@ -177,15 +177,22 @@ fn with_run(
   // The old chord has to be heard before the run leaves it.
   if events.all(event => event.sound is :rest) { return none }
 
-  events + steps(path, run.steps)
+  events + steps(path, run.steps, chord.root)
 }
 
-fn steps(path: [Note], lengths: [Length]) -> List<Event> {
+// A step on the chord's root is spelled as that is, and any other in its simplest way.
+fn steps(path: [Note], lengths: [Length], root: Note) -> List<Event> {
   require path.size == lengths.size
   claim parts.total(result) == lengths.sum() and result.size == path.size
   claim every at, note in path {
-    result[at].sound == :step(note) and result[at].length == lengths[at]
+    result[at].length == lengths[at]
+      and result[at].sound is :step(named)
+      and named.pitch == note.pitch
+      and if note.pitch == root.pitch { named == root } else { notes.is_familiar(named) }
   }
 
-  List.filled_by(path.size, at => Event { sound: :step(path[at]), length: lengths[at] })
+  List.filled_by(path.size, at => {
+    named = if path[at].pitch == root.pitch { root } else { path[at].simplified() }
+    Event { sound: :step(named), length: lengths[at] }
+  })
 }
