@@ -754,3 +754,53 @@ test "a step on its chord's root prints as that root does" with scenarios {
     expect printed.stdout.lines()[2] == "| E#:q >D#:q >E#:q | F#:q -:h |"
   })
 }
+
+test "a run goes by the key's spelling of its two roots" with scenarios {
+  text = "title: Uno\nkey: F\n| F | A# | C7 | F |\n\ntitle: Dos\nkey: Dm\n| Dm | A# | Gm | Dm |\n"
+  with_tool(() => {
+    expect play_styles(waltz_with_runs, "vals", text, knows: "F G A Bb C D E") == CommandResult {
+      stdout: """
+        title: Uno
+        key: F
+        | F             | A#              | C7            | F       |
+        | F:q >G:q >A:q | A#:q >A:q >A#:q | C:q >D:q >E:q | F:q -:h |
+
+        title: Dos
+        key: Dm
+        | Dm           | A#            | Gm            | Dm      |
+        | D:q -:q >C:q | A#:q -:q >A:q | G:q >F:q >E:q | D:q -:h |
+
+        """,
+    }
+  })
+}
+
+test "a guessed key spells them too, but a root outside the key stays as written" with scenarios {
+  songs = [
+    "title: Uno\n| A# | D# | F7 | A# |\n",
+    "title: Dos\nkey: Re\n| Re | Solbm | Sim |\n",
+    "title: Tres\nkey: C\n| C | A# | C | Bb |\n",
+  ]
+
+  with_tool(() => {
+    expect play_styles(waltz_with_runs, "vals", songs.join("\n"), knows: every_note)
+      == CommandResult {
+        stdout: """
+          title: Uno
+          | A#             | D#              | F7            | A#       |
+          | A#:q >C:q >D:q | D#:q >D:q >D#:q | F:q >G:q >A:q | A#:q -:h |
+
+          title: Dos
+          key: Re
+          | Re             | Solbm               | Sim      |
+          | Re:q -:q >Mi:q | Solb:q >Sol:q >La:q | Si:q -:h |
+
+          title: Tres
+          key: C
+          | C            | A#            | C             | Bb       |
+          | C:q -:q >B:q | A#:q -:q >B:q | C:q >D:q >C:q | Bb:q -:h |
+
+          """,
+      }
+  })
+}
