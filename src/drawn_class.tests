@@ -40,6 +40,10 @@ pub fn draw_tone() -> Tone {
   all_tones()[Sim.below(if one_in(3) { 21 } else { 7 })]
 }
 
+pub fn draw_spelling(pitch: Int) -> Tone {
+  sim.one_of(all_tones().filter(tone => tone.pitch == pitch))
+}
+
 pub type Job = root | fifth | rest | step
 
 // One word of a pattern, a run or a figure.
@@ -137,7 +141,7 @@ pub fn draw_class(unknown: [Pitch]) -> DrawnClass {
   for pitch in 0..12 {
     if unknown.has(pitch) { continue }
     known.push(pitch)
-    tone = sim.one_of(all_tones().filter(each => each.pitch == pitch))
+    tone = draw_spelling(pitch)
     text.add(sim.one_of([" ", ", ", "\nknows: "]) + tone.name(is_solfege: one_in(2)))
   }
 

@@ -4,8 +4,8 @@ import sim
 import tasks
 import unicode
 import ./class
-import ./drawn_chart { DrawnChart, Harmony, Measure, draw_chart }
-import ./drawn_class { DrawnClass, Hit, draw_class, naturals, solfege }
+import ./drawn_chart { Color, DrawnChart, Harmony, Measure, draw_chart }
+import ./drawn_class { DrawnClass, Hit, draw_class, draw_spelling, naturals, one_in, solfege }
 import ./plain_line { plain_line }
 import ./samples { sample_class }
 
@@ -279,6 +279,43 @@ test "the printed line is the one that the rules give, note for note" (unknown: 
     expect bars.map(bar => in_sixteenths(bar))
       == plain_line(handout.chart.songs[at], handout.class.known)
   }
+}
+
+// A song by its pitches alone, with a chord to each bar. Its roots are all in its key.
+type Unspelled { key: (Int, Text)?, chords: List<(Int, Text)> }
+
+fn draw_unspelled() -> Unspelled {
+  tonic = Sim.below(12)
+  (mode, scale) = sim.one_of([("", naturals), ("m", [0, 2, 3, 5, 7, 8, 10])])
+  chords = List.filled_by(
+    2 + Sim.below(12),
+    _ => ((tonic + sim.one_of(scale)) % 12, "{sim.one_of(Color.all).suffix}"),
+  )
+
+  if one_in(2) { return Unspelled { key: (tonic, mode), chords } }
+  last = if mode == "" and one_in(2) { ((tonic + 7) % 12, "7") } else { (tonic, mode) }
+  Unspelled { key: none, chords: chords + [last] }
+}
+
+// Writes the song with one name for each pitch, and returns the pitches and rhythm of its bass row.
+fn heard_in_some_spelling(song: Unspelled, drawn: DrawnClass) -> List<(Int?, Bool, Int)> {
+  names = List.filled_by(12, pitch => draw_spelling(pitch).name(is_solfege: one_in(3)))
+  heading = song.key.map(((tonic, mode)) => "key: {names[tonic]}{mode}") else ""
+  bars = song.chords.map(((root, suffix)) => "{names[root]}{suffix}").join(" | ")
+  read = class.parse(drawn.text)
+  known = read.student("Eva")?.known else panic("the class has Eva")
+  sheet = write(chart.parse("{heading}\n{bars}", read, read.style(drawn.feels[0].name)), known)
+  sheet.text.lines()[2]
+    .words()
+    .filter(text => text != "|")
+    .map(text => read_word(text))
+    .map(word => (word.pitch(), word.is_step, word.sixteenths))
+}
+
+test "spelling changes no pitch or rhythm, if the roots are in the key" (unknown: List<Pitch>) {
+  drawn = draw_class(unknown)
+  song = draw_unspelled()
+  expect heard_in_some_spelling(song, drawn) == heard_in_some_spelling(song, drawn)
 }
 
 test "a run that starts on the root gives the run before it a note to land on" {
