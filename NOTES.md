@@ -17,6 +17,7 @@
 11. Wherever a stop or an ending fits, it's played in my rhythm, and the last note before the silence is the root or a mark.
 12. Under a slash chord whose bass note my student knows, every note but a run's step, a stop or an ending is that bass note.
 13. No note is printed as E#, B#, Cb or Fb, or with a double sharp or flat, unless I wrote it so.
+14. In a song whose roots are all in its key, writing A# for Bb throughout, or the like, changes no pitch or rhythm.
 
 ## Other rules that a user would notice
 - A written break is `//`, `N.C.`, a double or final bar line, a closing repeat sign, or the end of a song. A new line, a blank line or a heading such as `[Coro]` isn't one, so a run can lead into the next verse.
@@ -35,6 +36,7 @@
 - There's no run between chords with the same root, or where the bass rests on the change. So a style that rests on beat 1 has no runs into a bar line, unless the new chord gets its root there from a figure, from its own run or because its part has only rests.
 - A run that fills the gap between the two roots exactly is chosen first. Otherwise the teacher's first that fits is, by the shorter way around if it can be.
 - A run's notes come from the key, except where the old chord has its own sharp or flat. A note of the key bends to avoid a step and a half, as F does in E F# G# A.
+- A minor key's notes are those of its natural scale, so G# is outside Am. At a change of key, a run reads both roots in the key of its own bar.
 - With no `key:`, the key is the song's last chord, or the major key that it leads to if it's a dominant seventh.
 - A `style:`, `key:` or `meter:` may stand above its song's title, with only blank lines, comments or other headings between them, or anywhere above the first song's. One that's in the same paragraph as an earlier title stays with that song, even if it has no bars.
 - A bar is refused, and not guessed at, if it's empty or its symbols don't divide its beats, like two chords in 3/4. So is a chart with no bars.

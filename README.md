@@ -140,6 +140,10 @@ chord, has a `root` or a `fifth`. That goes for the chord's first note too.
 | `D7 Coro: \| G \|` | a label, so the D7 gets no notes | `\| D7 \|`, with `[Coro] \| G \|` on the next line |
 | `A:\| G \|` | a bar of A and a repeat sign, and no label | `[A] \| G \|` |
 
+A run reads its two roots as the key spells them, whether that key is written or guessed. So in F, `A#`
+gets the same runs as `Bb`. A root that's outside the key is read as written, since the chart can't settle
+it. In C, `| C | A# |` and `| C | Bb |` get different runs, so write the name that you mean.
+
 A run's own `root` is played even where the pattern rests. So with `pattern: rest:q root:q fifth:q`,
 `run: root:q step:q` plays on beat 1 of `C . D7`, and an earlier run can land there. To keep the rest,
 leave the `root` out, as in `run: step:q`.
@@ -191,6 +195,7 @@ The rest is only tested, and a slip there could still put a wrong note on the sh
   of bars is handed on to the next.
 - Which notes a run steps through, and which run is chosen if several fit. The proof that a run is added
   where it fits takes those notes as the program finds them.
+- That writing A# for Bb, or the like, changes no pitch or rhythm in a song whose roots are all in its key.
 - Whether a fifth or a step gets a sharp or a flat, and turning a note's spelling into its printed name.
 - Printing and aligning the sheet, and reporting marks and mistakes.
 

@@ -126,6 +126,10 @@ fn tones_of_key(key: Scale) -> List<Tone> {
   List.filled_by(7, degree => tonic.up(degree, naturals[degree]))
 }
 
+fn read_in(key: Scale, root: Tone) -> Tone {
+  tones_of_key(key).first_where(tone => tone.pitch == root.pitch) else root
+}
+
 // Returns the notes that lead to the target, or none if they can't without a leap. `way` is 1 for
 // up and -1 for down.
 fn walk(target: Tone, count: Int, way: Int, chord: Harmony, key: Scale) -> List<Tone>? {
@@ -217,7 +221,9 @@ pub fn plain_line(song: [Measure], known: [Int]) -> List<Text> {
 
     measure = song[stretches[at - 1].bar]
     key = measure.key else home_key(stretches) else panic("the song has a chord")
-    best = with_best_run(phrases[at - 1].hits, measure.feel.runs, chord, next.root, key, known)
+    from = Harmony { ..chord, root: read_in(key, chord.root) }
+    to = read_in(key, next.root)
+    best = with_best_run(phrases[at - 1].hits, measure.feel.runs, from, to, key, known)
     if best is some(phrase) { phrases[at - 1] = phrase }
   }
 

@@ -109,7 +109,7 @@ pub fn connect(edit part: Part, next: Part?, runs: [Run], key: Key, known: [Pitc
   target = landing_note(next else return) else return
   if target.pitch == chord.root.pitch { return }
 
-  for (run, direction) in by_preference(runs, chord.root, target) {
+  for (run, direction) in by_preference(runs, key.spell(chord.root), key.spell(target)) {
     if with_run(part, run, target, direction, chord, key, known) is some(events) {
       part.events = events
       return

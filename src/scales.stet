@@ -25,8 +25,18 @@ fn Key.note(self, letter: Letter) -> Note {
   @tonic.up(degree, if @is_minor { natural_minor[degree] } else { major[degree] })
 }
 
-fn chord_tone(chord: Chord, letter: Letter) -> Note? {
-  degree = chord.root.letter.steps_up_to(letter)
+// Returns the key's own name for the pitch, such as Bb for A# in F. A note that's outside the key
+// stays as it's written.
+pub fn Key.spell(self, note: Note) -> Note {
+  claim result.pitch == note.pitch
+
+  letter = Letter.all.first_where(each => @note(each).pitch == note.pitch) else note.letter
+  Note { letter, pitch: note.pitch }
+}
+
+fn chord_tone(chord: Chord, letter: Letter, key: Key) -> Note? {
+  root = key.spell(chord.root)
+  degree = root.letter.steps_up_to(letter)
   semitones = try match degree {
     0 => 0
     2 => chord.quality.third
@@ -35,7 +45,7 @@ fn chord_tone(chord: Chord, letter: Letter) -> Note? {
     else => none
   }
 
-  chord.root.up(degree, semitones)
+  root.up(degree, semitones)
 }
 
 pub table Direction | sign: Int {
@@ -54,11 +64,11 @@ fn note_before(next: Note, direction: Direction, chord: Chord, key: Key) -> Note
 
   // The chord's note on the neighboring letter, or else the key's, is taken if it's a step away.
   spec neighbor = next.up(-direction.sign, 0).letter
-  spec plain = chord_tone(chord, neighbor) else key.note(neighbor)
+  spec plain = chord_tone(chord, neighbor, key) else key.note(neighbor)
   claim if is_step(plain, next, direction) { result == plain }
 
   letter = next.up(-direction.sign, 0).letter
-  own = chord_tone(chord, letter)
+  own = chord_tone(chord, letter, key)
   note = own else key.note(letter)
   match ((next.pitch - note.pitch) * direction.sign).floor_mod(12) {
     1 | 2 => note
@@ -77,7 +87,7 @@ pub spec fn note_back(
   chord: Chord,
   key: Key,
 ) -> Note? {
-  if count <= 0 { return target }
+  if count <= 0 { return key.spell(target) }
   note_before(try note_back(target, count - 1, direction, chord, key), direction, chord, key)
 }
 
@@ -103,15 +113,16 @@ pub fn walk(
     }
   }
 
-  var path = List.filled(count, target)
+  landing = key.spell(target)
+  var path = List.filled(count, landing)
   for at in reverse 0..count {
     invariant every back in 1..=count - at {
       path[count - back] == note_back(target, back, direction, chord, key)
     }
 
     prove note_back(target, count - at, direction, chord, key)
-      == note_before(path.get(at + 1) else target, direction, chord, key)
-    path[at] = try note_before(path.get(at + 1) else target, direction, chord, key)
+      == note_before(path.get(at + 1) else landing, direction, chord, key)
+    path[at] = try note_before(path.get(at + 1) else landing, direction, chord, key)
   }
 
   path
