@@ -804,3 +804,47 @@ test "a guessed key spells them too, but a root outside the key stays as written
       }
   })
 }
+
+test "a heading in brackets doesn't part a style or a key from its song" with scenarios {
+  bolero = """
+    style: bolero
+    meter: 4/4
+    pattern: root:h fifth:q root:q
+    run: step:q step:q
+    run: step:q
+    """
+
+  above_dos = "style: bolero\n[Lado B]\ntitle: Dos"
+  above_tres = "key: G\n\n[Lado C]\n# nuevas\n[Valses]\ntitle: Tres"
+  above_cuatro = "style: bolero\n[Coro]\nAy, ay, ay\ntitle: Cuatro"
+  songs = [
+    "title: Uno\n| G |\n",
+    "{above_dos}\n| G | C |\n",
+    "{above_tres}\n| G | Em | C |\n",
+    "{above_cuatro}\n| G | C |\n",
+  ]
+
+  both = "{waltz_with_runs}\n\n{bolero}"
+  with_tool(() => {
+    expect play_styles(both, "vals", songs.join("\n"), knows: every_note) == CommandResult {
+      stdout: """
+        title: Uno
+        | G       |
+        | G:q -:h |
+
+        {above_dos}
+        | G             | C           |
+        | G:h >A:q >B:q | C:h C:q C:q |
+
+        {above_tres}
+        | G             | Em           | C       |
+        | G:q -:q >F#:q | E:q -:q >D:q | C:q -:h |
+
+        {above_cuatro}
+        | G             | C       |
+        | G:q >A:q >B:q | C:q -:h |
+
+        """,
+    }
+  })
+}
