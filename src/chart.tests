@@ -98,10 +98,11 @@ test "a style lasts until the next one, and a title starts a new song" {
   expect music("| G |\nstyle: polka\ntitle: Two\nmeter: 2/4\n| D |") == ["G12", "D8"]
 }
 
+fn key_name(bar: Bar) -> Text { bar.key?.tonic.name(:english) else "none" }
+
 test "a key lasts until the next one, or the end of the song" {
   songs = read("key: G\n| G |\n| C |\ntono: Lam\n| Am |\ntitle: Two\n| D |").songs
-  expect songs.map(song => song.bars.map(bar => bar.key?.tonic.name(:english) else "none"))
-    == [["G", "G", "A"], ["none"]]
+  expect songs.map(song => song.bars.map(bar => key_name(bar))) == [["G", "G", "A"], ["none"]]
 }
 
 test "a song doesn't take the headings of the one before it" {
@@ -124,6 +125,37 @@ test "a song keeps its own headings, above its title or below it" {
     "title: Dos\n\nstyle: polka\nde José Alfredo\n\n[Intro]",
   )
   expect music("{text}\n| D |").last() == "D8"
+}
+
+// What may stand between two lines of bars. A section is written in each way that's being compared.
+table Between | text: Str? {
+  title       | "title: Dos"
+  style       | "style: polka"
+  key         | "key: Eb"
+  meter       | "meter: 2/4"
+  blank       | ""
+  words       | "Ay, ay, ay"
+  bars        | "| G |"
+  section     | none
+}
+
+// Gives the style and the key of each bar, song by song, or the reason that the chart is refused.
+fn settings(between: [Between], section: Str) -> Text {
+  text = "key: C\n| C |\n{between.map(line => line.text else section).join("\n")}\n| D |"
+  songs = read(text).songs catch e { return "{e.line}: {e.reason}" }
+  songs
+    .map(song => song.bars.map(bar => "{bar.style.name} in {key_name(bar)}").join(", "))
+    .join("; ")
+}
+
+test "a heading in brackets counts as a comment, and a break as words" (between: List<Between>) {
+  for heading in ["[Lado B]", " [A]:\t", "[Puente: 2 veces]"] {
+    expect (heading, settings(between, heading)) == (heading, settings(between, "# Lado B"))
+  }
+
+  for other in ["[N.C.]", "[//]", "[Corte] //", "[2] canta", "[Lado B", "Coro:"] {
+    expect (other, settings(between, other)) == (other, settings(between, "Ay"))
+  }
 }
 
 test "a heading's accent may be a character of its own" {

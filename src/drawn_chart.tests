@@ -65,6 +65,7 @@ pub fn draw_chart(feels: [Feel], allows_late_key: Bool = false) -> DrawnChart {
       }
 
       if one_in(3) { chart.lines.push(writer.draw_heading(feels)) }
+      for _ in 0..Sim.below(3) { chart.lines.push(sim.one_of(["", "# nuevas", "[Lado B]"])) }
       chart.lines.push(draw_title())
     }
 
