@@ -81,6 +81,7 @@ gives way to the root, and an unknown root is marked. A run may land on a figure
   `[`. Other words, and comments that start with `#`, are printed as they are.
 - `title:` starts a new song. `style:` and `key:` may change in the middle of one. `key:` is optional,
   and so is `meter:`, which is checked against the style. `título`, `estilo`, `tono` and `compás` work too.
+  These may stand above their song's title, even with comments or headings such as `[Lado B]` between.
 - A song that changes key needs a `key:` above its first bars too. If its first `key:` has a chord above it
   and any bar of the song below it, that line is a mistake in the chart. N.C. may come before it.
 - Chords are written `G`, `F#m`, `Bb7`, `Bdim` or `Sol`, `Fa#m`, `Sib7`. Notes are named as their chord is.

@@ -121,17 +121,22 @@ fn Reader.read_line(edit self, line: Str, class: Class) {
   } else if not lines.is_comment(line) {
     if line.has('|') { return @read_system(tokens.split(line)) }
 
-    if @is_in_song() { @settle_headings() }
     words = unicode.words(tokens.without_label(line))
     if needs_bar_lines(words) {
       fail @mistake("these chords need bar lines (a heading goes in brackets, as in [A])")
     }
 
-    if (not words.is_empty() and words.all(word => word == "//"))
-        or (tokens.certain_label(line) is some(label) and holds_break(label)) {
+    is_break = (not words.is_empty() and words.all(word => word == "//"))
+      or (tokens.certain_label(line) is some(label) and holds_break(label))
+    has_bracket = unicode.trim(line).starts_with("[")
+
+    // Like a comment, a line such as [Lado B] may stand between a style and its title.
+    is_only_heading = has_bracket and words.is_empty() and not is_break
+    if @is_in_song() and not is_only_heading { @settle_headings() }
+
+    if is_break {
       @song.waiting = :stop
-    } else if not unicode.trim(line).starts_with("[")
-        and edit @chart.blocks.last() is some(:system(system)) {
+    } else if not has_bracket and edit @chart.blocks.last() is some(:system(system)) {
       return system.lyrics.push(tokens.expand_tabs(line))
     }
   }
