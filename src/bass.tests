@@ -95,6 +95,16 @@ test "a run doesn't start by repeating the old root" {
   expect played("walking vals", "C | Dm", student: "Ana") == "C:q -:h | D:q -:h"
 }
 
+test "in a part that two chords share, each step goes by the one that it starts under" {
+  (chords_above, notes_below) = each(
+    ("Am Am Am6 | E7", "A:q >G:q >F#:q"),
+    ("Am6 Am6 Am | E7", "A:q >G:q >F:q"),
+    ("E7 E7b9 E7b9", "E:q >C:q >B:q"),
+    ("E7 E7 E7b9", "E:q >F#:q >G#:q"),
+  )
+  expect played("walking vals", "{chords_above} | Am").cut_text(" | ").0 == notes_below
+}
+
 test "a run cuts into the pattern, even in the middle of a bar" {
   expect played("walking bolero", "G C | G") == "G:q >A:e >B:e C:q >B:e >A:e | G:h G:q G:q"
 }

@@ -848,3 +848,34 @@ test "a heading in brackets doesn't part a style or a key from its song" with sc
     }
   })
 }
+
+test "a run steps on a chord's own sixth or ninth" with scenarios {
+  songs = [
+    "title: Uno\nkey: Am\n| Am6 | E7b9 | Am |\n",
+    "title: Dos\nkey: C\n| E9 | G7b9 | C |\n",
+    "title: Tres\nkey: Am\n| E7#9 | Am | E7 | Am |\n",
+  ]
+
+  with_tool(() => {
+    expect play_styles(waltz_with_runs, "vals", songs.join("\n"), knows: every_note)
+      == CommandResult {
+        stdout: """
+          title: Uno
+          key: Am
+          | Am6            | E7b9          | Am      |
+          | A:q >G:q >F#:q | E:q >C:q >B:q | A:q -:h |
+
+          title: Dos
+          key: C
+          | E9            | G7b9          | C       |
+          | E:q -:q >F#:q | G:q >E:q >D:q | C:q -:h |
+
+          title: Tres
+          key: Am
+          | E7#9           | Am            | E7              | Am      |
+          | E:q >G:q >G#:q | A:q >G:q >F:q | E:q >F#:q >G#:q | A:q -:h |
+
+          """,
+      }
+  })
+}
