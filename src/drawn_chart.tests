@@ -2,20 +2,36 @@
 import sim
 import ./drawn_class { Feel, Tone, draw_tone, one_in }
 
-// The tones are in semitones above the root.
-pub table Color | suffix: Str | third: Int? | fifth: Int | seventh: Int? {
-  major         | ""          | 4           | 7          | none
-  dominant      | "7"         | 4           | 7          | 10
-  minor         | "m"         | 3           | 7          | none
-  minor_seventh | "m7"        | 3           | 7          | 10
-  major_seventh | "maj7"      | 4           | 7          | 11
-  diminished    | "dim"       | 3           | 6          | none
-  augmented     | "aug"       | 4           | 8          | none
-  suspended     | "sus4"      | none        | 7          | none
+// The tones are in semitones above the root. An added one has its letters above the root first.
+pub table Color | suffix: Str | third: Int? | fifth: Int | seventh: Int? | added: [(Int, Int)] {
+  major         | ""          | 4           | 7          | none          | []
+  dominant      | "7"         | 4           | 7          | 10            | []
+  minor         | "m"         | 3           | 7          | none          | []
+  minor_seventh | "m7"        | 3           | 7          | 10            | []
+  major_seventh | "maj7"      | 4           | 7          | 11            | []
+  diminished    | "dim"       | 3           | 6          | none          | []
+  augmented     | "aug"       | 4           | 8          | none          | []
+  suspended     | "sus4"      | none        | 7          | none          | [(3, 5)]
+  second        | "sus2"      | none        | 7          | none          | [(1, 2)]
+  sixth         | "6"         | 4           | 7          | none          | [(5, 9)]
+  minor_sixth   | "m6"        | 3           | 7          | none          | [(5, 9)]
+  ninth         | "9"         | 4           | 7          | 10            | [(1, 2)]
+  flat_ninth    | "7b9"       | 4           | 7          | 10            | [(1, 1)]
+  sharp_ninth   | "7(#9)"     | 4           | 7          | 10            | [(1, 3)]
+  eleventh      | "m11"       | 3           | 7          | 10            | [(1, 2), (3, 5)]
+  thirteenth    | "13"        | 4           | 7          | 10            | [(1, 2), (5, 9)]
 }
+
+pub fn Color.core(self) -> (Int?, Int, Int?) { (@third, @fifth, @seventh) }
 
 // G/G has no bass note, since it's plain G.
 pub data Harmony { root: Tone, color: Color, is_solfege: Bool, bass: Tone? = none }
+
+// Chords that differ only in their added notes share a part.
+pub fn is_same_part(a: Harmony?, b: Harmony?) -> Bool {
+  (some(first), some(second)) = (a, b) else return a == b
+  first.color.core() == second.color.core() and Harmony { ..first, color: second.color } == second
+}
 
 pub data Scale { tonic: Tone, is_minor: Bool }
 
@@ -263,6 +279,10 @@ fn Writer.write_out(edit self, count: Int) -> List<Text> {
 // Returns a chord, and how it's written.
 fn Writer.draw_chord(self) -> (Harmony, Text) {
   var chord = sim.one_of(@palette)
+  if one_in(4) {
+    chord.color = sim.one_of(Color.all.filter(color => color.core() == chord.color.core()))
+  }
+
   name = "{chord.root.name(chord.is_solfege)}{chord.color.suffix}"
   if @basses.is_empty() or not one_in(2) { return (chord, name) }
 

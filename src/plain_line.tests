@@ -1,5 +1,5 @@
 // The bass line, worked out slowly from README.md and NOTES.md. It shares no code with the program.
-import ./drawn_chart { Harmony, Measure, Scale }
+import ./drawn_chart { Harmony, Measure, Scale, is_same_part }
 import ./drawn_class { Hit, Tone, naturals }
 
 // The time from `start` to `end` that one chord takes in a bar.
@@ -10,7 +10,9 @@ fn stretches_of(song: [Measure]) -> List<Stretch> {
   for bar, measure in song {
     for time in 0..measure.feel.sixteenths() {
       here = measure.at(time)
-      if time == 0 or here.is_after_break or here.chord != measure.at(time - 1).chord {
+      if time == 0
+          or here.is_after_break
+          or not is_same_part(here.chord, measure.at(time - 1).chord) {
         stretches.push(Stretch {
           bar,
           start: time,
@@ -109,15 +111,18 @@ fn Tone.up(self, letters: Int, semitones: Int) -> Tone {
 
 fn home_key(stretches: [Stretch]) -> Scale? {
   chord = try stretches.filter_map(stretch => stretch.chord).last()
-  if chord.color is :dominant { return Scale { tonic: chord.root.up(3, 5), is_minor: false } }
-  Scale { tonic: chord.root, is_minor: chord.color is :minor | :minor_seventh | :diminished }
+  if chord.color.core() == (some(4), 7, some(10)) {
+    return Scale { tonic: chord.root.up(3, 5), is_minor: false }
+  }
+
+  Scale { tonic: chord.root, is_minor: chord.color.third == 3 }
 }
 
 fn tones_of_chord(chord: Harmony) -> List<Tone> {
   var tones: List<Tone> = [chord.root, chord.root.up(4, chord.color.fifth)]
   if chord.color.third is some(third) { tones.push(chord.root.up(2, third)) }
   if chord.color.seventh is some(seventh) { tones.push(chord.root.up(6, seventh)) }
-  tones
+  tones + chord.color.added.map(((letters, semitones)) => chord.root.up(letters, semitones))
 }
 
 // A minor key has the notes of the major key that's a third above it.
@@ -130,29 +135,31 @@ fn read_in(key: Scale, root: Tone) -> Tone {
   tones_of_key(key).first_where(tone => tone.pitch == root.pitch) else root
 }
 
-// Returns the notes that lead to the target, or none if they can't without a leap. `way` is 1 for
-// up and -1 for down.
-fn walk(target: Tone, count: Int, way: Int, chord: Harmony, key: Scale) -> List<Tone>? {
-  if count == 0 { return [] }
+// Returns a note under each of the chords, leading to the target, or none if they can't without a
+// leap. `way` is 1 for up and -1 for down.
+fn walk(target: Tone, above: [Harmony], way: Int, key: Scale) -> List<Tone>? {
+  chord = above.last() else return []
   letter = target.up(-way, 0).letter
   own = tones_of_chord(chord).first_where(tone => tone.letter == letter)
   var tone = own else try tones_of_key(key).first_where(each => each.letter == letter)
   if own is none and tone.up(0, 3 * way).pitch == target.pitch { tone = tone.up(0, way) }
   if not [1, 2].any(gap => tone.up(0, gap * way).pitch == target.pitch) { return none }
-  (try walk(tone, count - 1, way, chord, key)) + [tone]
+  (try walk(tone, above[..above.size - 1], way, key)) + [tone]
 }
 
 // What's played under one chord, with the notes of any steps.
 type Phrase { hits: List<Hit>, steps: List<Tone> = [] }
 
+// `sounding` has the chord for each sixteenth of the hits.
 fn with_best_run(
   hits: [Hit],
   runs: [List<Hit>],
-  chord: Harmony,
+  sounding: [Harmony],
   target: Tone,
   key: Scale,
   known: [Int],
 ) -> Phrase? {
+  chord = sounding[0]
   shorter_way = if (target.letter - chord.root.letter + 7) % 7 <= 3 { 1 } else { -1 }
   var first_fit: Phrase? = none
   for run in runs {
@@ -161,8 +168,14 @@ fn with_best_run(
     changed = hits_between(hits, 0, room) + run
     if not changed.any(hit => hit.job is :root | :fifth) { continue }
 
+    var above = List<Harmony>(), time = room
+    for hit in run {
+      if hit.job is :step { above.push(sounding[time]) }
+      time += hit.sixteenths
+    }
+
     for way in [shorter_way, -shorter_way] {
-      steps = walk(target, run.count(hit => hit.job is :step), way, chord, key) else continue
+      steps = walk(target, above, way, key) else continue
       if steps[0].pitch == chord.root.pitch or steps.any(tone => not known.has(tone.pitch)) {
         continue
       }
@@ -221,7 +234,11 @@ pub fn plain_line(song: [Measure], known: [Int]) -> List<Text> {
 
     measure = song[stretches[at - 1].bar]
     key = measure.key else home_key(stretches) else panic("the song has a chord")
-    from = Harmony { ..chord, root: read_in(key, chord.root) }
+    (start, end) = (stretches[at - 1].start, stretches[at - 1].end)
+    from = List
+      .filled_by(end - start, time => measure.at(start + time))
+      .filter_map(share => share.chord)
+      .map(each => Harmony { ..each, root: read_in(key, each.root) })
     to = read_in(key, next.root)
     best = with_best_run(phrases[at - 1].hits, measure.feel.runs, from, to, key, known)
     if best is some(phrase) { phrases[at - 1] = phrase }

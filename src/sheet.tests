@@ -4,7 +4,7 @@ import sim
 import tasks
 import unicode
 import ./class
-import ./drawn_chart { Color, DrawnChart, Harmony, Measure, draw_chart }
+import ./drawn_chart { Color, DrawnChart, Harmony, Measure, draw_chart, is_same_part }
 import ./drawn_class { DrawnClass, Hit, draw_class, draw_spelling, naturals, one_in, solfege }
 import ./plain_line { plain_line }
 import ./samples { sample_class }
@@ -92,7 +92,8 @@ fn place_words(bars: [Text], song: [Measure]) -> List<Placed> {
       share = measure.at(time)
       end = time + word.sixteenths
       for later in time + 1..end {
-        expect measure.at(later).chord == share.chord and not measure.at(later).is_after_break
+        expect is_same_part(measure.at(later).chord, share.chord)
+          and not measure.at(later).is_after_break
       }
 
       placed.push(Placed {
@@ -160,7 +161,7 @@ fn expect_rules_kept(placed: [Placed], known: [Int]) {
       landing = next.word.pitch() else panic("a run goes on to a note")
       expect (landing - pitch).abs() is 1 | 2 | 10 | 11
       expect not next.is_after_break
-      expect next.word.is_step == (next.chord == here.chord)
+      expect next.word.is_step == is_same_part(next.chord, here.chord)
       expect next.word.is_step or next.chord?.root.pitch == landing
     } else {
       expect pitch == root or pitch == (root + chord.color.fifth) % 12
@@ -216,7 +217,7 @@ fn parts_of(bars: [Text], song: [Measure]) -> List<(Int, List<Placed>)> {
   for bar in 0..song.size {
     placed = place_words(bars[bar..bar + 1], song[bar..bar + 1])
     for at, here in placed {
-      if at == 0 or here.is_after_break or here.chord != placed[at - 1].chord {
+      if at == 0 or here.is_after_break or not is_same_part(here.chord, placed[at - 1].chord) {
         found.push((bar, []))
       }
 
