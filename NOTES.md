@@ -27,7 +27,7 @@
 - A pattern starts over at the first bar line on or after a new root or bass note, a break or a new style. G to G7 isn't a new root.
 - Unless a bass note is played, the first note after a change or a break is the root, and a song's last chord has no fifths in its last bar, whatever the pattern has there, and even if N.C. follows it. Only a stop or an ending puts a fifth there. After a `//` in that bar, only what follows is the last chord.
 - A change in the middle of a bar cuts a long note, and the new chord takes the rest of it.
-- A chord's part goes on through dots and the same chord written again, so `G . G/G` is one part. A `//` or any other chord starts a new one, so in `G . G7 //` or `G . G/B //` the stop has to fit the last beat.
+- A chord's part goes on through dots and the same chord written again, so `G . G/G` is one part. It also goes on through a chord that differs only in an added sixth, ninth or fourth, as in `D7 . D9` or `Am . Am6`, and each step of a run there goes by the chord that it starts under. A `//` or any other chord starts a new one, so in `G . G7 //` or `G . G/B //` the stop has to fit the last beat.
 - A song's first chord, and a chord after N.C., is a new root. The root that's added on a change is that chord's first note, so a fifth may come next. A run may land on it, follow it, cut it short or replace it.
 - If no stop fits, the pattern plays up to the silence, even if it ends on a fifth or a bass note. So a song that ends on G/B with no figure ends on B, if the student knows it.
 - A song has one ending, on its last written chord, even if that's inside a repeat. A `|]` with chords of the same song after it gets none.

@@ -88,6 +88,9 @@ gives way to the root, and an unknown root is marked. A run may land on a figure
 - Roots and bass notes print as written, and a step on its chord's root prints as that root does. A fifth or
   any other step is never E#, B#, Cb or Fb, or a double sharp or flat. It gets the natural name of its pitch,
   or else one sharp for sharps and one flat for flats. So A#'s fifth is `F`, and B## is `C#`.
+- A note that a chord's name adds is its own, as its third is, so in a run it outranks the key's note and
+  doesn't bend. That's a major sixth for 6 or 13, a major ninth for 2, 9, 11 or 13, the b9 or #9 as written,
+  and a perfect fourth for sus, sus4 or 11. So in Am, `| Am6 | E7 |` steps on G and F#.
 - The symbols in a bar share it equally. `.` holds the chord before it, so `C . D7` is two beats of C and
   one of D7. `%` repeats the bar before, and `N.C.` is silence.
 - `//` is a break, which takes no time. No run crosses it, nor `N.C.`, `||`, `|]` or `:|`.
@@ -187,8 +190,8 @@ Of reading a chart that's accepted, it's proved that:
 
 The rest is only tested, and a slip there could still put a wrong note on the sheet:
 - Reading the class file, and splitting a chart into lines, labels, chords and other signs.
-- What each chord, dot and `%` stands for. That includes a chord's fifth and bass note, that `G/G` is G, and
-  any `//` that `%` repeats.
+- What each chord, dot and `%` stands for. That includes a chord's fifth, bass note and added notes, that
+  `G/G` is G, and any `//` that `%` repeats.
 - That a good chart is accepted, that it gets no break where none is written, and that a bar line alone
   doesn't stop the band.
 - Finding a break in a label or on a line with no bar lines, and refusing chords that have no bar lines.

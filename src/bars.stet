@@ -12,8 +12,23 @@ pub type Break =
 // What one symbol in a bar stands for. There's no chord under N.C.
 pub data Slot { chord: Chord?, break_before: Break? = none }
 
-// The time that one chord takes within one bar.
-pub data Span { chord: Chord?, break_before: Break?, length: Length }
+// The time that one chord takes within one bar. It goes on through a change of extension alone, as
+// in Am . Am6.
+pub data Span { chord: Chord?, break_before: Break?, length: Length, variants: List<Variant> = [] }
+
+// The span's chord with another extension, from this far into the span.
+pub data Variant { start: Int, chord: Chord }
+
+// The chord that sounds this far into the span.
+pub spec fn chord_in(span: Span, time: Int) -> Chord? {
+  span.variants.last_where(variant => variant.start <= time)?.chord else span.chord
+}
+
+pub fn Span.chord_at(self, time: Int) -> Chord? {
+  claim result == chord_in(self, time)
+
+  @variants.last_where(variant => variant.start <= time)?.chord else @chord
+}
 
 pub fn Span.is_after_break(self) -> Bool { @break_before is not none }
 
@@ -32,7 +47,9 @@ pub fn Bar.needs_key(self) -> Bool { @key is none and @spans.any(span => span.ch
 spec fn is_chord_at(spans: [Span], time: Int, chord: Chord?) -> Bool {
   last = spans.last() else return false
   before = spans[..spans.size - 1]
-  if time < length_of(before) { is_chord_at(before, time, chord) } else { last.chord == chord }
+  if time < length_of(before) { return is_chord_at(before, time, chord) }
+  chord_in(last, time - length_of(before)) == chord
+    and last.chord?.without_extension() == chord?.without_extension()
 }
 
 spec fn length_of(spans: [Span]) -> Int { spans.sum(span => span.length) }
@@ -80,14 +97,25 @@ pub fn divide(style: Frozen<Style>, slots: [Slot], key: Key? = none) -> Bar? {
   for index, slot in slots {
     invariant spans.sum(span => span.length) == index * share
     invariant every time in 0..index * share { is_slot_at(spans, time, slots, share) }
+    invariant if spans.last() is some(last) {
+      every variant in last.variants { variant.start <= last.length and last.chord is not none }
+    }
 
     spec before = spans
 
-    if edit spans.last() is some(last) and last.chord == slot.chord and slot.break_before is none {
+    if edit spans.last() is some(last)
+        and last.chord?.without_extension() == slot.chord?.without_extension()
+        and slot.break_before is none {
+      if slot.chord is some(chord) and last.chord_at(last.length) != chord {
+        last.variants.push(Variant { start: last.length, chord })
+      }
+
       last.length += share
     } else {
       spans.push(Span { chord: slot.chord, break_before: slot.break_before, length: share })
     }
+
+    prove every time in index * share..(index + 1) * share { is_chord_at(spans, time, slot.chord) }
 
     // Lengthening the last span, or adding one, changes nothing earlier in the bar.
     prove every time in 0..index * share {

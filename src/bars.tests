@@ -18,3 +18,7 @@ test "a break splits a chord that goes on" {
   bar = divide(sample_style("polka"), [Slot { chord }, Slot { chord, break_before: :stop }])
   expect bar?.spans.map(span => span.break_before) == [none, :stop]
 }
+
+test "a span goes on through a change of extension alone" {
+  expect lengths("vals", each("D7 D7 D9", "G G6 G", "Am Am Am6", "Dsus2 Dsus4 D5")) == [12]
+}

@@ -1,7 +1,7 @@
 // Chord symbols, and the notes that they stand for.
 import ./notes { Naming, Note, Pitch }
 
-// A chord's tones, in semitones above its root. Higher extensions don't matter to the bass.
+// A chord's tones, in semitones above its root.
 pub table Quality | third: Int? | fifth: Int | seventh: Int? | suffixes: Str {
   major           | 4           | 7          | none          | "M maj 6 69 add9 add2 2"
   minor           | 3           | 7          | none          | "m min - m6 madd9"
@@ -19,9 +19,23 @@ pub table Quality | third: Int? | fifth: Int | seventh: Int? | suffixes: Str {
   suspended       | none        | 7          | 10            | "7sus 7sus4"
 }
 
+// The tones that a chord's name adds to those, which matter only to a run.
+pub table Extension | ninth: Int? | fourth: Int? | sixth: Int? | suffixes: Str {
+  plain             | none        | none         | none        | ""
+  major_second      | 2           | none         | none        | "2 add2 sus2"
+  major_ninth       | 2           | none         | none        | "9 add9 madd9 maj9 M9 m9"
+  flat_ninth        | 1           | none         | none        | "7b9"
+  sharp_ninth       | 3           | none         | none        | "7#9"
+  perfect_fourth    | none        | 5            | none        | "sus sus4 7sus 7sus4"
+  eleventh          | 2           | 5            | none        | "11 m11"
+  major_sixth       | none        | none         | 9           | "6 m6"
+  six_nine          | 2           | none         | 9           | "69 13"
+}
+
 pub data Chord {
   root: Note,
   quality: Quality,
+  extension: Extension,
   bass: Note?,     // The note after a slash, unless it's the root again.
   naming: Naming,  // The one that the chart used for the root, which all of its notes follow.
 }
@@ -29,6 +43,8 @@ pub data Chord {
 pub fn Chord.fifth(self) -> Note { @root.up(4, @quality.fifth).simplified() }
 
 pub fn Chord.without_slash(self) -> Chord { Chord { ..self, bass: none } }
+
+pub fn Chord.without_extension(self) -> Chord { Chord { ..self, extension: :plain } }
 
 // The pitches that make a change when they're new. A plain chord's bass is its root.
 pub data Footing { root: Pitch, bass: Pitch }
@@ -46,16 +62,17 @@ pub fn parse(symbol: Str) -> Chord? {
   // Both namings are tried, because Fadd9 starts like Fa, and Do like D.
   for naming in Naming.all {
     (root, suffix) = notes.parse_start(name, naming) else continue
-    quality = parse_quality(suffix) else continue
+    (quality, extension) = parse_suffix(suffix) else continue
     if bass?.pitch == root.pitch { bass = none }
-    return Chord { root, quality, bass, naming }
+    return Chord { root, quality, extension, bass, naming }
   }
 
   none
 }
 
-fn parse_quality(suffix: Str) -> Quality? {
-  if suffix.is_empty() { return :major }
+fn parse_suffix(suffix: Str) -> (Quality, Extension)? {
+  if suffix.is_empty() { return (:major, :plain) }
   plain = suffix.replace("(", "").replace(")", "").replace("♭", "b").replace("♯", "#")
-  Quality.all.first_where(quality => quality.suffixes.words().has(plain))
+  quality = try Quality.all.first_where(each => each.suffixes.words().has(plain))
+  (quality, Extension.all.first_where(each => each.suffixes.words().has(plain)) else :plain)
 }

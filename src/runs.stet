@@ -1,4 +1,5 @@
 // Connecting runs: whether one fits before a chord change, and which.
+import ./bars { Span }
 import ./chords { Chord }
 import ./notes { Note, Pitch }
 import ./parts { Event, Part }
@@ -33,6 +34,16 @@ pub spec fn lands(part: Part, next: Part?) -> Bool {
       and leads_to(part.events, chord.root))
 }
 
+// The chord that each step starts under, when the run ends the span of this chord.
+spec fn chords_at_steps(run: Run, span: Span, chord: Chord) -> [Chord] {
+  opaque
+
+  claim result.size == run.steps.size
+
+  range_list(0, run.steps.size)
+    .map(at => bars.chord_in(span, span.length - run.steps[at..].sum()) else chord)
+}
+
 // The run fits as NOTES.md says: it lies within the part, leaves the chord a note or a mark of its
 // own, has only steps that the student knows, and doesn't start them on the old root.
 spec fn fits(
@@ -45,11 +56,12 @@ spec fn fits(
 ) -> Bool {
   chord = plain.span.chord else return false
   room = plain.span.length - styles.total(run.lead) - run.steps.sum()
+  above = chords_at_steps(run, plain.span, chord)
   room >= 0
     and (run.lead.size > 0 or parts.sounds_before(plain.events, room))
-    and scales.note_back(target, run.steps.size, direction, chord, key)?.pitch != chord.root.pitch
+    and scales.note_back(target, run.steps.size, direction, above, key)?.pitch != chord.root.pitch
     and every back in 1..=run.steps.size {
-      scales.note_back(target, back, direction, chord, key) is some(note) and known.has(note.pitch)
+      scales.note_back(target, back, direction, above, key) is some(note) and known.has(note.pitch)
     }
 }
 
@@ -165,7 +177,9 @@ fn with_run(
   }
 
   if run.length() > part.span.length { return none }
-  path = try scales.walk(target, run.steps.size, direction, chord, key)
+  above = chords_over(run.steps, part.span)
+  prove above == chords_at_steps(run, part.span, chord)
+  path = try scales.walk(target, direction, above, key)
   if not path.all(note => known.has(note.pitch)) { return none }
 
   // To strike the old root again isn't a step away from it.
@@ -178,6 +192,25 @@ fn with_run(
   if events.all(event => event.sound is :rest) { return none }
 
   events + steps(path, run.steps, chord.root)
+}
+
+// Returns the chord that each step starts under, if they end the span.
+fn chords_over(lengths: [Length], span: Span) -> List<Chord> {
+  proved require span.chord is not none
+  claim result.size == lengths.size
+  claim every at, chord in result {
+    chord == bars.chord_in(span, span.length - lengths[at..].sum())
+  }
+
+  var chords = List<Chord>(), start = span.length - lengths.sum(length => Int(length))
+  for at, length in lengths {
+    invariant chords.size == at and start == span.length - lengths[at..].sum()
+
+    chords.push(span.chord_at(start) else panic("the span has a chord"))
+    start += length
+  }
+
+  chords
 }
 
 // A step on the chord's root is spelled as that is, and any other in its simplest way.

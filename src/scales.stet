@@ -39,8 +39,11 @@ fn chord_tone(chord: Chord, letter: Letter, key: Key) -> Note? {
   degree = root.letter.steps_up_to(letter)
   semitones = try match degree {
     0 => 0
+    1 => chord.extension.ninth
     2 => chord.quality.third
+    3 => chord.extension.fourth
     4 => chord.quality.fifth
+    5 => chord.extension.sixth
     6 => chord.quality.seventh
     else => none
   }
@@ -79,50 +82,49 @@ fn note_before(next: Note, direction: Direction, chord: Chord, key: Key) -> Note
   }
 }
 
-// The note that's `count` steps before the target, or none if there'd be a leap on the way.
+// The note that's `count` steps before the target, or none if there'd be a leap on the way. `above`
+// has the chord over each step.
 pub spec fn note_back(
   target: Note,
   count: Int,
   direction: Direction,
-  chord: Chord,
+  above: [Chord],
   key: Key,
 ) -> Note? {
+  require count <= above.size
+
   if count <= 0 { return key.spell(target) }
-  note_before(try note_back(target, count - 1, direction, chord, key), direction, chord, key)
+  next = try note_back(target, count - 1, direction, above, key)
+  note_before(next, direction, above[above.size - count], key)
 }
 
-// Returns `count` notes that walk to the target, which isn't one of them. They come from the key,
-// except where the chord has its own sharp or flat.
-pub fn walk(
-  target: Note,
-  count: Size,
-  direction: Direction,
-  chord: Chord,
-  key: Key,
-) -> List<Note>? {
+// Returns a note under each chord of `above`. They walk to the target, which isn't one of them, and
+// come from the key, except where the chord has its own sharp or flat.
+pub fn walk(target: Note, direction: Direction, above: [Chord], key: Key) -> List<Note>? {
+  spec count = above.size
   claim if result is some(notes) {
     notes.size == count
       and every at, note in notes { is_step(note, notes.get(at + 1) else target, direction) }
   }
 
   claim (result is not none)
-    == every back in 1..=count { note_back(target, back, direction, chord, key) is not none }
+    == every back in 1..=count { note_back(target, back, direction, above, key) is not none }
   claim if result is some(notes) {
     every back in 1..=count {
-      notes[count - back] == note_back(target, back, direction, chord, key)
+      notes[count - back] == note_back(target, back, direction, above, key)
     }
   }
 
   landing = key.spell(target)
-  var path = List.filled(count, landing)
-  for at in reverse 0..count {
+  var path = List.filled(above.size, landing)
+  for at in reverse 0..above.size {
     invariant every back in 1..=count - at {
-      path[count - back] == note_back(target, back, direction, chord, key)
+      path[count - back] == note_back(target, back, direction, above, key)
     }
 
-    prove note_back(target, count - at, direction, chord, key)
-      == note_before(path.get(at + 1) else landing, direction, chord, key)
-    path[at] = try note_before(path.get(at + 1) else landing, direction, chord, key)
+    prove note_back(target, count - at, direction, above, key)
+      == note_before(path.get(at + 1) else landing, direction, above[at], key)
+    path[at] = try note_before(path.get(at + 1) else landing, direction, above[at], key)
   }
 
   path

@@ -1,6 +1,7 @@
 fn walked(from: Str, to: Str, direction: Direction, key: Str) -> Text? {
   target = try notes.parse(to)
-  path = try walk(target, 2, direction, try chords.parse(from), try parse_key(key))
+  chord = try chords.parse(from)
+  path = try walk(target, direction, [chord, chord], try parse_key(key))
   path.map(note => note.name(:english)).join(" ")
 }
 
@@ -47,7 +48,7 @@ test "a note that a chord's name adds outranks the key's, and only the key's ben
           if key.spell(target) != target { continue }
 
           bent = if own is none { note.up(0, direction.sign) } else { none }
-          step = walk(target, 1, direction, chord, key)?.first()
+          step = walk(target, direction, [chord], key)?.first()
           expect (suffix, step) == (suffix, if gap == 3 { bent } else { note })
         }
       }
