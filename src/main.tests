@@ -879,3 +879,45 @@ test "a run steps on a chord's own sixth or ninth" with scenarios {
       }
   })
 }
+
+test "a stray colon after La, dots or // is refused" with scenarios {
+  text = each(
+    "|: Re | Sol |\nLa : |\n",
+    "|: Re | Sol |\nLa . La : |\n",
+    "|: G | D7 |\n. . . : |\n",
+    "|: G | C |\nD7 //: |\n",
+  )
+  reason = "a colon makes these chords a label: write :| for a repeat, or [A B] for a label"
+  with_tool(() => {
+    scenarios.write_file("a.txt", text)
+    scenarios.write_file("b.txt", "| G |\n")
+    expect play_waltz(text)
+      == CommandResult { exit_code: 1, stderr: "bassline: stdin:2: {reason}\n" }
+    expect play_waltz("", charts: "a.txt b.txt") == CommandResult {
+      exit_code: 1,
+      stdout: "| G       |\n| G:q -:h |\n",
+      stderr: "bassline: a.txt:2: {reason}\n",
+    }
+  })
+}
+
+test "one name, N.C. or // right before a colon is still a label" with scenarios {
+  text = "La: | D7 |\n// A: | G |\n[La La La] | D7 |\n//: | G |\nN.C.: | D7 |\n"
+  with_tool(() => {
+    expect play_styles(waltz_with_runs, "vals", text) == CommandResult {
+      stdout: """
+        La: | D7      |
+            | D:q -:h |
+        // A: | G              |
+              | G:q >F#:q >E:q |
+        [La La La] | D7      |
+                   | D:q -:h |
+        //: | G       |
+            | G:q -:h |
+        N.C.: | D7      |
+              | D:q -:h |
+
+        """,
+    }
+  })
+}
