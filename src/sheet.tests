@@ -595,13 +595,43 @@ test "a colon never makes a label of several chords" (unknown: List<Pitch>) {
   bars = meant.lines[row.line - 1][row.label.size..]
   signs = signs_of(bars).filter(sign => sign is not "|" | ":" | "]").first_items(2 + Sim.below(4))
 
-  // One chord may be a section's name, as in "A:", and rule 8 lets off a sung "La".
-  symbols = signs.filter(sign => sign != "//")
-  if symbols.size < 2 or symbols.all(symbol => symbol is "La" | ".") { return }
+  // One chord may be a section's name, as in "A:".
+  if signs.count(sign => sign != "//") < 2 { return }
 
   colon = sim.one_of(["", " "]) + ":" + sim.one_of(spaces)
   meant.lines[row.line - 1] = signs.join(sim.one_of(spaces)) + colon + sim.one_of(["|", bars])
   expect refusal(meant, drawn).starts_with("{row.line}: a colon makes these chords a label")
+}
+
+// On a line of bars, music is only a label if it's a section's name, such as "A:" or "// A:".
+fn is_label(scribbles: [Scribble], gap: Str) -> Bool {
+  if scribbles.any(scribble => scribble.meaning is :other) { return true }
+  first = scribbles.find_where(scribble => scribble is not :slashes) else return true
+  first == scribbles.size - 1 and gap == "" and scribbles[first] is not :dot | :repeat
+}
+
+fn expect_label_or_refusal(scribbles: [Scribble], space: Str, gap: Str) {
+  line = "{scribbles.map(scribble => scribble.text).join(space)}{gap}: | G |"
+  _ = printed("style: vals\n{line}", [7]) catch e {
+    expect e.line == 2 and e.reason.starts_with("a colon makes these chords a label")
+    expect (line, is_label(scribbles, gap)) == (line, false)
+    return
+  }
+
+  expect (line, is_label(scribbles, gap)) == (line, true)
+}
+
+test "a colon makes a label of a few symbols only if they name a section" {
+  (gap, first) = (each("", " "), each(Scribble.all))
+  expect_label_or_refusal([first], " ", gap)
+  for second in Scribble.all {
+    expect_label_or_refusal([first, second], " ", gap)
+    for third in Scribble.all { expect_label_or_refusal([first, second, third], " ", gap) }
+  }
+}
+
+test "the same goes for any symbols and spaces" (scribbles: List<Scribble>) {
+  expect_label_or_refusal(scribbles, sim.one_of(spaces), sim.one_of(spaces + [""]))
 }
 
 test "any chart is refused at its first late key, and only if it has one" (unknown: List<Pitch>) {
