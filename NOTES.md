@@ -43,7 +43,7 @@
 - On a line with no bar lines, the label is what's in brackets at its start, with or without a colon after them, or else all up to its first colon. So `Intro:G D7` is refused too. `// //` is a break, as `//` is.
 - `N.C. :` or `D7 N.C.:` on a line of its own is a break, like any label with `N.C.` in it, though it's refused before bars.
 - A label with an inner colon and no space after that, like `1:30 (N.C.):`, is a break on a line of its own, just as it is before bars.
-- On a line of bars, a label that has only chart symbols before its colon is refused, as in `C . D7 : |`, unless it's one name with the colon right after it, like `A:`.
+- On a line of bars, a label that has only chart symbols before its colon is refused, as in `C . D7 : |`, `La : |` or `. . . : |`. It may still be only `//`, or one chord name or N.C. with the colon right after it and only `//` before it, as in `La:` or `// A:`.
 - `%` repeats the last bar that's written out, with the chords that its dots held and any `//` inside it. So in `| G | . . D7 | % |` it's G G D7.
 - Repeats aren't written out, and a run may lead into `|:`.
 - Where the notes need more room, chords and lyrics are widened together, and a word that's split gets hyphens. Punctuation and quotes stay with their word, even if a chord is written right above a closing mark or right after an opening one. Tabs there stop every 8 columns. Long lines aren't wrapped.

@@ -194,7 +194,8 @@ The rest is only tested, and a slip there could still put a wrong note on the sh
   `G/G` is G, and any `//` that `%` repeats.
 - That a good chart is accepted, that it gets no break where none is written, and that a bar line alone
   doesn't stop the band.
-- Finding a break in a label or on a line with no bar lines, and refusing chords that have no bar lines.
+- Finding a break in a label or on a line with no bar lines, and refusing chords that have no bar lines or
+  that a stray colon makes a label.
 - Joining lines into songs: which style and key each bar is under, and that a break at the end of one line
   of bars is handed on to the next.
 - Which notes a run steps through, and which run is chosen if several fit. The proof that a run is added

@@ -147,9 +147,11 @@ fn Reader.read_line(edit self, line: Str, class: Class) {
 // Says whether to pass these on as words would drop music unnoticed. "La La La" is sung, though,
 // and dots and slashes alone have nothing to play.
 fn needs_bar_lines(words: [Str]) -> Bool {
-  words.all(word => word == "//" or parse_symbol(word) is not none)
+  words.all(word => is_chart_symbol(word))
     and words.any(word => word.lower_ascii() is not "la" | "." | "//")
 }
+
+fn is_chart_symbol(word: Str) -> Bool { word == "//" or parse_symbol(word) is not none }
 
 fn heading_of(line: Str) -> (Heading, Str)? {
   (name, value) = try lines.field(line)
@@ -229,10 +231,16 @@ fn Reader.read_system(edit self, take written: List<Token>) {
   @chart.blocks.push(:system(System { line: @line, tokens: written, symbol_counts }))
 }
 
-// "A:" names a section, but "C . D7:" and "D7 :" are music.
+// "A:" and "// A:" name a section, but "C . D7:", "La :" and "D7 //:" are music.
 fn hides_chords(label: Str) -> Bool {
-  needs_bar_lines(unicode.words(label.trim_suffix(":")))
-    and unicode.words(label).count(word => not word.starts_with("//")) > 1
+  words = unicode.words(label.trim_suffix(":"))
+  if not words.all(word => is_chart_symbol(word)) { return false }
+
+  match words.filter(word => word != "//") {
+    [] => false
+    [name] if parse_symbol(name) is :chord(_) | :silence => not label.ends_with("{name}:")
+    else => true
+  }
 }
 
 // A bar, and how many symbols it was written with.
