@@ -1,5 +1,5 @@
 #!/bin/sh
-# Runs a whole songbook, one very long line and three very long songs through the built program.
+# Runs a whole songbook, one very long line and four very long songs through the built program.
 set -eu
 
 cat > class <<'END'
@@ -60,3 +60,15 @@ awk 'BEGIN {
 "$PROGRAM" --class class --student Ana --style vals slashes > out
 row='| C:q -:h | B:q >F#:q >G:q | A:q >B:q >A:q | G:q -:q B:q | G:q >A:q >B:q |'
 test "$(grep -cxF -- "$row" out)" = 49999
+
+cat >> class <<'END'
+student: Dora
+knows: C C# D Eb E F F# G Ab A Bb B
+END
+awk 'BEGIN {
+  print "key: Dm"
+  for (line = 0; line < 50000; line++) print "[Coro]\nLa: | F | A# | Dm . Dm6 | A7 ||"
+}' > spellings
+"$PROGRAM" --class class --student Dora --style vals spellings > out
+row='    | F:q >G:q >A:q | A#:q >F:q >E:q | D:q >C:q >B:q | A:q -:h ||'
+test "$(grep -cxF -- "$row" out)" = 50000
