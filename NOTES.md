@@ -1,13 +1,15 @@
 # Notes
 
 ## Open questions about the spec
-- Should a run lead into a slash chord's bass note? SPEC.md and rule 4 have every run land on the root, so `C | G/B` gets no run where G/B opens on B. It can get one where G/B opens on G: in a stop or an ending, or for a student who doesn't know B.
+- Should `D7 . D9` or `Am . Am6` be two parts, as `D . D7` is? They're one, so `D7 . D9 //` stops on beat 1, before the band's last chord. Parting them would change charts that have to print as before.
+- Should a chord that's spelled two ways within a bar, as in `Bb . A#`, be one part? It's two, as `G . Sol` is, so it can get another run or stop than `A# . A#`. Rule 14 is read as being about songs with one name for each pitch.
+- With no `key:`, should a last D7#5, D7b5 or D7sus4 give the key of G, as D7 does? It gives D.
 
 ## Rules that must always hold
 1. Every bar's notes and rests add up exactly to its meter.
 2. My student is never asked to play a note that they don't know.
 3. A spot that my student can't play is marked, and never passed off as a rest.
-4. A connecting run moves by step, and lands on the new chord's root right on the change.
+4. A connecting run moves by step, and lands on the new chord's root right on the change. So none leads into a slash chord that opens on its bass note.
 5. A run never crosses a written break, whether its label stands before the bars or on a line of its own.
 6. Outside a run, the bass plays only the root, the fifth or the written bass note of the chord above it, and nothing under N.C.
 7. No chord or word of my chart is lost, and each chord stays over its syllable, with its first note beneath it.
@@ -35,9 +37,9 @@
 - A run fits if it lies within the old chord's part of one bar, leaves that chord a note (or a mark) of its own, has only steps that the student knows, and doesn't start its steps on the old root. They may start on its bass note, so `G/B | C` can get `B:q -:q >B:q`.
 - There's no run between chords with the same root, or where the bass rests on the change. So a style that rests on beat 1 has no runs into a bar line, unless the new chord gets its root there from a figure, from its own run or because its part has only rests.
 - A run that fills the gap between the two roots exactly is chosen first. Otherwise the teacher's first that fits is, by the shorter way around if it can be.
-- A run's notes come from the key, except where the old chord has its own sharp or flat. A note of the key bends to avoid a step and a half, as F does in E F# G# A.
+- A run's notes come from the key, except where the old chord has its own: its root, third, fifth, seventh or an added note. A note of the key bends to avoid a step and a half, as F does in E F# G# A.
 - A minor key's notes are those of its natural scale, so G# is outside Am. At a change of key, a run reads both roots in the key of its own bar.
-- With no `key:`, the key is the song's last chord, or the major key that it leads to if it's a dominant seventh.
+- With no `key:`, the key is the song's last chord, or the major key that it leads to if it's a dominant seventh with a third and a perfect fifth, such as D7, D9 or D7b9.
 - A `style:`, `key:` or `meter:` may stand above its song's title, with only blank lines, comments or other headings between them, or anywhere above the first song's. One that's in the same paragraph as an earlier title stays with that song, even if it has no bars. In all of this, a line with only a heading in brackets, such as `[Lado B]` or `[Lado B]:`, counts as a comment, but a break such as `[N.C.]` counts as words.
 - A bar is refused, and not guessed at, if it's empty or its symbols don't divide its beats, like two chords in 3/4. So is a chart with no bars.
 - On a line with no bar lines, the label is what's in brackets at its start, with or without a colon after them, or else all up to its first colon. So `Intro:G D7` is refused too. `// //` is a break, as `//` is.
