@@ -185,6 +185,7 @@ fn connect_bar(edit played: List<Part>, next_bar: Part?, bar: Bar, key: Key, kno
   claim is_connected(played, old played, next_bar, bar, key, known)
 
   for at in reverse 0..played.size {
+    // Going backward, the part after each one that's done is already as it will be played.
     invariant every done in at..played.size {
       runs.is_connected(
         played[done],
