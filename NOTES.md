@@ -1,10 +1,5 @@
 # Notes
 
-## Open questions about the spec
-- Should `D7 . D9` or `Am . Am6` be two parts, as `D . D7` is? They're one, so `D7 . D9 //` stops on beat 1, before the band's last chord. Parting them would change charts that have to print as before.
-- Should a chord that's spelled two ways within a bar, as in `Bb . A#`, be one part? It's two, as `G . Sol` is, so it can get another run or stop than `A# . A#`. Rule 14 is read as being about songs with one name for each pitch.
-- With no `key:`, should a last D7#5, D7b5 or D7sus4 give the key of G, as D7 does? It gives D.
-
 ## Rules that must always hold
 1. Every bar's notes and rests add up exactly to its meter.
 2. My student is never asked to play a note that they don't know.
@@ -19,7 +14,7 @@
 11. Wherever a stop or an ending fits, it's played in my rhythm, and the last note before the silence is the root or a mark.
 12. Under a slash chord whose bass note my student knows, every note but a run's step, a stop or an ending is that bass note.
 13. No note is printed as E#, B#, Cb or Fb, or with a double sharp or flat, unless I wrote it so.
-14. In a song whose roots are all in its key, writing A# for Bb throughout, or the like, changes no pitch or rhythm.
+14. In a song whose roots are all in its key, writing A# for Bb throughout, or the like, changes no pitch or rhythm, so long as each pitch has one name.
 
 ## Other rules that a user would notice
 - A written break is `//`, `N.C.`, a double or final bar line, a closing repeat sign, or the end of a song. A new line, a blank line or a heading such as `[Coro]` isn't one, so a run can lead into the next verse.
@@ -48,6 +43,6 @@
 - On a line of bars, a label that has only chart symbols before its colon is refused, as in `C . D7 : |`, `La : |` or `. . . : |`. It may still be only `//`, or one chord name or N.C. with the colon right after it and only `//` before it, as in `La:` or `// A:`.
 - `%` repeats the last bar that's written out, with the chords that its dots held and any `//` inside it. So in `| G | . . D7 | % |` it's G G D7.
 - Repeats aren't written out, and a run may lead into `|:`.
-- Where the notes need more room, chords and lyrics are widened together, and a word that's split gets hyphens. Punctuation and quotes stay with their word, even if a chord is written right above a closing mark or right after an opening one. Tabs there stop every 8 columns. Long lines aren't wrapped.
+- Where the notes need more room, chords and lyrics are widened together, and a word that's split gets hyphens. Punctuation and quotes, though not a dash, stay with their word, even if a chord is written right above a closing mark or right after an opening one. Tabs there stop every 8 columns. Long lines aren't wrapped.
 - A line also ends at a lone CR or a word processor's line break, and a byte order mark at its start is dropped.
 - The names of styles and students match in any case, but accents count.

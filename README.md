@@ -136,13 +136,34 @@ chord, has a `root` or a `fifth`. That goes for the chord's first note too.
 
 ## Limits
 
+Some things aren't read as you might expect.
+
 | If you write | It's read as | Write instead |
 |-|-|-|
-| `[2] canta…` below a verse | a heading, so it and the lines below it aren't kept under their chords | `2. canta…` or `(2) canta…` |
+| `Ritmo: bolero` | words, so the style doesn't change | `estilo: bolero` |
+| `title: Uno   style: bolero` | a title alone, so the style doesn't change | `style: bolero` on a line of its own |
+| `[2] canta…` below a verse | the end of the lyrics, so it and the lines below it aren't kept under their chords | `2. canta…` or `(2) canta…` |
 | `G D7//` on a line of its own | words, with no notes and no break | `\| G \| D7 // \|` |
-| `(N.C.)` on a line of its own | words, and no break | `[N.C.]`, or `\| N.C. \|` for a bar of silence |
+| `(N.C.)`, `[Coro] [N.C.]` or `Corte 1:30: //` on a line of its own | words, and no break | `[N.C.]` or `//` on a line of its own, or `\| N.C. \|` for a bar of silence |
+| a web link in brackets, such as `[https://example.com]` | a break, because of its `//` | the link in a comment, after `#` |
+| `//Y me dijo:` | a break, and not a lyric | the lyric without its `//` or its colon |
 | `D7 Coro: \| G \|` | a label, so the D7 gets no notes | `\| D7 \|`, with `[Coro] \| G \|` on the next line |
+| `D7//: \|` | a label, so the D7 gets no notes | `D7 // :\|` |
 | `A:\| G \|` | a bar of A and a repeat sign, and no label | `[A] \| G \|` |
+| `LAM` | A major | `Lam` or `LAm` for A minor |
+| `Do7` | C7 | `Ddim7` for D diminished |
+
+Chords that differ only in an added note share one part. So `D7 . D9` and `Am . Am6` are each one part,
+though `D . D7` is two, and `D7 . D9 //` stops on beat 1, before the band's last chord.
+
+A chord that's spelled two ways within a bar is two parts. So `Bb . A#` can get another run or stop than
+`A# . A#`, and the same goes for `G . Sol`. Keep to one name.
+
+With no `key:`, the key is guessed from the song's last chord, and the guess can be wrong. A last D7 gives
+the key of G, but a last D7#5, D7b5 or D7sus4 gives D. A minor song that ends on its dominant seventh gets
+the major key, so `| Am | Dm | E7 |` is played in A major. Write the `key:` of such a song.
+
+When lyrics are widened, the dash of `—Dime` can be parted from its word.
 
 A run reads its two roots as the key spells them, whether that key is written or guessed. So in F, `A#`
 gets the same runs as `Bb`. A root that's outside the key is read as written, since the chart can't settle
@@ -200,7 +221,8 @@ The rest is only tested, and a slip there could still put a wrong note on the sh
   of bars is handed on to the next.
 - Which notes a run steps through, and which run is chosen if several fit. The proof that a run is added
   where it fits takes those notes as the program finds them.
-- That writing A# for Bb, or the like, changes no pitch or rhythm in a song whose roots are all in its key.
+- That writing A# for Bb, or the like, changes no pitch or rhythm in a song whose roots are all in its key,
+  and that has one name for each pitch.
 - Whether a fifth or a step gets a sharp or a flat, and turning a note's spelling into its printed name.
 - Printing and aligning the sheet, and reporting marks and mistakes.
 
