@@ -1,6 +1,7 @@
 // These tests run the real main on a simulated machine.
 import server/scenarios { CommandResult, run_command, start_command }
-import ./samples { class_file }
+import ./end_to_end/tool { plain_son, play, vals_with_figures, with_tool }
+import ./samples { bolero, class_file, vals, walking_vals }
 
 const song = """
   title: Dos
@@ -20,7 +21,7 @@ const song_sheet = """
 
   """
 
-fn with_tool(scene: fn()) {
+fn with_files(scene: fn()) {
   scenarios.run(
     main,
     autostart: false,
@@ -30,7 +31,7 @@ fn with_tool(scene: fn()) {
 }
 
 test "a chart is read from a file or from standard input" with scenarios {
-  with_tool(() => {
+  with_files(() => {
     printed = CommandResult { stdout: song_sheet }
     expect run_command("--class class --student Ana song") == printed
     expect run_command("-c class -s ana", input: song) == printed
@@ -41,7 +42,7 @@ test "a chart is read from a file or from standard input" with scenarios {
 }
 
 test "notes are named as their chords are, and stand under their beats" with scenarios {
-  with_tool(() => {
+  with_files(() => {
     expect run_command("-c class -s Luz --style bolero", input: "| Lam . . E7 | % |").stdout == """
       | Lam  . .    E7  | %             |
       | La:h   Mi:q E:q | La:h Mi:q E:q |
@@ -51,7 +52,7 @@ test "notes are named as their chords are, and stand under their beats" with sce
 }
 
 test "impossible spots are marked and reported" with scenarios {
-  with_tool(() => {
+  with_files(() => {
     expect run_command("-c class -s Ana --style slow", input: "\n| F | G | Em | F |")
       == CommandResult {
         stdout: "\n| F    | G   | Em   | F    |\n| ??:w | G:w | ??:w | ??:w |\n",
@@ -61,7 +62,7 @@ test "impossible spots are marked and reported" with scenarios {
 }
 
 test "a bad chart prints nothing, and the others still print" with scenarios {
-  with_tool(() => {
+  with_files(() => {
     expect run_command("-c class -s Ana bad song song") == CommandResult {
       exit_code: 1,
       stdout: "{song_sheet}\n{song_sheet}",
@@ -75,7 +76,7 @@ fn expect_refused(arguments: Str, message: Str) {
 }
 
 test "a mistake in the options, the class file or a file's name exits with 2" with scenarios {
-  with_tool(() => {
+  with_files(() => {
     scenarios.write_file("latin", [0x63, 0xf3, 0x6e])
     expect_refused("-c class -s Ana x", "x: no such file or folder")
     expect_refused("-c class -s Ana latin", "latin: save this file as UTF-8")
@@ -91,16 +92,11 @@ test "a mistake in the options, the class file or a file's name exits with 2" wi
 }
 
 test "a reader that goes away ends the tool with 141" with scenarios {
-  with_tool(() => {
+  with_files(() => {
     process = start_command("-c class -s Ana song")
     process.close_output()
     expect process.wait_for_exit(1m) == 141
   })
-}
-
-fn play_for_beto(text: Str) -> CommandResult {
-  scenarios.write_file("beto", class_file + "\nstudent: Beto\nknows: G A B C D E F#\n")
-  run_command("-c beto -s Beto --style 'walking vals'", input: text)
 }
 
 test "music with no bar lines is refused, with its line's number" with scenarios {
@@ -112,14 +108,14 @@ test "music with no bar lines is refused, with its line's number" with scenarios
   )
   reason = "these chords need bar lines (a heading goes in brackets, as in [A])"
   with_tool(() => {
-    expect play_for_beto(text)
+    expect play(walking_vals, text)
       == CommandResult { exit_code: 1, stderr: "bassline: stdin:{line}: {reason}\n" }
   })
 }
 
 test "no run crosses a labeled break, or a bar of N.C." with scenarios {
   with_tool(() => {
-    expect play_for_beto("| G | D7 |\nCorte: //\n| G |\n") == CommandResult {
+    expect play(walking_vals, "| G | D7 |\nCorte: //\n| G |\n") == CommandResult {
       stdout: """
         | G              | D7      |
         | G:q >F#:q >E:q | D:q -:h |
@@ -130,7 +126,7 @@ test "no run crosses a labeled break, or a bar of N.C." with scenarios {
         """,
     }
 
-    expect play_for_beto("| D7 | N.C. |\n| G |\n") == CommandResult {
+    expect play(walking_vals, "| D7 | N.C. |\n| G |\n") == CommandResult {
       stdout: "| D7      | N.C. |\n| D:q -:h | -:h. |\n| G       |\n| G:q -:h |\n",
     }
   })
@@ -140,30 +136,15 @@ test "comments, labels and words that look like music are printed" with scenario
   above = "# Intro: G D7 G\n[A]\n| D7                 |\n"
   lyrics = "  // Ay, mi amor //\nCoro: La La La\n  . . .\n"
   with_tool(() => {
-    expect play_for_beto("{above}{lyrics}| G |\n") == CommandResult {
+    expect play(walking_vals, "{above}{lyrics}| G |\n") == CommandResult {
       stdout: "{above}| D:q  >E:q  >F#:q   |\n{lyrics}| G       |\n| G:q -:h |\n",
     }
   })
 }
 
-const waltz_class = """
-  style: vals
-  meter: 3/4
-  pattern: root:q rest:h | fifth:q rest:h
-  run: root:q step:q step:q
-
-  student: Beto
-  knows: C Db D Eb E F F# G Ab A Bb B
-  """
-
-fn play_waltz(text: Str, charts: Str = "-") -> CommandResult {
-  scenarios.write_file("waltz", waltz_class)
-  run_command("-c waltz -s Beto --style vals {charts}", input: text)
-}
-
 test "no run crosses a label's break on a line of its own" with scenarios {
   with_tool(() => {
-    expect play_waltz("| G | D7 |\n[N.C.]\n| G |\n") == CommandResult {
+    expect play(walking_vals, "| G | D7 |\n[N.C.]\n| G |\n", student: "Luz") == CommandResult {
       stdout: """
         | G              | D7      |
         | G:q >F#:q >E:q | D:q -:h |
@@ -176,7 +157,7 @@ test "no run crosses a label's break on a line of its own" with scenarios {
 
     verse = "| D7 |\n// Coro:\n| G |\n"
     bridge = "Puente (N.C.):\n| D7 |\n[N.C.] Pero sigo siendo el\n| G |\n[//]\n| G |\n"
-    expect play_waltz("{verse}\n{bridge}") == CommandResult {
+    expect play(walking_vals, "{verse}\n{bridge}", student: "Luz") == CommandResult {
       stdout: """
         | D7      |
         | D:q -:h |
@@ -204,11 +185,11 @@ test "lyrics, comments and refused lines aren't taken for a label's break" with 
   words = "  // Y dijo: adiós //\n# N.C.:\n[2] canta\n(N.C.)\nCoro:\n"
   reason = "these chords need bar lines (a heading goes in brackets, as in [A])"
   with_tool(() => {
-    expect play_waltz("{above}{words}| G |\n") == CommandResult {
+    expect play(walking_vals, "{above}{words}| G |\n", student: "Luz") == CommandResult {
       stdout: "{above}| D:q   >E:q   >F#:q   |\n{words}| G       |\n| G:q -:h |\n",
     }
 
-    expect play_waltz("| G | D7 |\n[N.C.] G D7\n| G |\n")
+    expect play(walking_vals, "| G | D7 |\n[N.C.] G D7\n| G |\n", student: "Luz")
       == CommandResult { exit_code: 1, stderr: "bassline: stdin:2: {reason}\n" }
   })
 }
@@ -217,13 +198,13 @@ const needs_key = "this song needs a \"key:\" above its first bars too"
 
 test "a chart is refused if a song's first key comes after a chord" with scenarios {
   with_tool(() => {
-    expect play_waltz("| C | F | G7 | C ||\nkey: Db\n| Db | Ab7 | Db |]\n")
+    expect play(walking_vals, "| C | F | G7 | C ||\nkey: Db\n| Db | Ab7 | Db |]\n", student: "Luz")
       == CommandResult { exit_code: 1, stderr: "bassline: stdin:2: {needs_key}\n" }
 
     second_song = "title: Dos\n| G | E7 |\ntono: La\n\n| A |\n"
     scenarios.write_file("a.txt", "title: Uno\nkey: G\n| G |\n\n{second_song}")
     scenarios.write_file("b.txt", "| G |\n")
-    expect play_waltz("", charts: "a.txt b.txt") == CommandResult {
+    expect play(walking_vals, "", student: "Luz", charts: "a.txt b.txt") == CommandResult {
       exit_code: 1,
       stdout: "| G       |\n| G:q -:h |\n",
       stderr: "bassline: a.txt:7: {needs_key}\n",
@@ -233,17 +214,18 @@ test "a chart is refused if a song's first key comes after a chord" with scenari
 
 test "the bars before a change of key keep their own" with scenarios {
   with_tool(() => {
-    expect play_waltz("key: C\n| F | G7 | C ||\nkey: Db\n| Ab7 | Db |]\n") == CommandResult {
-      stdout: """
-        key: C
-        | F             | G7            | C       ||
-        | F:q >E:q >F:q | G:q >A:q >B:q | C:q -:h ||
-        key: Db
-        | Ab7             | Db       |]
-        | Ab:q >Bb:q >C:q | Db:q -:h |]
+    expect play(walking_vals, "key: C\n| F | G7 | C ||\nkey: Db\n| Ab7 | Db |]\n", student: "Luz")
+      == CommandResult {
+        stdout: """
+          key: C
+          | F             | G7            | C       ||
+          | F:q >E:q >F:q | G:q >A:q >B:q | C:q -:h ||
+          key: Db
+          | Ab7             | Db       |]
+          | Ab:q >Bb:q >C:q | Db:q -:h |]
 
-        """,
-    }
+          """,
+      }
   })
 }
 
@@ -256,7 +238,7 @@ test "a first key may come before a title, after N.C. or after the last bar" wit
   ]
 
   with_tool(() => {
-    expect play_waltz(songs.join("\n")) == CommandResult {
+    expect play(walking_vals, songs.join("\n"), student: "Luz") == CommandResult {
       stdout: """
         title: Uno
         | G7            | C       |
@@ -284,22 +266,10 @@ test "a first key may come before a title, after N.C. or after the last bar" wit
   })
 }
 
-fn play_styles(styles: Str, usual: Str, text: Str, knows: Str = "G A B C D E F#") -> CommandResult {
-  scenarios.write_file("class.txt", "{styles}\n\nstudent: Beto\nknows: {knows}\n")
-  run_command("--class class.txt --student Beto --style {usual}", input: text)
-}
-
 test "a new root on the pattern's rests is played, or marked and reported" with scenarios {
-  waltz = """
-    style: vals
-    meter: 3/4
-    pattern: root:q rest:h | fifth:q rest:h
-    run: root:q step:q step:q
-    """
-
   text = "key: G\n| C . D7 | G . G7 | C . F | A7 | A7 . D |]\n"
   with_tool(() => {
-    expect play_styles(waltz, "vals", text) == CommandResult {
+    expect play(walking_vals, text) == CommandResult {
       stdout: """
         key: G
         | C   .   D7  | G   .   G7  | C   .   F    | A7      | A7  .   D   |]
@@ -318,9 +288,7 @@ test "an added root lasts a beat of its meter, and runs treat it as the pattern'
     pattern: root:q rest:q fifth:q rest:q
     run: step:q
 
-    style: son
-    meter: 3/4
-    pattern: rest:q root:q fifth:q
+    {plain_son}
     run: step:q
 
     style: seis
@@ -347,7 +315,7 @@ test "an added root lasts a beat of its meter, and runs treat it as the pattern'
     """
 
   with_tool(() => {
-    expect play_styles(three_styles, "lenta", text) == CommandResult {
+    expect play(three_styles, text) == CommandResult {
       stdout: """
         title: Uno
         key: G
@@ -379,22 +347,11 @@ test "a wrong figure is a mistake in the class file, at its line" with scenarios
     ),
     ("stop: root:h root:h", "4: the stop lasts 16 sixteenths, but a bar of 3/4 has 12"),
   )
-  waltz = "style: vals\nmeter: 3/4\npattern: root:q rest:h\n{figures}"
   with_tool(() => {
-    expect play_styles(waltz, "vals", "| G |\n")
+    expect play("{vals}\n{figures}", "| G |\n")
       == CommandResult { exit_code: 2, stderr: "bassline: class.txt:{mistake}\n" }
   })
 }
-
-const waltz_with_figures = """
-  style: vals
-  meter: 3/4
-  pattern: root:q rest:h | fifth:q rest:h
-  stop: root:q root:q
-  stop: root:e
-  run: root:q step:q step:q
-  ending: root:q fifth:q root:q
-  """
 
 test "the band stops at // and N.C., but plays up to a double bar" with scenarios {
   text = """
@@ -405,7 +362,7 @@ test "the band stops at // and N.C., but plays up to a double bar" with scenario
     """
 
   with_tool(() => {
-    expect play_styles(waltz_with_figures, "vals", text) == CommandResult {
+    expect play(vals_with_figures, text) == CommandResult {
       stdout: """
         key: G
         | G       | G           // | C   .   D7      // | G       | G           | N.C. |
@@ -433,7 +390,7 @@ test "a stop counts wherever it's written, and only the last chord takes an endi
     """
 
   with_tool(() => {
-    expect play_styles(waltz_with_figures, "vals", text) == CommandResult {
+    expect play(vals_with_figures, text) == CommandResult {
       stdout: """
         key: G
         | D7             ||
@@ -481,9 +438,9 @@ test "each song ends on a figure that fits, in its bar's style and with known no
 
     """
 
-  both = "{waltz_with_figures}\n\n{slow}"
+  both = "{vals_with_figures}\n\n{slow}"
   with_tool(() => {
-    expect play_styles(both, "vals", text, knows: "G A C D") == CommandResult {
+    expect play(both, text, student: "Carla") == CommandResult {
       stdout: """
         title: Uno
         | D7  .   G       |]
@@ -505,23 +462,21 @@ test "each song ends on a figure that fits, in its bar's style and with known no
         | G:q -:q D:q -:q // | D:q >A:q G:q -:q |]
 
         """,
-      stderr: "bassline: stdin:8: Beto doesn't know F\n",
+      stderr: "bassline: stdin:8: Carla doesn't know F\n",
     }
   })
 }
 
 test "a run lands on a figure that opens with its root, but not with a rest" with scenarios {
   son = """
-    style: son
-    meter: 3/4
-    pattern: rest:q root:q fifth:q
+    {plain_son}
     stop: rest:q root:e rest:e
     run: step:q
     ending: root:q fifth:q root:q
     """
 
   with_tool(() => {
-    expect play_styles(son, "son", "key: G\n| G | C // | D7 | G |]\n") == CommandResult {
+    expect play(son, "key: G\n| G | C // | D7 | G |]\n") == CommandResult {
       stdout: """
         key: G
         | G           | C               // | D7            | G           |]
@@ -550,15 +505,9 @@ test "each style of examples/class.txt has a stop and an ending" with scenarios 
 }
 
 test "a slash chord's bass note takes the place of the pattern's roots and fifths" with scenarios {
-  bolero = """
-    style: bolero
-    meter: 4/4
-    pattern: root:h fifth:q root:q
-    """
-
   text = "| C | G/B | Am | D7/F# | G |\n"
   with_tool(() => {
-    expect play_styles(bolero, "bolero", text) == CommandResult {
+    expect play(bolero, text) == CommandResult {
       stdout: """
         | C           | G/B         | Am          | D7/F#          | G           |
         | C:h G:q C:q | B:h B:q B:q | A:h E:q A:q | F#:h F#:q F#:q | G:h G:q G:q |
@@ -569,15 +518,9 @@ test "a slash chord's bass note takes the place of the pattern's roots and fifth
 }
 
 test "a new bass note on the pattern's rests gets its beat" with scenarios {
-  vals = """
-    style: vals
-    meter: 3/4
-    pattern: root:q rest:h | fifth:q rest:h
-    """
-
   text = "| G . G/B | C . D7/F# | G/B . G | G |\n"
   with_tool(() => {
-    expect play_styles(vals, "vals", text) == CommandResult {
+    expect play(vals, text) == CommandResult {
       stdout: """
         | G   .   G/B | C   .   D7/F# | G/B .   G   | G       |
         | G:q -:q B:q | C:q -:q F#:q  | B:q -:q G:q | G:q -:h |
@@ -588,15 +531,9 @@ test "a new bass note on the pattern's rests gets its beat" with scenarios {
 }
 
 test "a held bass note isn't a change, and G/G is plain G" with scenarios {
-  vals = """
-    style: vals
-    meter: 3/4
-    pattern: root:q rest:h | fifth:q rest:h
-    """
-
   text = "| G/B | % | . . G7/B | G | G/G | D7 |\n"
   with_tool(() => {
-    expect play_styles(vals, "vals", text) == CommandResult {
+    expect play(vals, text) == CommandResult {
       stdout: """
         | G/B     | %       | .   .   G7/B | G       | G/G     | D7      |
         | B:q -:h | B:q -:h | B:q -:q -:q  | G:q -:h | D:q -:h | D:q -:h |
@@ -607,16 +544,9 @@ test "a held bass note isn't a change, and G/G is plain G" with scenarios {
 }
 
 test "a run that leaves a slash chord starts on its bass note" with scenarios {
-  valseada = """
-    style: valseada
-    meter: 3/4
-    pattern: root:q rest:h | fifth:q rest:h
-    run: root:q step:q step:q
-    """
-
   text = "| G/B | C | G |\n"
   with_tool(() => {
-    expect play_styles(valseada, "valseada", text) == CommandResult {
+    expect play(walking_vals, text) == CommandResult {
       stdout: """
         | G/B           | C             | G       |
         | B:q >A:q >B:q | C:q >B:q >A:q | G:q -:h |
@@ -627,37 +557,24 @@ test "a run that leaves a slash chord starts on its bass note" with scenarios {
 }
 
 test "an unknown bass note gives way to the chord, and a known one needs no root" with scenarios {
-  bolero = """
-    style: bolero
-    meter: 4/4
-    pattern: root:h fifth:q root:q
-    """
-
   text = "| G/B | Em/G | Em/B | G G/B | C |\n"
   with_tool(() => {
-    expect play_styles(bolero, "bolero", text, knows: "G A C D") == CommandResult {
+    expect play(bolero, text, student: "Carla") == CommandResult {
       stdout: """
         | G/B         | Em/G        | Em/B           | G   G/B     | C           |
         | G:h D:q G:q | G:h G:q G:q | ??:h ??:q ??:q | G:h G:q G:q | C:h C:q C:q |
 
         """,
-      stderr: "bassline: stdin:1: Beto doesn't know E\n",
+      stderr: "bassline: stdin:1: Carla doesn't know E\n",
     }
   })
 }
 
 test "stops and endings ignore the slash" with scenarios {
-  ranchera = """
-    style: ranchera
-    meter: 3/4
-    pattern: root:q rest:h | fifth:q rest:h
-    stop: root:q
-    ending: root:q fifth:q root:q
-    """
-
+  ranchera = "{vals}\nstop: root:q\nending: root:q fifth:q root:q"
   text = "| G/B | G/B // | D7/F# . D7 || G/D |]\n"
   with_tool(() => {
-    expect play_styles(ranchera, "ranchera", text) == CommandResult {
+    expect play(ranchera, text) == CommandResult {
       stdout: """
         | G/B     | G/B     // | D7/F# .   D7  || G/D         |]
         | B:q -:h | G:q -:h // | F#:q  -:q D:q || G:q D:q G:q |]
@@ -668,15 +585,9 @@ test "stops and endings ignore the slash" with scenarios {
 }
 
 test "a bass note is spelled as written, and named as its chord is" with scenarios {
-  son = """
-    style: son
-    meter: 3/4
-    pattern: rest:q root:q fifth:q
-    """
-
   text = "| Sol/Si | Do/E | D7/Fa# | D/Gb | G/B |\n"
   with_tool(() => {
-    expect play_styles(son, "son", text) == CommandResult {
+    expect play(plain_son, text) == CommandResult {
       stdout: """
         | Sol/Si        | Do/E          | D7/Fa#        | D/Gb          | G/B         |
         | -:q Si:q Si:q | -:q Mi:q Mi:q | -:q F#:q F#:q | -:q Gb:q Gb:q | -:q B:q B:q |
@@ -689,47 +600,35 @@ test "a bass note is spelled as written, and named as its chord is" with scenari
 test "a figure under a slash chord needs the root, and a run may land on it" with scenarios {
   text = "key: G\n| Em/G | Em/G // | G . G/B // | D7 | G/B |]\n"
   with_tool(() => {
-    expect play_styles(waltz_with_figures, "vals", text, knows: "G A B C D") == CommandResult {
+    expect play(vals_with_figures, text, student: "Ana") == CommandResult {
       stdout: """
         key: G
         | Em/G    | Em/G          // | G   .   G/B     // | D7            | G/B         |]
         | G:q -:h | ??:q ??:q -:q // | G:q -:q G:e -:e // | D:q >B:q >A:q | G:q D:q G:q |]
 
         """,
-      stderr: "bassline: stdin:2: Beto doesn't know E\n",
+      stderr: "bassline: stdin:2: Ana doesn't know E\n",
     }
   })
 }
 
-const waltz_with_runs = """
-  style: vals
-  meter: 3/4
-  pattern: root:q rest:h | fifth:q rest:h
-  run: root:q step:q step:q
-  run: root:q rest:q step:q
-  """
-
-const every_note = "C C# D Eb E F F# G Ab A Bb B"
-
 test "a step has a name that a beginner can read" with scenarios {
   with_tool(() => {
-    expect play_styles(waltz_with_runs, "vals", "key: A#\n| A# | D# |\n", knows: every_note)
-      == CommandResult {
-        stdout: """
-          key: A#
-          | A#             | D#       |
-          | A#:q >C:q >D:q | D#:q -:h |
+    expect play(walking_vals, "key: A#\n| A# | D# |\n", student: "Luz") == CommandResult {
+      stdout: """
+        key: A#
+        | A#             | D#       |
+        | A#:q >C:q >D:q | D#:q -:h |
 
-          """,
-      }
+        """,
+    }
   })
 }
 
 test "so has a fifth, but roots and bass notes print as they're written" with scenarios {
-  son = "style: son\nmeter: 3/4\npattern: rest:q root:q fifth:q"
   text = "| A# | Baug | Ebdim | La# | E#aug |\n| Gbdim | Cbdim | Fb | C#/E# | G |\n"
   with_tool(() => {
-    expect play_styles(son, "son", text, knows: every_note) == CommandResult {
+    expect play(plain_son, text, student: "Luz") == CommandResult {
       stdout: """
         | A#           | Baug        | Ebdim        | La#            | E#aug         |
         | -:q A#:q F:q | -:q B:q G:q | -:q Eb:q A:q | -:q La#:q Fa:q | -:q E#:q C#:q |
@@ -743,14 +642,14 @@ test "so has a fifth, but roots and bass notes print as they're written" with sc
 
 test "a fifth is named for itself, even if the bass note has its pitch" with scenarios {
   with_tool(() => {
-    printed = play_styles(waltz_with_figures, "vals", "| A#/E# |\n", knows: every_note)
+    printed = play(vals_with_figures, "| A#/E# |\n", student: "Luz")
     expect printed.stdout.lines()[1] == "| A#:q F:q A#:q |"
   })
 }
 
 test "a step on its chord's root prints as that root does" with scenarios {
   with_tool(() => {
-    printed = play_styles(waltz_with_runs, "vals", "key: F#\n| E#dim | F# |\n", knows: every_note)
+    printed = play(walking_vals, "key: F#\n| E#dim | F# |\n", student: "Luz")
     expect printed.stdout.lines()[2] == "| E#:q >D#:q >E#:q | F#:q -:h |"
   })
 }
@@ -758,7 +657,7 @@ test "a step on its chord's root prints as that root does" with scenarios {
 test "a run goes by the key's spelling of its two roots" with scenarios {
   text = "title: Uno\nkey: F\n| F | A# | C7 | F |\n\ntitle: Dos\nkey: Dm\n| Dm | A# | Gm | Dm |\n"
   with_tool(() => {
-    expect play_styles(waltz_with_runs, "vals", text, knows: "F G A Bb C D E") == CommandResult {
+    expect play(walking_vals, text, student: "Flor") == CommandResult {
       stdout: """
         title: Uno
         key: F
@@ -783,37 +682,28 @@ test "a guessed key spells them too, but a root outside the key stays as written
   ]
 
   with_tool(() => {
-    expect play_styles(waltz_with_runs, "vals", songs.join("\n"), knows: every_note)
-      == CommandResult {
-        stdout: """
-          title: Uno
-          | A#             | D#              | F7            | A#       |
-          | A#:q >C:q >D:q | D#:q >D:q >D#:q | F:q >G:q >A:q | A#:q -:h |
+    expect play(walking_vals, songs.join("\n"), student: "Luz") == CommandResult {
+      stdout: """
+        title: Uno
+        | A#             | D#              | F7            | A#       |
+        | A#:q >C:q >D:q | D#:q >D:q >D#:q | F:q >G:q >A:q | A#:q -:h |
 
-          title: Dos
-          key: Re
-          | Re             | Solbm               | Sim      |
-          | Re:q -:q >Mi:q | Solb:q >Sol:q >La:q | Si:q -:h |
+        title: Dos
+        key: Re
+        | Re             | Solbm               | Sim      |
+        | Re:q -:q >Mi:q | Solb:q >Sol:q >La:q | Si:q -:h |
 
-          title: Tres
-          key: C
-          | C            | A#            | C             | Bb       |
-          | C:q -:q >B:q | A#:q -:q >B:q | C:q >D:q >C:q | Bb:q -:h |
+        title: Tres
+        key: C
+        | C            | A#            | C             | Bb       |
+        | C:q -:q >B:q | A#:q -:q >B:q | C:q >D:q >C:q | Bb:q -:h |
 
-          """,
-      }
+        """,
+    }
   })
 }
 
 test "a heading in brackets doesn't part a style or a key from its song" with scenarios {
-  bolero = """
-    style: bolero
-    meter: 4/4
-    pattern: root:h fifth:q root:q
-    run: step:q step:q
-    run: step:q
-    """
-
   above_dos = "style: bolero\n[Lado B]\ntitle: Dos"
   above_tres = "key: G\n\n[Lado C]\n# nuevas\n[Valses]\ntitle: Tres"
   above_cuatro = "style: bolero\n[Coro]\nAy, ay, ay\ntitle: Cuatro"
@@ -824,9 +714,9 @@ test "a heading in brackets doesn't part a style or a key from its song" with sc
     "{above_cuatro}\n| G | C |\n",
   ]
 
-  both = "{waltz_with_runs}\n\n{bolero}"
+  both = "{walking_vals}\n\n{bolero}\nrun: step:q step:q\nrun: step:q"
   with_tool(() => {
-    expect play_styles(both, "vals", songs.join("\n"), knows: every_note) == CommandResult {
+    expect play(both, songs.join("\n"), student: "Luz") == CommandResult {
       stdout: """
         title: Uno
         | G       |
@@ -857,26 +747,25 @@ test "a run steps on a chord's own sixth or ninth" with scenarios {
   ]
 
   with_tool(() => {
-    expect play_styles(waltz_with_runs, "vals", songs.join("\n"), knows: every_note)
-      == CommandResult {
-        stdout: """
-          title: Uno
-          key: Am
-          | Am6            | E7b9          | Am      |
-          | A:q >G:q >F#:q | E:q >C:q >B:q | A:q -:h |
+    expect play(walking_vals, songs.join("\n"), student: "Luz") == CommandResult {
+      stdout: """
+        title: Uno
+        key: Am
+        | Am6            | E7b9          | Am      |
+        | A:q >G:q >F#:q | E:q >C:q >B:q | A:q -:h |
 
-          title: Dos
-          key: C
-          | E9            | G7b9          | C       |
-          | E:q -:q >F#:q | G:q >E:q >D:q | C:q -:h |
+        title: Dos
+        key: C
+        | E9            | G7b9          | C       |
+        | E:q -:q >F#:q | G:q >E:q >D:q | C:q -:h |
 
-          title: Tres
-          key: Am
-          | E7#9           | Am            | E7              | Am      |
-          | E:q >G:q >G#:q | A:q >G:q >F:q | E:q >F#:q >G#:q | A:q -:h |
+        title: Tres
+        key: Am
+        | E7#9           | Am            | E7              | Am      |
+        | E:q >G:q >G#:q | A:q >G:q >F:q | E:q >F#:q >G#:q | A:q -:h |
 
-          """,
-      }
+        """,
+    }
   })
 }
 
@@ -891,9 +780,9 @@ test "a stray colon after La, dots or // is refused" with scenarios {
   with_tool(() => {
     scenarios.write_file("a.txt", text)
     scenarios.write_file("b.txt", "| G |\n")
-    expect play_waltz(text)
+    expect play(walking_vals, text, student: "Luz")
       == CommandResult { exit_code: 1, stderr: "bassline: stdin:2: {reason}\n" }
-    expect play_waltz("", charts: "a.txt b.txt") == CommandResult {
+    expect play(walking_vals, "", student: "Luz", charts: "a.txt b.txt") == CommandResult {
       exit_code: 1,
       stdout: "| G       |\n| G:q -:h |\n",
       stderr: "bassline: a.txt:2: {reason}\n",
@@ -904,7 +793,7 @@ test "a stray colon after La, dots or // is refused" with scenarios {
 test "one name, N.C. or // right before a colon is still a label" with scenarios {
   text = "La: | D7 |\n// A: | G |\n[La La La] | D7 |\n//: | G |\nN.C.: | D7 |\n"
   with_tool(() => {
-    expect play_styles(waltz_with_runs, "vals", text) == CommandResult {
+    expect play(walking_vals, text) == CommandResult {
       stdout: """
         La: | D7      |
             | D:q -:h |

@@ -2,18 +2,35 @@
 import ./class { Class }
 import ./styles { Style }
 
+const waltz = "meter: 3/4\npattern: root:q rest:h | fifth:q rest:h"
+
+// A test may add lines to one of these styles, such as a stop.
+pub const vals = "style: vals\n{waltz}"
+pub const bolero = "style: bolero\nmeter: 4/4\npattern: root:h fifth:q root:q"
+
+pub const walking_vals = """
+  style: walking vals
+  {waltz}
+  run: root:q step:q step:q
+  run: root:q rest:q step:q
+  """
+
+pub const students = """
+  student: Ana
+  knows: G A B C D
+
+  student: Luz
+  knows: C C# D Eb E F F# G G# A Bb B
+  """
+
 pub const class_file = """
-  style: vals
-  meter: 3/4
-  pattern: root:q rest:h | fifth:q rest:h
+  {vals}
 
   style: polka
   meter: 2/4
   pattern: root:e rest:e fifth:e rest:e
 
-  style: bolero
-  meter: 4/4
-  pattern: root:h fifth:q root:q
+  {bolero}
 
   style: son
   meter: 6/8
@@ -23,11 +40,7 @@ pub const class_file = """
   meter: 4/4
   pattern: root:w
 
-  style: walking vals
-  meter: 3/4
-  pattern: root:q rest:h | fifth:q rest:h
-  run: root:q step:q step:q
-  run: root:q rest:q step:q
+  {walking_vals}
 
   style: walking bolero
   meter: 4/4
@@ -39,11 +52,7 @@ pub const class_file = """
   pattern: rest:q fifth:q root:q
   run: step:e step:e
 
-  student: Ana
-  knows: G A B C D
-
-  student: Luz
-  knows: C C# D Eb E F F# G G# A Bb B
+  {students}
   """
 
 pub fn sample_class() -> Class { class.parse(class_file) }
