@@ -1,7 +1,7 @@
 // Stops and endings.
 import server/scenarios { CommandResult, run_command }
 import ../samples { vals }
-import ./tool { plain_son, play, vals_with_figures, with_tool }
+import ./tool { plain_son, play, ranchera, vals_with_figures, with_tool }
 
 test "the band stops at // and N.C., but plays up to a double bar" with scenarios {
   text = """
@@ -165,5 +165,18 @@ test "each style of examples/class.txt has a stop and an ending" with scenarios 
     scenarios.write_file("example", example_class)
     printed = run_command("-c example -s Ana --style '{style}'", input: "| G // | G |")
     expect printed.stdout.lines()[1] == row
+  })
+}
+
+test "a figure takes the whole part of chords that differ only in an added note" with scenarios {
+  text = "| D7 . D9 // | D . D7 // | G . G6 |]\n"
+  with_tool(() => {
+    expect play(ranchera, text) == CommandResult {
+      stdout: """
+        | D7  .   D9 // | D   .   D7  // | G   .   G6  |]
+        | D:q -:h    // | D:q -:q D:q // | G:q D:q G:q |]
+
+        """,
+    }
   })
 }

@@ -98,6 +98,32 @@ test "lyrics, comments and refused lines aren't taken for a label's break" with 
   })
 }
 
+test "a label with an odd colon is a break, but N.C. after a heading isn't" with scenarios {
+  lines = ["1:30 (N.C.):", "N.C. :", "[Coro] [N.C.]", "// //"]
+  text = lines.map(line => "| G | D7 |\n{line}\n").join("") + "| G |\n"
+  with_tool(() => {
+    expect play(walking_vals, text) == CommandResult {
+      stdout: """
+        | G              | D7      |
+        | G:q >F#:q >E:q | D:q -:h |
+        1:30 (N.C.):
+        | G              | D7      |
+        | G:q >F#:q >E:q | D:q -:h |
+        N.C. :
+        | G              | D7             |
+        | G:q >F#:q >E:q | D:q >E:q >F#:q |
+        [Coro] [N.C.]
+        | G              | D7      |
+        | G:q >F#:q >E:q | D:q -:h |
+        // //
+        | G       |
+        | G:q -:h |
+
+        """,
+    }
+  })
+}
+
 test "one name, N.C. or // right before a colon is still a label" with scenarios {
   text = "La: | D7 |\n// A: | G |\n[La La La] | D7 |\n//: | G |\nN.C.: | D7 |\n"
   with_tool(() => {

@@ -1,7 +1,7 @@
 // The bass notes of slash chords.
 import server/scenarios { CommandResult }
 import ../samples { bolero, vals, walking_vals }
-import ./tool { plain_son, play, vals_with_figures, with_tool }
+import ./tool { plain_son, play, ranchera, vals_with_figures, with_tool }
 
 test "a slash chord's bass note takes the place of the pattern's roots and fifths" with scenarios {
   text = "| C | G/B | Am | D7/F# | G |\n"
@@ -83,7 +83,6 @@ test "a bass note is spelled as written, and named as its chord is" with scenari
 }
 
 test "stops and endings ignore the slash" with scenarios {
-  ranchera = "{vals}\nstop: root:q\nending: root:q fifth:q root:q"
   text = "| G/B | G/B // | D7/F# . D7 || G/D |]\n"
   with_tool(() => {
     expect play(ranchera, text) == CommandResult {

@@ -1,7 +1,7 @@
 // Which style and key each song is played in.
 import server/scenarios { CommandResult }
-import ../samples { bolero, walking_vals }
-import ./tool { play, with_tool }
+import ../samples { bolero, vals, walking_vals }
+import ./tool { plain_son, play, with_tool }
 
 const needs_key = "this song needs a \"key:\" above its first bars too"
 
@@ -105,6 +105,52 @@ test "a heading in brackets doesn't part a style or a key from its song" with sc
         {above_cuatro}
         | G             | C       |
         | G:q >A:q >B:q | C:q -:h |
+
+        """,
+    }
+  })
+}
+
+test "a last D7 gives the key of G, even in a minor song, but a last D7#5 gives D" with scenarios {
+  songs = [
+    "title: Uno\n| D | Bm | D7 |\n",
+    "title: Dos\n| D | Bm | D7#5 |\n",
+    "title: Tres\n| Am | Dm | E7 |\n",
+  ]
+
+  with_tool(() => {
+    expect play(walking_vals, songs.join("\n"), student: "Luz") == CommandResult {
+      stdout: """
+        title: Uno
+        | D            | Bm           | D7      |
+        | D:q -:q >C:q | B:q -:q >C:q | D:q -:h |
+
+        title: Dos
+        | D             | Bm            | D7#5    |
+        | D:q -:q >C#:q | B:q -:q >C#:q | D:q -:h |
+
+        title: Tres
+        | Am            | Dm             | E7      |
+        | A:q >B:q >C:q | D:q >C#:q >D:q | E:q -:h |
+
+        """,
+    }
+  })
+}
+
+test "a style, key and meter may be named in Spanish, but Ritmo is passed over" with scenarios {
+  settings = "\u{feff}Título: Uno\r\nESTILO: Bolero\rRitmo: son\r\nTono: Sol\r\nCompás: 4/4"
+  text = "{settings}\r\n| Sol | . Re7 | % | Sol |\r\n"
+  with_tool(() => {
+    expect play("{vals}\n{bolero}\n{plain_son}", text) == CommandResult {
+      stdout: """
+        Título: Uno
+        ESTILO: Bolero
+        Ritmo: son
+        Tono: Sol
+        Compás: 4/4
+        | Sol              | .     Re7       | %               | Sol               |
+        | Sol:h Re:q Sol:q | Sol:h Re:q Re:q | Sol:h Re:q Re:q | Sol:h Sol:q Sol:q |
 
         """,
     }

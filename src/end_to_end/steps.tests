@@ -81,3 +81,27 @@ test "a run steps on a chord's own sixth or ninth" with scenarios {
     }
   })
 }
+
+test "a run may span a change of added note, but not of a root's spelling" with scenarios {
+  songs = [
+    "title: Uno\nkey: Am\n| Am . Am6 | E7 | Am6 . Am | E7 | Am |\n",
+    "title: Dos\nkey: F\n| Bb . A# | F | A# . A# | F |\n",
+  ]
+
+  with_tool(() => {
+    expect play(walking_vals, songs.join("\n"), student: "Luz") == CommandResult {
+      stdout: """
+        title: Uno
+        key: Am
+        | Am  .    Am6   | E7              | Am6 .    Am   | E7              | Am      |
+        | A:q >G:q >F#:q | E:q >F#:q >G#:q | A:q >G:q >F:q | E:q >F#:q >G#:q | A:q -:h |
+
+        title: Dos
+        key: F
+        | Bb   .   A#  | F             | A#   .    A#   | F       |
+        | Bb:q -:q -:q | F:q >G:q >A:q | A#:q >A:q >G:q | F:q -:h |
+
+        """,
+    }
+  })
+}

@@ -25,6 +25,7 @@ pub const vals_with_figures = """
   ending: root:q fifth:q root:q
   """
 
+pub const ranchera = "{vals}\nstop: root:q\nending: root:q fifth:q root:q"
 pub const plain_son = "style: son\nmeter: 3/4\npattern: rest:q root:q fifth:q"
 
 pub fn with_tool(scene: fn()) { scenarios.run(main.main, autostart: false, scene) }
