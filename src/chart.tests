@@ -1,5 +1,6 @@
 import ./drawn_chart { Harmony, Scale, Share, draw_chart }
 import ./drawn_class { Tone, draw_class, resaved }
+import ./handouts { parse_under, refusal_under }
 import ./notes { Note, Pitch }
 import ./samples { sample_class }
 
@@ -206,9 +207,8 @@ fn is_read_as(chord: Chord?, meant: Harmony?) -> Bool {
 test "every chord, break, style and key of any chart is found" (unknown: List<Pitch>) {
   drawn = draw_class(unknown)
   meant = draw_chart(drawn.feels)
-  text = meant.lines.join("\n")
-  styles = class.parse(drawn.text)
-  songs = parse(text, styles, styles.style(drawn.feels[0].name)).songs
+  text = meant.text()
+  songs = parse_under(drawn, text).songs
   expect songs.map(song => song.bars.size) == meant.songs.map(song => song.size)
 
   measures = meant.songs.flat_map(song => song)
@@ -235,10 +235,8 @@ test "every chord, break, style and key of any chart is found" (unknown: List<Pi
 
 test "a chart reads the same, however it was saved" (unknown: List<Pitch>) {
   drawn = draw_class(unknown)
-  text = draw_chart(drawn.feels).lines.join("\n")
-  styles = class.parse(drawn.text)
-  usual = styles.style(drawn.feels[0].name)
-  expect parse(resaved(text), styles, usual) == parse(text, styles, usual)
+  text = draw_chart(drawn.feels).text()
+  expect parse_under(drawn, resaved(text)) == parse_under(drawn, text)
 }
 
 fn refusal(text: Str) -> Text {
@@ -289,4 +287,12 @@ test "a first key is refused just if its song has a chord above it and a bar bel
   text = "key: C\n| C |\ntitle: Dos\n{above}\nkey: D\n{between}\n{below}"
   refused = "5: this song needs a \"key:\" above its first bars too"
   expect refusal(text) == if has_chord and has_bar { refused } else { "accepted" }
+}
+
+test "any chart is refused at its first late key, and only if it has one" (unknown: List<Pitch>) {
+  drawn = draw_class(unknown)
+  meant = draw_chart(drawn.feels, allows_late_key: true)
+  refused =
+    meant.late_key_line.map(line => "{line}: this song needs a \"key:\" above its first bars too")
+  expect refusal_under(drawn, meant.text()) == (refused else "accepted")
 }

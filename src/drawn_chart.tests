@@ -58,6 +58,8 @@ pub data DrawnChart {
   late_key_line: Int? = none,  // The first key that has chords with no key above it in its song.
 }
 
+pub fn DrawnChart.text(self) -> Text { @lines.join("\n") }
+
 // A late key is a mistake, so it's only drawn on request.
 pub fn draw_chart(feels: [Feel], allows_late_key: Bool = false) -> DrawnChart {
   // There are few chords and fewer roots, so that they often come back.

@@ -1,54 +1,12 @@
-// Checks the rules on the printed sheet, as a student would read it. The notes, lengths and chords
-// are spelled out here again, so that a slip in the program's own tables can't hide.
+// Checks the notes on the printed sheet, as a student would read it. The notes, lengths and chords
+// are spelled out in the tests again, so that a slip in the program's own tables can't hide.
 import sim
 import tasks
-import unicode
 import ./class
-import ./drawn_chart { Color, DrawnChart, Harmony, Measure, draw_chart, is_same_part }
-import ./drawn_class { DrawnClass, Hit, draw_class, draw_spelling, naturals, one_in, solfege }
+import ./drawn_chart { Color, Harmony, Measure, is_same_part }
+import ./drawn_class { DrawnClass, Hit, draw_class, draw_spelling, naturals, one_in }
+import ./handouts { Handout, Word, draw_handout, printed_lines, read_word, sheet_for_eva }
 import ./plain_line { plain_line }
-import ./samples { sample_class }
-
-fn printed(text: Str, known: [Pitch]) -> List<Text> {
-  sheet = write(chart.parse(text, sample_class(), none), known)
-  sheet.text.lines().map(line => "{line}")
-}
-
-// One word of the bass row, such as >F#:q.
-type Word { name: Text, is_step: Bool, sixteenths: Int }
-
-fn read_word(text: Str) -> Word {
-  (name, some(values)) = text.trim_prefix(">").cut(':') else panic("a word has a length")
-  sixteenths = values.split('+')
-    .map(value => {
-      plain = 1 << ("seqhw".find(value[0]) else panic("a length is one of these"))
-      if value.ends_with(".") { plain * 3 / 2 } else { plain }
-    })
-    .sum()
-  Word { name, is_step: text.starts_with(">"), sixteenths }
-}
-
-fn Word.pitch(self) -> Int? {
-  letter = try (solfege.find_where(name => @name.starts_with(name)) else "CDEFGAB".find(@name[0]))
-  (naturals[letter] + @name.count("#") - @name.count("b") + 12) % 12
-}
-
-// A drawn class and chart, and Eva's sheet for them.
-type Handout { class: DrawnClass, chart: DrawnChart, sheet: Sheet, lines: List<Text> }
-
-fn draw_handout(unknown: [Pitch]) -> Handout {
-  drawn = draw_class(unknown)
-  meant = draw_chart(drawn.feels)
-  read = class.parse(drawn.text)
-  known = read.student("Eva")?.known else panic("the class has Eva")
-  sheet = write(chart.parse(meant.lines.join("\n"), read, read.style(drawn.feels[0].name)), known)
-  Handout { class: drawn, chart: meant, sheet, lines: sheet.text.lines().map(line => "{line}") }
-}
-
-// Each earlier row of chords has gained a bass row.
-fn Handout.bass_row(self, row: Int) -> Str { @lines[@chart.rows[row].line + row] }
-
-fn Handout.chord_row(self, row: Int) -> Str { @lines[@chart.rows[row].line + row - 1] }
 
 // Returns the words that are printed in each bar of each song.
 fn Handout.songs(self) -> List<List<Text>> {
@@ -303,9 +261,7 @@ fn heard_in_some_spelling(song: Unspelled, drawn: DrawnClass) -> List<(Int?, Boo
   names = List.filled_by(12, pitch => draw_spelling(pitch).name(is_solfege: one_in(3)))
   heading = song.key.map(((tonic, mode)) => "key: {names[tonic]}{mode}") else ""
   bars = song.chords.map(((root, suffix)) => "{names[root]}{suffix}").join(" | ")
-  read = class.parse(drawn.text)
-  known = read.student("Eva")?.known else panic("the class has Eva")
-  sheet = write(chart.parse("{heading}\n{bars}", read, read.style(drawn.feels[0].name)), known)
+  sheet = sheet_for_eva(drawn, "{heading}\n{bars}")
   sheet.text.lines()[2]
     .words()
     .filter(text => text != "|")
@@ -346,142 +302,6 @@ test "every mark is reported, with its line and the root to teach" (unknown: Lis
   expect handout.sheet.spots == spots
 }
 
-// Returns what's seen in each column. The second column of a wide character has nothing.
-fn columns_of(line: Str) -> List<Text> {
-  var columns = List<Text>()
-  for c in line.chars {
-    match c {
-      '\t' => columns.grow_by(8 - columns.size % 8, " ")
-      '\u{a0}' => columns.push(" ")
-      '\u{301}' | '\u{303}' => columns[columns.size - 1].push_char(c)
-      '🎺' => columns.append(["🎺", ""])
-      else => columns.push("{c}")
-    }
-  }
-
-  columns
-}
-
-// Returns the column where each word starts, bar by bar, apart from the label and any breaks.
-fn word_columns(row: Str, label: Str) -> List<List<Int>> {
-  plain = row.replace("|:", "| ").replace("|]", "| ").replace(":|", " |").replace("//", "  ")
-  columns = columns_of(plain)
-  var bars: List<List<Int>> = [[]]
-  for at in columns_of(label).size..columns.size {
-    if columns[at] == "|" {
-      bars.push([])
-    } else if columns[at] != " " and (at == 0 or columns[at - 1] is " " | "|") {
-      bars[bars.size - 1].push(at)
-    }
-  }
-
-  bars.filter(bar => not bar.is_empty())
-}
-
-fn is_closing(column: Str) -> Bool { column is "," | "!" | "?" | "…" | "»" | "”" | ")" }
-
-fn is_opening(column: Str) -> Bool { column is "¿" | "¡" | "«" | "“" | "(" }
-
-fn letters_before(columns: [Text], end: Int) -> Text {
-  columns.first_items(end).filter(each => each is not " " | "-" and not is_closing(each)).join("")
-}
-
-test "every chord stays over its syllable, in every verse" (unknown: List<Pitch>) {
-  handout = draw_handout(unknown)
-  for index, row in handout.chart.rows {
-    before = word_columns(handout.chart.lines[row.line - 1], row.label).flat_map(bar => bar)
-    after = word_columns(handout.chord_row(index), row.label).flat_map(bar => bar)
-    expect after.size == before.size
-
-    for verse in row.line..row.line + row.verse_count {
-      written = columns_of(handout.chart.lines[verse])
-      widened = columns_of(handout.lines[verse + index + 1])
-      for at, column in before {
-        expect letters_before(widened, after[at]) == letters_before(written, column)
-
-        // Punctuation stays with its word, and half of a wide character can't move on its own.
-        if written.get(column) is some(under) and not is_closing(under) and under != "" {
-          expect widened[after[at]] == under
-        }
-      }
-    }
-  }
-}
-
-// Counts the hyphens that stand between a mark and its word.
-fn parted_marks(line: Str) -> Int {
-  columns = columns_of(line)
-  var count = 0
-  for at in 1..columns.size {
-    if is_opening(columns[at - 1]) and columns[at] == "-" { count += 1 }
-    if columns[at - 1] == "-" and is_closing(columns[at]) { count += 1 }
-  }
-
-  count
-}
-
-test "widening never parts a mark from its word" (unknown: List<Pitch>) {
-  handout = draw_handout(unknown)
-  for index, row in handout.chart.rows {
-    for verse in row.line..row.line + row.verse_count {
-      widened = handout.lines[verse + index + 1]
-      expect parted_marks(widened) <= parted_marks(handout.chart.lines[verse])
-    }
-  }
-}
-
-fn bar_line_columns(row: Str) -> List<Bool> {
-  columns_of(row.cut_last('|').0).map(column => column == "|")
-}
-
-test "every note stands under the symbol that it starts in" (unknown: List<Pitch>) {
-  handout = draw_handout(unknown)
-  for index, row in handout.chart.rows {
-    chords = handout.chord_row(index)
-    bass_row = handout.bass_row(index)
-    expect bar_line_columns(bass_row) == bar_line_columns(chords)
-
-    symbols = word_columns(chords, row.label)
-    for bar, starts in word_columns(bass_row, "") {
-      lengths = starts.map(at => read_word(bass_row[at..].cut(' ').0).sixteenths)
-      share = lengths.sum() / symbols[bar].size
-      for at, column in starts {
-        time = lengths[..at].sum()
-        expect symbols[bar].find_last_where(symbol => symbol <= column) == time / share
-        if time % share == 0 { expect column == symbols[bar][time / share] }
-      }
-    }
-  }
-}
-
-// Joins up the words that hyphens split.
-fn whole_words(line: Str) -> List<Text> {
-  pieces = columns_of(line).join("").split('-').map(piece => piece.trim_start())
-  pieces.join("").words().map(word => "{word}")
-}
-
-// A bar line may be written with no space beside it.
-fn signs_of(row: Str) -> List<Text> {
-  spaced = row.replace("|", " | ").replace(":", " : ").replace("]", " ] ")
-  unicode.words(spaced).map(word => "{word}")
-}
-
-test "no chord or word of a chart is lost" (unknown: List<Pitch>) {
-  handout = draw_handout(unknown)
-  var lines = handout.lines
-  for index, row in reverse handout.chart.rows { lines.remove(row.line + index) }
-  expect lines.size == handout.chart.lines.size
-
-  for at, written in handout.chart.lines {
-    if handout.chart.rows.any(row => row.line == at + 1) {
-      expect signs_of(lines[at]) == signs_of(written)
-    } else {
-      expect whole_words(lines[at]) == whole_words(written)
-      expect lines[at].count("-") >= written.count("-")
-    }
-  }
-}
-
 test "a damaged chart is printed or refused" (position: u16, new_char: Char?) {
   var chars = "title: Ay\nstyle: walking vals\nkey: G\nIn:\t|: G . D7 | % // | N.C. :|\n canción\n\n| Lam|D7/A |]\n".char_list()
   index = Int(position) % chars.size
@@ -489,155 +309,6 @@ test "a damaged chart is printed or refused" (position: u16, new_char: Char?) {
   text = chars.map(c => "{c}").join("")
   _ = tasks.isolated(
     limits: tasks.Limits { cpu: :total(1s), memory: 1 << 28 },
-    () => printed(text, [0, 2, 4, 7, 9, 11]).size catch _ { 0 },
+    () => printed_lines(text, [0, 2, 4, 7, 9, 11]).size catch _ { 0 },
   )
-}
-
-// What a teacher might write on a line that has no bar lines.
-type Meaning = music | sung | hold | stop | other
-
-table Scribble | text: Str | meaning: Meaning {
-  chord        | "G"       | :music
-  slash_chord  | "D7/F#"   | :music
-  solfege      | "Re7"     | :music
-  la_minor     | "Lam"     | :music
-  silence      | "N.C."    | :music
-  one_dot      | "N.C"     | :music
-  no_dots      | "NC"      | :music
-  repeat       | "%"       | :music
-  la           | "La"      | :sung
-  loud_la      | "LA"      | :sung
-  dot          | "."       | :hold
-  slashes      | "//"      | :stop
-  word         | "amor"    | :other
-  small_la     | "la"      | :other
-}
-
-const break_labels: List<Text> = ["[N.C.] ", " [//]", "[Coro, NC]: ", "// Coro: ", "\tCoro (N.C.):"]
-
-const plain_labels: List<Text> = [
-  "", "  ", "Intro: ", "Intro:", "\tCanción 2:\t", "[A] ", " [Puente: 2 veces]", "[Intro]: ",
-]
-
-const labels = plain_labels + break_labels
-
-const spaces: List<Text> = [" ", "\t", " \u{a0}"]
-
-type Reading = refused | as_break | as_words
-
-fn right_reading(label: Str, scribbles: [Scribble]) -> Reading {
-  meanings = scribbles.map(scribble => scribble.meaning)
-  if meanings.has(:music) and not meanings.has(:other) { return :refused }
-  if break_labels.has(label) and (label.has('[') or scribbles.is_empty()) { return :as_break }
-  if Set.of(meanings).keys() == [:stop] { :as_break } else { :as_words }
-}
-
-// Puts the line between two chords that a run would join, and tells from the sheet how it was read.
-fn reading_of(line: Str) -> Reading {
-  rows = printed("style: walking vals\n| D7                 |\n{line}\n| G |", [
-    2, 4, 6, 7,
-  ]) catch e {
-    expect e.line == 3 and e.reason.starts_with("these chords need bar lines")
-    return :refused
-  }
-
-  if rows[2].has('>') {
-    expect unicode.words(rows[3]) == unicode.words(line)
-    return :as_words
-  }
-
-  expect rows[3] == line
-  :as_break
-}
-
-fn expect_read_rightly(label: Str, scribbles: [Scribble], space: Str) {
-  line = label + scribbles.map(scribble => scribble.text).join(space)
-  expect (line, reading_of(line)) == (line, right_reading(label, scribbles))
-}
-
-test "every short line with no bar lines is music, a break or words" {
-  label = each(labels)
-  expect_read_rightly(label, [], " ")
-  for first in Scribble.all {
-    expect_read_rightly(label, [first], " ")
-    for second in Scribble.all { expect_read_rightly(label, [first, second], " ") }
-  }
-}
-
-test "any line with no bar lines is music, a break or words" (scribbles: List<Scribble>) {
-  expect_read_rightly(sim.one_of(labels), scribbles, sim.one_of(spaces))
-}
-
-test "a row of chords that has lost its bar lines is always reported" (unknown: List<Pitch>) {
-  meant = draw_chart(draw_class(unknown).feels)
-  row = sim.one_of(meant.rows)
-  bars = meant.lines[row.line - 1][row.label.size..]
-  symbols = bars.replace("|", " ").replace(":", " ").replace("]", " ")
-
-  // Rule 8 lets off a sung "La", and dots alone have no chord.
-  if unicode.words(symbols).all(word => word is "La" | "." | "//") { return }
-  expect reading_of(sim.one_of(labels) + symbols) == :refused
-}
-
-fn refusal(meant: DrawnChart, drawn: DrawnClass) -> Text {
-  read = class.parse(drawn.text)
-  _ = chart.parse(meant.lines.join("\n"), read, read.style(drawn.feels[0].name)) catch e {
-    return "{e.line}: {e.reason}"
-  }
-
-  "accepted"
-}
-
-test "a colon never makes a label of several chords" (unknown: List<Pitch>) {
-  drawn = draw_class(unknown)
-  var meant = draw_chart(drawn.feels)
-  row = sim.one_of(meant.rows)
-  bars = meant.lines[row.line - 1][row.label.size..]
-  signs = signs_of(bars).filter(sign => sign is not "|" | ":" | "]").first_items(2 + Sim.below(4))
-
-  // One chord may be a section's name, as in "A:".
-  if signs.count(sign => sign != "//") < 2 { return }
-
-  colon = sim.one_of(["", " "]) + ":" + sim.one_of(spaces)
-  meant.lines[row.line - 1] = signs.join(sim.one_of(spaces)) + colon + sim.one_of(["|", bars])
-  expect refusal(meant, drawn).starts_with("{row.line}: a colon makes these chords a label")
-}
-
-// On a line of bars, music is only a label if it's a section's name, such as "A:" or "// A:".
-fn is_label(scribbles: [Scribble], gap: Str) -> Bool {
-  if scribbles.any(scribble => scribble.meaning is :other) { return true }
-  first = scribbles.find_where(scribble => scribble is not :slashes) else return true
-  first == scribbles.size - 1 and gap == "" and scribbles[first] is not :dot | :repeat
-}
-
-fn expect_label_or_refusal(scribbles: [Scribble], space: Str, gap: Str) {
-  line = "{scribbles.map(scribble => scribble.text).join(space)}{gap}: | G |"
-  _ = printed("style: vals\n{line}", [7]) catch e {
-    expect e.line == 2 and e.reason.starts_with("a colon makes these chords a label")
-    expect (line, is_label(scribbles, gap)) == (line, false)
-    return
-  }
-
-  expect (line, is_label(scribbles, gap)) == (line, true)
-}
-
-test "a colon makes a label of a few symbols only if they name a section" {
-  (gap, first) = (each("", " "), each(Scribble.all))
-  expect_label_or_refusal([first], " ", gap)
-  for second in Scribble.all {
-    expect_label_or_refusal([first, second], " ", gap)
-    for third in Scribble.all { expect_label_or_refusal([first, second, third], " ", gap) }
-  }
-}
-
-test "the same goes for any symbols and spaces" (scribbles: List<Scribble>) {
-  expect_label_or_refusal(scribbles, sim.one_of(spaces), sim.one_of(spaces + [""]))
-}
-
-test "any chart is refused at its first late key, and only if it has one" (unknown: List<Pitch>) {
-  drawn = draw_class(unknown)
-  meant = draw_chart(drawn.feels, allows_late_key: true)
-  refused =
-    meant.late_key_line.map(line => "{line}: this song needs a \"key:\" above its first bars too")
-  expect refusal(meant, drawn) == (refused else "accepted")
 }
