@@ -35,7 +35,7 @@
 - A run's notes come from the key, except where the old chord has its own: its root, third, fifth, seventh or an added note. A note of the key bends to avoid a step and a half, as F does in E F# G# A.
 - A minor key's notes are those of its natural scale, so G# is outside Am. At a change of key, a run reads both roots in the key of its own bar.
 - With no `key:`, the key is the song's last chord, or the major key that it leads to if it's a dominant seventh with a third and a perfect fifth, such as D7, D9 or D7b9.
-- A `style:`, `key:` or `meter:` may stand above its song's title, with only blank lines, comments or other headings between them, or anywhere above the first song's. One that's in the same paragraph as an earlier title stays with that song, even if it has no bars. In all of this, a line with only a heading in brackets, such as `[Lado B]` or `[Lado B]:`, counts as a comment, but a break such as `[N.C.]` counts as words.
+- A `style:`, `key:` or `meter:` may stand above its song's title, with only blank lines, comments or other settings between them, or anywhere above the first song's. One that's in the same paragraph as an earlier title stays with that song, even if it has no bars. In all of this, a line with only a heading in brackets, such as `[Lado B]` or `[Lado B]:`, counts as a comment, but a break such as `[N.C.]` counts as words.
 - A bar is refused, and not guessed at, if it's empty or its symbols don't divide its beats, like two chords in 3/4. So is a chart with no bars.
 - On a line with no bar lines, the label is what's in brackets at its start, with or without a colon after them, or else all up to its first colon. So `Intro:G D7` is refused too. `// //` is a break, as `//` is.
 - `N.C. :` or `D7 N.C.:` on a line of its own is a break, like any label with `N.C.` in it, though it's refused before bars.

@@ -77,8 +77,8 @@ gives way to the root, and an unknown root is marked. A run may land on a figure
       Ay,   ay,   ay,      ay,
 
 - Any line with a `|` is a line of bars, and may start with a label such as `Intro:`. The lines right
-  below it are its lyrics, up to a blank line, a heading, a comment, a break or a line that starts with
-  `[`. Other words, and comments that start with `#`, are printed as they are.
+  below it are its lyrics, up to a blank line, a setting such as `key: G`, a comment, a break or a line that
+  starts with `[`. Other words, and comments that start with `#`, are printed as they are.
 - `title:` starts a new song. `style:` and `key:` may change in the middle of one. `key:` is optional,
   and so is `meter:`, which is checked against the style. `título`, `estilo`, `tono` and `compás` work too.
   These may stand above their song's title, even with comments or headings such as `[Lado B]` between.
@@ -95,7 +95,7 @@ gives way to the root, and an unknown root is marked. A run may land on a figure
   one of D7. `%` repeats the bar before, and `N.C.` is silence.
 - `//` is a break, which takes no time. No run crosses it, nor `N.C.`, `||`, `|]` or `:|`.
 
-A line with no `|`, unless it's a comment or a heading such as `key: G`, is read by what's left after
+A line with no `|`, unless it's a comment or a setting, is read by what's left after
 any label at its start, such as `Intro:` or `[Intro]`:
 
 | What's left | Examples | The line is |

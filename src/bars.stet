@@ -6,8 +6,8 @@ import ./styles { Style }
 
 // No run crosses a break of either kind.
 pub type Break =
-  | bar_line  // ||, |] or :|, which the band plays up to.
-  | stop      // A //, or N.C. in a label, with or without such a bar line.
+  | break_line  // ||, |] or :|, which the band plays up to.
+  | stop        // A //, or N.C. in a label, with or without such a bar line.
 
 // What one symbol in a bar stands for. There's no chord under N.C.
 pub data Slot { chord: Chord?, break_before: Break? = none }

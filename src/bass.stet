@@ -79,7 +79,7 @@ spec fn is_heard(events: [Event], song: [Bar], bar: Int, at: Int, known: [Pitch]
 
   match first.sound {
     :note(note) => note == (bass else chord.root) or not cues.is_fresh(song, bar, at)
-    :impossible => true
+    :mark => true
     :step(_) | :rest => false
   }
 }
@@ -93,7 +93,7 @@ spec fn keeps_figure(events: [Event], song: [Bar], bar: Int, at: Int, known: [Pi
   figure = cues.figure_at(song, bar, at) else return true
   parts.plays(events, cues.filled_out(figure, span.length), Chord { ..chord, bass: none }, known)
     and events.last_where(event => event.sound is not :rest) is some(last)
-    and (last.sound == :note(chord.root) or last.sound is :impossible)
+    and (last.sound == :note(chord.root) or last.sound is :mark)
 }
 
 // Nor may a root, a fifth or a mark get in among the bass notes that the teacher has written.
@@ -210,19 +210,19 @@ fn follow_patterns(song: [Bar], known: [Pitch]) -> Line {
 
   claim every at, played in result { follows_pattern(played, song, at, known) }
 
-  last = song.find_last_where(bar => last_chord(bar) is not none)
+  last = song.find_last_where(bar => find_last_chord(bar) is not none)
   var line: Line = [], player = Player {}
   for at in 0..song.size {
     invariant line.size == at and player.is_ready_for(song, at)
 
-    line.push(player.play_bar(song, at, known, is_last: at == last))
+    line.push(player.play_bar(song, at, known, has_last_chord: at == last))
   }
 
   line
 }
 
 // Returns the index of the last span that isn't N.C.
-fn last_chord(bar: Bar) -> Size? {
+fn find_last_chord(bar: Bar) -> Size? {
   claim (result is none) == cues.has_no_chord(bar.spans)
   claim every at, span in bar.spans {
     if span.chord is not none { (result == at) == cues.has_no_chord(bar.spans[at + 1..]) }
@@ -261,17 +261,17 @@ spec fn Player.is_ready_for(self, song: [Bar], bar: Int) -> Bool {
     and if bar == 0 { @turn == 0 } else { @has_counted(song, bar - 1, song[bar - 1].spans.size) }
 }
 
-// `is_last` is for the bar with the song's last chord, which only N.C. may follow.
+// `has_last_chord` says that the song's last chord is in this bar, so only N.C. may follow.
 fn Player.play_bar(
   edit self,
   song: [Bar],
   index: Size,
   known: [Pitch],
-  is_last: Bool,
+  has_last_chord: Bool,
 ) -> List<Part> {
   proved require index < song.size and @is_ready_for(song, index)
   proved require cues.has_no_chord(song[index].spans)
-    or is_last == cues.has_no_chord_after(song, index)
+    or has_last_chord == cues.has_no_chord_after(song, index)
   claim is_bar_for(result, song[index], known) and has_no_runs(result)
   claim follows_pattern(result, song, index, known)
   claim @is_ready_for(song, index + 1)
@@ -282,7 +282,7 @@ fn Player.play_bar(
   pattern = bar.style.pattern[@turn % bar.style.pattern.size]
   @turn += 1
 
-  ending = if is_last { last_chord(bar) } else { none }
+  last_chord_at = if has_last_chord { find_last_chord(bar) } else { none }
   var played = List<Part>(), start = 0
   for at, span in bar.spans {
     invariant played.size == at and start == bar.spans[..at].sum(each => each.length)
@@ -300,12 +300,12 @@ fn Player.play_bar(
     // After a change in the middle of a bar, the pattern starts over at the next bar line.
     if at > 0 and is_change { @turn = 0 }
 
-    is_ending = at == ending
-    events = if figure_for(song, index, at, is_ending) is some(figure) {
+    ends_song = at == last_chord_at
+    events = if figure_for(song, index, at, ends_song) is some(figure) {
       play_span(span.chord?.without_slash(), span.length, padded(figure, span.length), known)
     } else {
       written = strokes_between(pattern, start, start + span.length, bar.style.meter, is_change)
-      play_span(span.chord, span.length, with_roots(written, is_change, is_ending), known)
+      play_span(span.chord, span.length, with_roots(written, is_change, ends_song), known)
     }
 
     played.push(Part { span, events })
@@ -321,16 +321,16 @@ fn Player.is_change(self, span: Span) -> Bool {
 }
 
 // Returns the stop or the ending that takes the pattern's place, if one is called for and fits.
-fn figure_for(song: [Bar], index: Size, at: Size, is_ending: Bool) -> Figure? {
+fn figure_for(song: [Bar], index: Size, at: Size, ends_song: Bool) -> Figure? {
   proved require index < song.size and at < song[index].spans.size
   proved require song[index].spans[at].chord is none
-    or is_ending == cues.is_last_chord(song, index, at)
+    or ends_song == cues.is_last_chord(song, index, at)
   claim result == cues.figure_at(song, index, at)
 
   bar = song[index]
   span = bar.spans[at]
   if span.chord is none { return none }
-  if is_ending {
+  if ends_song {
     return first_fit(bar.style.endings, span.length) else first_fit(bar.style.stops, span.length)
   }
 
@@ -374,11 +374,11 @@ fn strokes_between(
 }
 
 // A chord's first note is its root, and a song ends on the root, whatever the pattern has there.
-fn with_roots(take strokes: List<Stroke>, is_change: Bool, is_ending: Bool) -> List<Stroke> {
+fn with_roots(take strokes: List<Stroke>, is_change: Bool, ends_song: Bool) -> List<Stroke> {
   claim styles.total(result) == styles.total(old strokes) and result.size == (old strokes).size
   claim every at, written in old strokes {
     result[at].length == written.length
-      and result[at].role == cues.role_in(old strokes, at, is_change, is_ending)
+      and result[at].role == cues.role_in(old strokes, at, is_change, ends_song)
   }
 
   var owes_root = is_change
@@ -386,23 +386,23 @@ fn with_roots(take strokes: List<Stroke>, is_change: Bool, is_ending: Bool) -> L
     invariant owes_root == (is_change and cues.only_rests((old strokes)[..at]))
 
     if stroke.role is :rest { continue }
-    if owes_root or is_ending { stroke.role = :root }
+    if owes_root or ends_song { stroke.role = :root }
     owes_root = false
   }
 
   strokes
 }
 
-fn play_span(above: Chord?, length: Length, strokes: [Stroke], known: [Pitch]) -> List<Event> {
+fn play_span(chord: Chord?, length: Length, strokes: [Stroke], known: [Pitch]) -> List<Event> {
   claim if styles.total(strokes) == length { parts.total(result) == length }
-  claim every event in result { parts.is_playable(event.sound, above, known) }
+  claim every event in result { parts.is_playable(event.sound, chord, known) }
   claim parts.has_no_run(result)
-  claim if above is some(chord) {
-    parts.plays(result, strokes, chord, known)
+  claim if chord is some(sounding) {
+    parts.plays(result, strokes, sounding, known)
   } else {
     result.size == 1
   }
 
-  chord = above else return [Event { sound: :rest, length }]
-  parts.play(strokes, chord, known)
+  sounding = chord else return [Event { sound: :rest, length }]
+  parts.play(strokes, sounding, known)
 }

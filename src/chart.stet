@@ -46,7 +46,7 @@ pub data System {
   lyrics: List<Text> = [],
 }
 
-table Heading | names: Str {
+table Setting | names: Str {
   title       | "title título titulo"
   style       | "style estilo"
   key         | "key tono"
@@ -68,9 +68,9 @@ pub fn parse(text: Str, class: Class, default_style: Style?) -> Chart {
   take reader.chart
 }
 
-// The headings since the last line of bars. They apply together at the next one, so that their
+// The settings since the last line of bars. They apply together at the next one, so that their
 // order doesn't matter.
-type Headings {
+type Settings {
   has_title: Bool = false,
   style: Frozen<Style>? = none,
   key: Key? = none,
@@ -78,7 +78,7 @@ type Headings {
   meter: rhythm.Meter? = none,
 }
 
-fn Headings.add(edit self, later: Headings) {
+fn Settings.add(edit self, later: Settings) {
   @has_title = @has_title or later.has_title
   @style = later.style else @style
   @key = later.key else @key
@@ -103,21 +103,21 @@ type Reader {
   default_style: Frozen<Style>?,
   chart: Chart = Chart {},
   line: Int = 0,
-  settled: Headings = Headings {},   // These belong to this song, even if it has no more bars.
-  headings: Headings = Headings {},  // These came later, and may yet belong to a title below them.
+  settled: Settings = Settings {},   // These belong to this song, even if it has no more bars.
+  settings: Settings = Settings {},  // These came later, and may yet belong to a title below them.
   song: Progress = Progress { style: none },
 }
 
 fn Reader.mistake(self, reason: Str) -> Mistake { Mistake { line: @line, reason } }
 
 fn Reader.read_line(edit self, line: Str, class: Class) {
-  // A break waits for the next bar, whatever words and headings come first.
+  // A break waits for the next bar, whatever words and settings come first.
   claim if not line.has('|') { includes(@song.waiting, old @song.waiting) }
 
-  if heading_of(line) is some((heading, value)) {
-    @read_heading(heading, value, class)
+  if setting_of(line) is some((setting, value)) {
+    @read_setting(setting, value, class)
   } else if unicode.trim(line).is_empty() {
-    if @headings.has_title { @settle_headings() }
+    if @settings.has_title { @settle() }
   } else if not lines.is_comment(line) {
     if line.has('|') { return @read_system(tokens.split(line)) }
 
@@ -132,7 +132,7 @@ fn Reader.read_line(edit self, line: Str, class: Class) {
 
     // Like a comment, a line such as [Lado B] may stand between a style and its title.
     is_only_heading = has_bracket and words.is_empty() and not is_break
-    if @is_in_song() and not is_only_heading { @settle_headings() }
+    if @is_in_song() and not is_only_heading { @settle() }
 
     if is_break {
       @song.waiting = :stop
@@ -153,61 +153,61 @@ fn needs_bar_lines(words: [Str]) -> Bool {
 
 fn is_chart_symbol(word: Str) -> Bool { word == "//" or parse_symbol(word) is not none }
 
-fn heading_of(line: Str) -> (Heading, Str)? {
+fn setting_of(line: Str) -> (Setting, Str)? {
   (name, value) = try lines.field(line)
-  (try Heading.all.first_where(heading => heading.names.words().has(name)), value)
+  (try Setting.all.first_where(setting => setting.names.words().has(name)), value)
 }
 
-fn Reader.read_heading(edit self, heading: Heading, value: Str, class: Class) {
-  match heading {
+fn Reader.read_setting(edit self, setting: Setting, value: Str, class: Class) {
+  match setting {
     :title => {
       // What the song before didn't use ends with it.
-      if @headings.has_title { @headings = Headings {} }
-      @settled = Headings {}
-      @headings.has_title = true
+      if @settings.has_title { @settings = Settings {} }
+      @settled = Settings {}
+      @settings.has_title = true
     }
     :style => {
       style = class.style(value) else fail @mistake(class.no_such_style(value))
-      @headings.style = Frozen.of(style)
+      @settings.style = Frozen.of(style)
     }
     :key => {
       key = scales.parse_key(value) else fail @mistake("\"{value}\" isn't a key such as G or Am")
-      @headings.key = key
-      @headings.first_key_line = @headings.first_key_line else @line
+      @settings.key = key
+      @settings.first_key_line = @settings.first_key_line else @line
     }
     :meter => {
       meter = rhythm.parse_meter(value) else fail @mistake("\"{value}\" isn't a meter such as 3/4")
-      @headings.meter = meter
+      @settings.meter = meter
     }
   }
 }
 
 fn Reader.is_in_song(self) -> Bool {
-  @headings.has_title or @settled.has_title or not @chart.songs.is_empty()
+  @settings.has_title or @settled.has_title or not @chart.songs.is_empty()
 }
 
-fn Reader.settle_headings(edit self) { @settled.add(replace(edit @headings, Headings {})) }
+fn Reader.settle(edit self) { @settled.add(replace(edit @settings, Settings {})) }
 
 // Returns the style for the bars that follow.
-fn Reader.apply_headings(edit self) -> Frozen<Style> {
-  @settle_headings()
-  headings = replace(edit @settled, Headings {})
-  if headings.has_title or @chart.songs.is_empty() {
+fn Reader.apply_settings(edit self) -> Frozen<Style> {
+  @settle()
+  settings = replace(edit @settled, Settings {})
+  if settings.has_title or @chart.songs.is_empty() {
     @chart.songs.push(Song {})
     @song = Progress { style: @default_style }
   }
 
-  style = headings.style
+  style = settings.style
     else @song.style
     else fail @mistake("these bars have no style: add a \"style:\" line above them, or use --style")
 
-  if headings.meter is some(meter) and meter != style.meter {
+  if settings.meter is some(meter) and meter != style.meter {
     fail @mistake("these bars are in {meter.name()}, but {style.name} is in {style.meter.name()}")
   }
 
   @song.style = style
-  @song.key = headings.key else @song.key
-  @song.first_key_line = @song.first_key_line else headings.first_key_line
+  @song.key = settings.key else @song.key
+  @song.first_key_line = @song.first_key_line else settings.first_key_line
   style
 }
 
@@ -217,13 +217,13 @@ fn Reader.read_system(edit self, take written: List<Token>) {
     fail @mistake("a colon makes these chords a label: {advice}")
   }
 
-  style = @apply_headings()
+  style = @apply_settings()
   found = @read_bars(written, style)
   edit song = @chart.songs.last() else panic("the first line of bars starts a song")
   symbol_counts = found.map(each => each.symbol_count)
   for each in take found {
     if not song.add(each.bar) {
-      line = @song.first_key_line else panic("a bar's key comes from a heading")
+      line = @song.first_key_line else panic("a bar's key comes from a setting")
       fail Mistake { line, reason: "this song needs a \"key:\" above its first bars too" }
     }
   }
@@ -282,7 +282,7 @@ fn Reader.read_bars(edit self, written: [Token], style: Frozen<Style>) -> List<F
       }
     }
 
-    is_bar_line = token.kind is :bar_line | :break_line
+    is_bar_line = token.kind is :plain_bar_line | :break_line
     if token.kind is :label and holds_break(token.text) { @song.waiting = :stop }
     if token.kind is :symbol | :break_sign { bar.push(token) }
     if not is_bar_line and at < written.size - 1 { continue }
@@ -297,7 +297,7 @@ fn Reader.read_bars(edit self, written: [Token], style: Frozen<Style>) -> List<F
       @song.waiting = :stop
     }
 
-    if token.kind is :break_line and @song.waiting is none { @song.waiting = :bar_line }
+    if token.kind is :break_line and @song.waiting is none { @song.waiting = :break_line }
     bar.clear()
     is_open = true
   }

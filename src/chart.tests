@@ -7,8 +7,8 @@ import ./samples { sample_class }
 fn read(text: Str) -> Chart { parse(text, sample_class(), sample_class().style("vals")) }
 
 table sign_for(kind: Break) -> Str {
-  :bar_line => "||"
-  :stop     => "//"
+  :break_line => "||"
+  :stop       => "//"
 }
 
 // Gives each span's root and length, after the sign for any break before it.
@@ -106,7 +106,7 @@ test "a key lasts until the next one, or the end of the song" {
   expect songs.map(song => song.bars.map(bar => key_name(bar))) == [["G", "G", "A"], ["none"]]
 }
 
-test "a song doesn't take the headings of the one before it" {
+test "a song doesn't take the settings of the one before it" {
   before = each(
     "title: Uno\nstyle: polka\nkey: Eb\nmeter: 2/4\nsolo letra",
     "title: Uno\nstyle: polka\nkey: Eb\n",
@@ -118,7 +118,7 @@ test "a song doesn't take the headings of the one before it" {
   expect songs.last()?.bars.map(bar => (bar.style.name, bar.key is none)) == [("vals", true)]
 }
 
-test "a song keeps its own headings, above its title or below it" {
+test "a song keeps its own settings, above its title or below it" {
   text = each(
     "style: polka\nCancionero\n\ntitle: Dos",
     "| G |\n\nstyle: polka\n\n# nueva\ntitle: Dos",
@@ -159,7 +159,7 @@ test "a heading in brackets counts as a comment, and a break as words" (between:
   }
 }
 
-test "a heading's accent may be a character of its own" {
+test "a setting's accent may be a character of its own" {
   expect music("| D7 |\nTi\u{301}tulo: Dos\n| G |") == ["D12", "G12"]
   expect refusal("compa\u{301}s: 2/4\n| G |") == "2: these bars are in 2/4, but vals is in 3/4"
 }

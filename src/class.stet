@@ -30,19 +30,19 @@ fn not_found(kind: Str, name: Str, names: [Text]) -> Text {
 type Field { line: Int, name: Text, value: Text }
 
 // A "style:" or a "student:" line, with the lines that follow it.
-type Entry { heading: Field, fields: List<Field> = [] }
+type Entry { opening: Field, fields: List<Field> = [] }
 
 pub fn parse(text: Str) -> Class {
   var class = Class {}
   for entry in split_entries(text) {
-    heading = entry.heading
-    if heading.value.is_empty() { fail heading.mistake("the {heading.name} needs a name") }
+    opening = entry.opening
+    if opening.value.is_empty() { fail opening.mistake("the {opening.name} needs a name") }
 
-    key = unicode.name_key(heading.value)
-    is_style = heading.name == "style"
+    key = unicode.name_key(opening.value)
+    is_style = opening.name == "style"
     is_taken = if is_style { class.styles.has(key) } else { class.students.has(key) }
     if is_taken {
-      fail heading.mistake("there's already a {heading.name} \"{heading.value}\"")
+      fail opening.mistake("there's already a {opening.name} \"{opening.value}\"")
     }
 
     if is_style {
@@ -65,7 +65,7 @@ fn split_entries(text: Str) -> List<Entry> {
 
     field = Field { line: index + 1, name, value }
     if name == "style" or name == "student" {
-      entries.push(Entry { heading: field })
+      entries.push(Entry { opening: field })
     } else {
       edit entry = entries.last() else fail field.mistake("a style or a student has to come first")
       entry.fields.push(field)
@@ -82,7 +82,7 @@ fn parse_style(entry: Entry) -> Style {
     else fail written.mistake("\"{written.value}\" isn't a meter such as 3/4 or 6/8")
 
   pattern = entry.single("pattern")
-  var style = Style(entry.heading.value, meter, pattern.value) catch e {
+  var style = Style(entry.opening.value, meter, pattern.value) catch e {
     fail pattern.mistake(e.reason)
   }
 
@@ -111,19 +111,19 @@ fn parse_student(entry: Entry) -> Student {
     }
   }
 
-  Student { name: entry.heading.value, known }
+  Student { name: entry.opening.value, known }
 }
 
 fn Entry.allow_only(self, names: [Str]) {
   if @fields.first_where(field => not names.has(field.name)) is some(other) {
-    fail other.mistake("a {@heading.name} has no \"{other.name}\" (it has {names.join(", ")})")
+    fail other.mistake("a {@opening.name} has no \"{other.name}\" (it has {names.join(", ")})")
   }
 }
 
 fn Entry.single(self, name: Str) -> Field {
   found = @fields.filter(field => field.name == name)
   if found.get(1) is some(second) { fail second.mistake("the {name} is given twice") }
-  found.first() else fail @heading.mistake("the {@heading.name} needs a \"{name}:\" line")
+  found.first() else fail @opening.mistake("the {@opening.name} needs a \"{name}:\" line")
 }
 
 fn Field.mistake(self, reason: Str) -> Mistake { Mistake { line: @line, reason } }

@@ -135,23 +135,23 @@ pub spec fn follows(
   chord: Chord,
   known: [Pitch],
   is_opening: Bool,
-  is_ending: Bool,
+  ends_song: Bool,
 ) -> Bool {
   events.size == strokes.size and every at, stroke in strokes {
     events[at].length == stroke.length
       and parts.is_sound_for(
         events[at].sound,
-        role_in(strokes, at, is_opening, is_ending),
+        role_in(strokes, at, is_opening, ends_song),
         chord,
         known,
       )
   }
 }
 
-pub spec fn role_in(strokes: [Stroke], at: Int, is_opening: Bool, is_ending: Bool) -> Role {
+pub spec fn role_in(strokes: [Stroke], at: Int, is_opening: Bool, ends_song: Bool) -> Role {
   require 0 <= at < strokes.size
 
-  needs_root = is_ending or (is_opening and only_rests(strokes[..at]))
+  needs_root = ends_song or (is_opening and only_rests(strokes[..at]))
   if strokes[at].role is :fifth and needs_root { :root } else { strokes[at].role }
 }
 

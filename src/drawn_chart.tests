@@ -82,7 +82,7 @@ pub fn draw_chart(feels: [Feel], allows_late_key: Bool = false) -> DrawnChart {
         chart.lines.append(draw_unplayed(writer, feels, has_song: song > 0))
       }
 
-      if one_in(3) { chart.lines.push(writer.draw_heading(feels)) }
+      if one_in(3) { chart.lines.push(writer.draw_setting(feels)) }
       for _ in 0..Sim.below(3) { chart.lines.push(sim.one_of(["", "# nuevas", "[Lado B]"])) }
       chart.lines.push(draw_title())
     }
@@ -116,11 +116,11 @@ pub fn draw_chart(feels: [Feel], allows_late_key: Bool = false) -> DrawnChart {
 
 fn draw_title() -> Text { sim.one_of(["title: Ay", "Título: El rey"]) }
 
-// Draws a heading that no bars follow: at the end of the song before, or in a song that has none.
+// Draws a setting that no bars follow: at the end of the song before, or in a song that has none.
 fn draw_unplayed(take writer: Writer, feels: [Feel], has_song: Bool) -> List<Text> {
-  heading = writer.draw_heading(feels)
-  if has_song and one_in(2) { return [heading, "(se repite el coro)"] }
-  [draw_title(), heading, sim.one_of(["", "Solo letra"])]
+  setting = writer.draw_setting(feels)
+  if has_song and one_in(2) { return [setting, "(se repite el coro)"] }
+  [draw_title(), setting, sim.one_of(["", "Solo letra"])]
 }
 
 // An accent may be part of its letter, or follow it as a character of its own.
@@ -170,7 +170,7 @@ fn Writer.is_late_for_key(self) -> Bool {
   @key is none and @measures.any(measure => measure.shares.any(share => share.chord is not none))
 }
 
-fn Writer.draw_heading(edit self, feels: [Feel]) -> Text {
+fn Writer.draw_setting(edit self, feels: [Feel]) -> Text {
   if one_in(2) or (@is_late_for_key() and not @allows_late_key) {
     @feel = sim.one_of(feels)
     return "{sim.one_of(["style", "Estilo"])}: {@feel.name}"
@@ -185,7 +185,7 @@ fn Writer.draw_heading(edit self, feels: [Feel]) -> Text {
 fn Writer.draw_other_line(edit self, feels: [Feel]) -> Text {
   match Sim.below(5) {
     0 | 1 => sim.one_of(remarks)
-    2 | 3 => @draw_heading(feels)
+    2 | 3 => @draw_setting(feels)
     else => {
       // Before a song's first row, there's nothing to break off.
       @has_break = not @measures.is_empty()

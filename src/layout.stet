@@ -58,7 +58,7 @@ fn needed_width(cell: Cell) -> Int { cell.items.sum(item => item.text.size + 1) 
 fn bass_text(cell: Cell, width: Int) -> Text {
   match cell.token.kind {
     :label => ""
-    :bar_line | :break_line | :break_sign => cell.token.text
+    :plain_bar_line | :break_line | :break_sign => cell.token.text
     :symbol => {
       spare = width - needed_width(cell)
       total = cell.items.sum(item => item.length)

@@ -9,7 +9,7 @@ pub type Sound =
   | note(Note)  // The chord's root, fifth or bass note.
   | step(Note)  // A note of a connecting run.
   | rest
-  | impossible  // The pattern has a note here, but the student knows none that will do.
+  | mark  // The pattern has a note here, but the student knows none that will do.
 
 pub data Event { sound: Sound, length: Length }
 
@@ -22,16 +22,20 @@ pub spec fn total(events: [Event]) -> Int { events.sum(event => event.length) }
 pub spec fn is_playable(sound: Sound, chord: Chord?, known: [Pitch]) -> Bool {
   match sound {
     :note(note) => known.has(note.pitch)
-      and chord is some(above)
-      and (note == above.root
-        or note == above.bass
-        or (note.pitch == (above.root.pitch + above.quality.fifth) % 12
+      and chord is some(sounding)
+      and (note == sounding.root
+        or note == sounding.bass
+        or (note.pitch == (sounding.root.pitch + sounding.quality.fifth) % 12
           and notes.is_familiar(note)))
     :step(note) => known.has(note.pitch)
-      and chord is some(above)
-      and if note.pitch == above.root.pitch { note == above.root } else { notes.is_familiar(note) }
+      and chord is some(sounding)
+      and if note.pitch == sounding.root.pitch {
+        note == sounding.root
+      } else {
+        notes.is_familiar(note)
+      }
     :rest => true
-    :impossible => chord is some(above) and not known.has(above.root.pitch)
+    :mark => chord is some(sounding) and not known.has(sounding.root.pitch)
   }
 }
 
@@ -64,7 +68,7 @@ pub spec fn is_sound_for(sound: Sound, role: Role, chord: Chord, known: [Pitch])
   } else if known.has(chord.root.pitch) {
     sound == :note(chord.root)
   } else {
-    sound is :impossible
+    sound is :mark
   }
 }
 
@@ -89,7 +93,7 @@ fn choose(role: Role, chord: Chord, known: [Pitch]) -> Sound {
     :rest => :rest
     :root | :fifth if chord.bass is some(bass) and known.has(bass.pitch) => :note(bass)
     :fifth if known.has(chord.fifth().pitch) => :note(chord.fifth())
-    :root | :fifth => if known.has(chord.root.pitch) { :note(chord.root) } else { :impossible }
+    :root | :fifth => if known.has(chord.root.pitch) { :note(chord.root) } else { :mark }
   }
 }
 
@@ -147,7 +151,7 @@ pub fn Event.text(self, naming: Naming) -> Text {
     :note(note) => note.name(naming)
     :step(note) => ">{note.name(naming)}"
     :rest => "-"
-    :impossible => "??"
+    :mark => "??"
   }
 
   "{name}:{rhythm.length_name(@length)}"

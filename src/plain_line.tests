@@ -137,14 +137,14 @@ fn read_in(key: Scale, root: Tone) -> Tone {
 
 // Returns a note under each of the chords, leading to the target, or none if they can't without a
 // leap. `way` is 1 for up and -1 for down.
-fn walk(target: Tone, above: [Harmony], way: Int, key: Scale) -> List<Tone>? {
-  chord = above.last() else return []
+fn walk(target: Tone, step_chords: [Harmony], way: Int, key: Scale) -> List<Tone>? {
+  chord = step_chords.last() else return []
   letter = target.up(-way, 0).letter
   own = tones_of_chord(chord).first_where(tone => tone.letter == letter)
   var tone = own else try tones_of_key(key).first_where(each => each.letter == letter)
   if own is none and tone.up(0, 3 * way).pitch == target.pitch { tone = tone.up(0, way) }
   if not [1, 2].any(gap => tone.up(0, gap * way).pitch == target.pitch) { return none }
-  (try walk(tone, above[..above.size - 1], way, key)) + [tone]
+  (try walk(tone, step_chords[..step_chords.size - 1], way, key)) + [tone]
 }
 
 // What's played under one chord, with the notes of any steps.
@@ -168,14 +168,14 @@ fn with_best_run(
     changed = hits_between(hits, 0, room) + run
     if not changed.any(hit => hit.job is :root | :fifth) { continue }
 
-    var above = List<Harmony>(), time = room
+    var step_chords = List<Harmony>(), time = room
     for hit in run {
-      if hit.job is :step { above.push(sounding[time]) }
+      if hit.job is :step { step_chords.push(sounding[time]) }
       time += hit.sixteenths
     }
 
     for way in [shorter_way, -shorter_way] {
-      steps = walk(target, above, way, key) else continue
+      steps = walk(target, step_chords, way, key) else continue
       if steps[0].pitch == chord.root.pitch or steps.any(tone => not known.has(tone.pitch)) {
         continue
       }

@@ -56,12 +56,14 @@ spec fn fits(
 ) -> Bool {
   chord = plain.span.chord else return false
   room = plain.span.length - styles.total(run.lead) - run.steps.sum()
-  above = chords_at_steps(run, plain.span, chord)
+  step_chords = chords_at_steps(run, plain.span, chord)
   room >= 0
     and (run.lead.size > 0 or parts.sounds_before(plain.events, room))
-    and scales.note_back(target, run.steps.size, direction, above, key)?.pitch != chord.root.pitch
+    and scales.note_back(target, run.steps.size, direction, step_chords, key)?.pitch
+      != chord.root.pitch
     and every back in 1..=run.steps.size {
-      scales.note_back(target, back, direction, above, key) is some(note) and known.has(note.pitch)
+      scales.note_back(target, back, direction, step_chords, key) is some(note)
+        and known.has(note.pitch)
     }
 }
 
@@ -145,14 +147,21 @@ fn by_preference(runs: [Run], from: Note, to: Note) -> List<(Run, Direction)> {
   claim every run in runs { result.has((run, :rising)) and result.has((run, :falling)) }
   claim every choice in result { runs.has(choice.0) }
 
-  above = from.letter.steps_up_to(to.letter)
-  directions: List<Direction> = if above <= 3 { [:rising, :falling] } else { [:falling, :rising] }
+  letters_up = from.letter.steps_up_to(to.letter)
+  directions: List<Direction> = if letters_up <= 3 {
+    [:rising, :falling]
+  } else {
+    [:falling, :rising]
+  }
+
   var choices = List<(Run, Direction)>()
   for run in runs {
     for direction in directions { choices.push((run, direction)) }
   }
 
-  choices.sort_by(((run, direction)) => run.steps.size + 1 != (above * direction.sign).floor_mod(7))
+  choices.sort_by(
+    ((run, direction)) => run.steps.size + 1 != (letters_up * direction.sign).floor_mod(7)
+  )
   choices
 }
 
@@ -177,9 +186,9 @@ fn with_run(
   }
 
   if run.length() > part.span.length { return none }
-  above = chords_over(run.steps, part.span)
-  prove above == chords_at_steps(run, part.span, chord)
-  path = try scales.walk(target, direction, above, key)
+  step_chords = chords_over(run.steps, part.span)
+  prove step_chords == chords_at_steps(run, part.span, chord)
+  path = try scales.walk(target, direction, step_chords, key)
   if not path.all(note => known.has(note.pitch)) { return none }
 
   // To strike the old root again isn't a step away from it.

@@ -82,49 +82,51 @@ fn note_before(next: Note, direction: Direction, chord: Chord, key: Key) -> Note
   }
 }
 
-// The note that's `count` steps before the target, or none if there'd be a leap on the way. `above`
-// has the chord over each step.
+// The note that's `count` steps before the target, or none if there'd be a leap on the way.
+// `step_chords` has the chord over each step.
 pub spec fn note_back(
   target: Note,
   count: Int,
   direction: Direction,
-  above: [Chord],
+  step_chords: [Chord],
   key: Key,
 ) -> Note? {
-  require count <= above.size
+  require count <= step_chords.size
 
   if count <= 0 { return key.spell(target) }
-  next = try note_back(target, count - 1, direction, above, key)
-  note_before(next, direction, above[above.size - count], key)
+  next = try note_back(target, count - 1, direction, step_chords, key)
+  note_before(next, direction, step_chords[step_chords.size - count], key)
 }
 
-// Returns a note under each chord of `above`. They walk to the target, which isn't one of them, and
-// come from the key, except where the chord has its own sharp or flat.
-pub fn walk(target: Note, direction: Direction, above: [Chord], key: Key) -> List<Note>? {
-  spec count = above.size
+// Returns a note under each chord of `step_chords`. They walk to the target, which isn't one of
+// them, and come from the key, except where the chord has its own sharp or flat.
+pub fn walk(target: Note, direction: Direction, step_chords: [Chord], key: Key) -> List<Note>? {
+  spec count = step_chords.size
   claim if result is some(notes) {
     notes.size == count
       and every at, note in notes { is_step(note, notes.get(at + 1) else target, direction) }
   }
 
-  claim (result is not none)
-    == every back in 1..=count { note_back(target, back, direction, above, key) is not none }
+  claim (result is not none) == every back in 1..=count {
+    note_back(target, back, direction, step_chords, key) is not none
+  }
+
   claim if result is some(notes) {
     every back in 1..=count {
-      notes[count - back] == note_back(target, back, direction, above, key)
+      notes[count - back] == note_back(target, back, direction, step_chords, key)
     }
   }
 
   landing = key.spell(target)
-  var path = List.filled(above.size, landing)
-  for at in reverse 0..above.size {
+  var path = List.filled(step_chords.size, landing)
+  for at in reverse 0..step_chords.size {
     invariant every back in 1..=count - at {
-      path[count - back] == note_back(target, back, direction, above, key)
+      path[count - back] == note_back(target, back, direction, step_chords, key)
     }
 
-    prove note_back(target, count - at, direction, above, key)
-      == note_before(path.get(at + 1) else landing, direction, above[at], key)
-    path[at] = try note_before(path.get(at + 1) else landing, direction, above[at], key)
+    prove note_back(target, count - at, direction, step_chords, key)
+      == note_before(path.get(at + 1) else landing, direction, step_chords[at], key)
+    path[at] = try note_before(path.get(at + 1) else landing, direction, step_chords[at], key)
   }
 
   path

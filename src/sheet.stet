@@ -63,7 +63,7 @@ fn missing_roots(bars: [List<Part>]) -> List<Text> {
   var roots = List<Text>()
   for bar in bars {
     for part in bar {
-      if part.span.chord is some(chord) and part.events.any(event => event.sound is :impossible) {
+      if part.span.chord is some(chord) and part.events.any(event => event.sound is :mark) {
         roots.push_unique(chord.root.name(chord.naming))
       }
     }

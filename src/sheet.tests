@@ -259,9 +259,9 @@ fn draw_unspelled() -> Unspelled {
 // Writes the song with one name for each pitch, and returns the pitches and rhythm of its bass row.
 fn heard_in_some_spelling(song: Unspelled, drawn: DrawnClass) -> List<(Int?, Bool, Int)> {
   names = List.filled_by(12, pitch => draw_spelling(pitch).name(is_solfege: one_in(3)))
-  heading = song.key.map(((tonic, mode)) => "key: {names[tonic]}{mode}") else ""
+  setting = song.key.map(((tonic, mode)) => "key: {names[tonic]}{mode}") else ""
   bars = song.chords.map(((root, suffix)) => "{names[root]}{suffix}").join(" | ")
-  sheet = sheet_for_eva(drawn, "{heading}\n{bars}")
+  sheet = sheet_for_eva(drawn, "{setting}\n{bars}")
   sheet.text.lines()[2]
     .words()
     .filter(text => text != "|")

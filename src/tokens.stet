@@ -2,11 +2,11 @@
 import unicode
 
 pub type Kind =
-  | label       // "Intro:" or "[Intro]" at the start of the line.
-  | bar_line    // | or |:
-  | break_line  // A bar line that's also a break: || or |] or :|
-  | break_sign  // //
-  | symbol      // A chord, or anything else that takes time.
+  | label           // "Intro:" or "[Intro]" at the start of the line.
+  | plain_bar_line  // | or |:
+  | break_line      // A bar line that's also a break: || or |] or :|
+  | break_sign      // //
+  | symbol          // A chord, or anything else that takes time.
 
 // Columns count from 0, by the width that text takes in a terminal.
 pub data Token { kind: Kind, text: Text, column: Int }
@@ -89,7 +89,7 @@ fn is_in_bar_line(c: Char) -> Bool { c is '|' | ':' | ']' }
 
 fn kind_of(word: Str) -> Kind {
   match word {
-    "|" | "|:" => :bar_line
+    "|" | "|:" => :plain_bar_line
     "//" => :break_sign
     else => if word.has('|') { :break_line } else { :symbol }
   }

@@ -13,14 +13,17 @@ spec fn place_after(written: [Token]) -> Place {
   before = place_after(written[..written.size - 1])
   match last.kind {
     :symbol => Place { bars: before.bars, symbols: before.symbols + 1 }
-    :bar_line | :break_line if before.symbols > 0 => Place { bars: before.bars + 1, symbols: 0 }
+    :plain_bar_line | :break_line if before.symbols > 0 => Place {
+      bars: before.bars + 1,
+      symbols: 0,
+    }
     else => before
   }
 }
 
 // The break that a //, ||, |] or :| is written for.
 spec fn break_of(token: Token) -> Break {
-  if token.kind is :break_sign { :stop } else { :bar_line }
+  if token.kind is :break_sign { :stop } else { :break_line }
 }
 
 // What's written isn't lost. A stop is all that a bar line's break is, and more.
