@@ -2,34 +2,67 @@
 import ./notes { Naming, Note, Pitch }
 
 // A chord's tones, in semitones above its root.
-pub table Quality | third: Int? | fifth: Int | seventh: Int? | suffixes: Str {
-  major           | 4           | 7          | none          | "M maj 6 69 add9 add2 2"
-  minor           | 3           | 7          | none          | "m min - m6 madd9"
-  dominant        | 4           | 7          | 10            | "7 9 11 13 7b9 7#9"
-  major_seventh   | 4           | 7          | 11            | "maj7 M7 maj9 M9"
-  minor_seventh   | 3           | 7          | 10            | "m7 min7 -7 m9 m11"
-  minor_major     | 3           | 7          | 11            | "mmaj7 mM7"
-  diminished      | 3           | 6          | none          | "dim ° º"
-  full_diminished | 3           | 6          | 9             | "dim7 °7 º7"
-  half_diminished | 3           | 6          | 10            | "m7b5 ø ø7"
-  flat_fifth      | 4           | 6          | 10            | "7b5"
-  augmented       | 4           | 8          | none          | "aug +"
-  sharp_fifth     | 4           | 8          | 10            | "7#5 aug7 +7 7+"
-  no_third        | none        | 7          | none          | "sus sus2 sus4 5"
-  suspended       | none        | 7          | 10            | "7sus 7sus4"
+pub table Quality | third: Int? | fifth: Int | seventh: Int? {
+  major           | 4           | 7          | none
+  minor           | 3           | 7          | none
+  dominant        | 4           | 7          | 10
+  major_seventh   | 4           | 7          | 11
+  minor_seventh   | 3           | 7          | 10
+  minor_major     | 3           | 7          | 11
+  diminished      | 3           | 6          | none
+  full_diminished | 3           | 6          | 9
+  half_diminished | 3           | 6          | 10
+  flat_fifth      | 4           | 6          | 10
+  augmented       | 4           | 8          | none
+  sharp_fifth     | 4           | 8          | 10
+  no_third        | none        | 7          | none
+  suspended       | none        | 7          | 10
 }
 
-// The tones that a chord's name adds to those, which matter only to a run.
-pub table Extension | ninth: Int? | fourth: Int? | sixth: Int? | suffixes: Str {
-  plain             | none        | none         | none        | ""
-  major_second      | 2           | none         | none        | "2 add2 sus2"
-  major_ninth       | 2           | none         | none        | "9 add9 madd9 maj9 M9 m9"
-  flat_ninth        | 1           | none         | none        | "7b9"
-  sharp_ninth       | 3           | none         | none        | "7#9"
-  perfect_fourth    | none        | 5            | none        | "sus sus4 7sus 7sus4"
-  eleventh          | 2           | 5            | none        | "11 m11"
-  major_sixth       | none        | none         | 9           | "6 m6"
-  six_nine          | 2           | none         | 9           | "69 13"
+// The tones that a chord's name adds to those, which matter only to a run. Notes have no octave, so
+// a second is a ninth.
+pub table Extension | ninth: Int? | fourth: Int? | sixth: Int? {
+  plain             | none        | none         | none
+  major_ninth       | 2           | none         | none
+  flat_ninth        | 1           | none         | none
+  sharp_ninth       | 3           | none         | none
+  perfect_fourth    | none        | 5            | none
+  eleventh          | 2           | 5            | none
+  major_sixth       | none        | none         | 9
+  six_nine          | 2           | none         | 9
+}
+
+// All that may follow a chord's root. A root alone is major.
+pub table Suffix    | quality: Quality | extension: Extension | spellings: Str {
+  major             | :major           | :plain               | "M maj"
+  sixth             | :major           | :major_sixth         | "6"
+  six_nine          | :major           | :six_nine            | "69"
+  added_ninth       | :major           | :major_ninth         | "add9 add2 2"
+  minor             | :minor           | :plain               | "m min -"
+  minor_sixth       | :minor           | :major_sixth         | "m6"
+  minor_added_ninth | :minor           | :major_ninth         | "madd9"
+  seventh           | :dominant        | :plain               | "7"
+  ninth             | :dominant        | :major_ninth         | "9"
+  flat_ninth        | :dominant        | :flat_ninth          | "7b9"
+  sharp_ninth       | :dominant        | :sharp_ninth         | "7#9"
+  eleventh          | :dominant        | :eleventh            | "11"
+  thirteenth        | :dominant        | :six_nine            | "13"
+  major_seventh     | :major_seventh   | :plain               | "maj7 M7"
+  major_ninth       | :major_seventh   | :major_ninth         | "maj9 M9"
+  minor_seventh     | :minor_seventh   | :plain               | "m7 min7 -7"
+  minor_ninth       | :minor_seventh   | :major_ninth         | "m9"
+  minor_eleventh    | :minor_seventh   | :eleventh            | "m11"
+  minor_major       | :minor_major     | :plain               | "mmaj7 mM7"
+  diminished        | :diminished      | :plain               | "dim ° º"
+  full_diminished   | :full_diminished | :plain               | "dim7 °7 º7"
+  half_diminished   | :half_diminished | :plain               | "m7b5 ø ø7"
+  flat_fifth        | :flat_fifth      | :plain               | "7b5"
+  augmented         | :augmented       | :plain               | "aug +"
+  sharp_fifth       | :sharp_fifth     | :plain               | "7#5 aug7 +7 7+"
+  fifth             | :no_third        | :plain               | "5"
+  suspended_second  | :no_third        | :major_ninth         | "sus2"
+  suspended_fourth  | :no_third        | :perfect_fourth      | "sus sus4"
+  suspended_seventh | :suspended       | :perfect_fourth      | "7sus 7sus4"
 }
 
 pub data Chord {
@@ -61,18 +94,17 @@ pub fn parse(symbol: Str) -> Chord? {
 
   // Both namings are tried, because Fadd9 starts like Fa, and Do like D.
   for naming in Naming.all {
-    (root, suffix) = notes.parse_start(name, naming) else continue
-    (quality, extension) = parse_suffix(suffix) else continue
+    (root, rest) = notes.parse_start(name, naming) else continue
+    suffix = parse_suffix(rest) else continue
     if bass?.pitch == root.pitch { bass = none }
-    return Chord { root, quality, extension, bass, naming }
+    return Chord { root, quality: suffix.quality, extension: suffix.extension, bass, naming }
   }
 
   none
 }
 
-fn parse_suffix(suffix: Str) -> (Quality, Extension)? {
-  if suffix.is_empty() { return (:major, :plain) }
-  plain = suffix.replace("(", "").replace(")", "").replace("♭", "b").replace("♯", "#")
-  quality = try Quality.all.first_where(each => each.suffixes.words().has(plain))
-  (quality, Extension.all.first_where(each => each.suffixes.words().has(plain)) else :plain)
+fn parse_suffix(written: Str) -> Suffix? {
+  if written.is_empty() { return :major }
+  spelling = written.replace("(", "").replace(")", "").replace("♭", "b").replace("♯", "#")
+  Suffix.all.first_where(suffix => suffix.spellings.words().has(spelling))
 }

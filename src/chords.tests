@@ -27,7 +27,10 @@ expect parse(each("G/G", "G/Sol")) == parse("G")
 expect parse("F#m/Gb") == parse("F#m")
 expect parse(each("G/Bm", "G/B/D", "G//", "/B")) is none
 
-test "every suffix belongs to one quality" {
-  quality = each(Quality.all)
-  for suffix in quality.suffixes.words() { expect parse("C{suffix}")?.quality == quality }
+test "every spelling belongs to one suffix" {
+  suffix = each(Suffix.all)
+  for spelling in suffix.spellings.words() {
+    expect parse_suffix(spelling) == suffix
+    expect parse("C{spelling}")?.quality == suffix.quality
+  }
 }

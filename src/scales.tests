@@ -37,7 +37,7 @@ fn added_by(suffix: Str, letters: Int) -> Int? {
 test "a note that a chord's name adds outranks the key's, and only the key's bends" {
   key = parse_key(each("C", "Am", "E", "Fm", "Db", "F#m")) else panic("these are keys")
   direction = each(Direction.all)
-  for suffix in chords.Quality.all.flat_map(quality => quality.suffixes.words().list()) {
+  for suffix in chords.Suffix.all.flat_map(row => row.spellings.words().list()) {
     for root in Letter.all.map(letter => key.note(letter)) {
       chord = chords.parse(root.name(:english) + suffix) else panic("this is a chord")
       for letters in [1, 3, 5] {
