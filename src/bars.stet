@@ -1,5 +1,5 @@
 // A chart's bars as music, apart from how they're written.
-import ./chords { Chord }
+import ./chords { Chord, Extension }
 import ./rhythm { Length }
 import ./scales { Key }
 import ./styles { Style }
@@ -10,24 +10,29 @@ pub type Break =
   | stop        // A //, or N.C. in a label, with or without such a bar line.
 
 // What one symbol in a bar stands for. There's no chord under N.C.
-pub data Slot { chord: Chord?, break_before: Break? = none }
+pub data Slot { chord: Chord?, extension: Extension = :plain, break_before: Break? = none }
 
-// The time that one chord takes within one bar. It goes on through a change of extension alone, as
-// in Am . Am6.
-pub data Span { chord: Chord?, break_before: Break?, length: Length, variants: List<Variant> = [] }
-
-// The span's chord with another extension, from this far into the span.
-pub data Variant { start: Int, chord: Chord }
-
-// The chord that sounds this far into the span.
-pub spec fn chord_in(span: Span, time: Int) -> Chord? {
-  span.variants.last_where(variant => variant.start <= time)?.chord else span.chord
+// The time that one chord takes within one bar. Its added notes may change on the way, as in
+// Am . Am6.
+pub data Span {
+  chord: Chord?,
+  break_before: Break?,
+  length: Length,
+  additions: List<Addition> = [],  // The chord is plain until the first of these.
 }
 
-pub fn Span.chord_at(self, time: Int) -> Chord? {
-  claim result == chord_in(self, time)
+// The notes that are added to a span's chord, from this far into the span.
+pub data Addition { start: Int, extension: Extension }
 
-  @variants.last_where(variant => variant.start <= time)?.chord else @chord
+// The notes that are added to the chord this far into the span.
+pub spec fn extension_in(span: Span, time: Int) -> Extension {
+  span.additions.last_where(addition => addition.start <= time)?.extension else :plain
+}
+
+pub fn Span.extension_at(self, time: Int) -> Extension {
+  claim result == extension_in(self, time)
+
+  @additions.last_where(addition => addition.start <= time)?.extension else :plain
 }
 
 pub fn Span.is_after_break(self) -> Bool { @break_before is not none }
@@ -44,12 +49,11 @@ pub type Bar {
 pub fn Bar.needs_key(self) -> Bool { @key is none and @spans.any(span => span.chord is not none) }
 
 // Times are in sixteenths from the start of the bar.
-spec fn is_chord_at(spans: [Span], time: Int, chord: Chord?) -> Bool {
+spec fn is_chord_at(spans: [Span], time: Int, slot: Slot) -> Bool {
   last = spans.last() else return false
   before = spans[..spans.size - 1]
-  if time < length_of(before) { return is_chord_at(before, time, chord) }
-  chord_in(last, time - length_of(before)) == chord
-    and last.chord?.without_extension() == chord?.without_extension()
+  if time < length_of(before) { return is_chord_at(before, time, slot) }
+  last.chord == slot.chord and extension_in(last, time - length_of(before)) == slot.extension
 }
 
 spec fn length_of(spans: [Span]) -> Int { spans.sum(span => span.length) }
@@ -65,7 +69,7 @@ pub spec fn break_at(spans: [Span], time: Int) -> Break? {
 spec fn is_slot_at(spans: [Span], time: Int, slots: [Slot], share: Int) -> Bool {
   share > 0
     and slots.get(time / share) is some(slot)
-    and is_chord_at(spans, time, slot.chord)
+    and is_chord_at(spans, time, slot)
     and break_at(spans, time) == if time % share == 0 { slot.break_before } else { none }
 }
 
@@ -98,30 +102,33 @@ pub fn divide(style: Frozen<Style>, slots: [Slot], key: Key? = none) -> Bar? {
     invariant spans.sum(span => span.length) == index * share
     invariant every time in 0..index * share { is_slot_at(spans, time, slots, share) }
     invariant if spans.last() is some(last) {
-      every variant in last.variants { variant.start <= last.length and last.chord is not none }
+      every addition in last.additions { addition.start <= last.length }
     }
 
     spec before = spans
 
-    if edit spans.last() is some(last)
-        and last.chord?.without_extension() == slot.chord?.without_extension()
-        and slot.break_before is none {
-      if slot.chord is some(chord) and last.chord_at(last.length) != chord {
-        last.variants.push(Variant { start: last.length, chord })
+    if edit spans.last() is some(last) and last.chord == slot.chord and slot.break_before is none {
+      if last.extension_at(last.length) != slot.extension {
+        last.additions.push(Addition { start: last.length, extension: slot.extension })
       }
 
       last.length += share
     } else {
-      spans.push(Span { chord: slot.chord, break_before: slot.break_before, length: share })
+      var span = Span { chord: slot.chord, break_before: slot.break_before, length: share }
+      if slot.extension is not :plain {
+        span.additions.push(Addition { start: 0, extension: slot.extension })
+      }
+
+      spans.push(span)
     }
 
-    prove every time in index * share..(index + 1) * share { is_chord_at(spans, time, slot.chord) }
+    prove every time in index * share..(index + 1) * share { is_chord_at(spans, time, slot) }
 
     // Lengthening the last span, or adding one, changes nothing earlier in the bar.
     prove every time in 0..index * share {
       break_at(spans, time) == break_at(before, time)
-        and is_chord_at(spans, time, slots[time / share].chord)
-          == is_chord_at(before, time, slots[time / share].chord)
+        and is_chord_at(spans, time, slots[time / share])
+          == is_chord_at(before, time, slots[time / share])
     }
   }
 

@@ -1,8 +1,7 @@
-import ./chords
-import ./samples { sample_style }
+import ./samples { sample_style, slot_of }
 
 fn lengths(style: Str, symbols: Str) -> List<Int>? {
-  slots = symbols.words().map(symbol => Slot { chord: chords.parse(symbol) })
+  slots = symbols.words().map(symbol => slot_of(symbol))
   divide(sample_style(style), slots)?.spans.map(span => Int(span.length))
 }
 
@@ -14,8 +13,7 @@ expect lengths("vals", each("", "G D7", "G G G D7")) is none
 expect lengths("polka", "G G G G G D7") is none
 
 test "a break splits a chord that goes on" {
-  chord = chords.parse("G")
-  bar = divide(sample_style("polka"), [Slot { chord }, Slot { chord, break_before: :stop }])
+  bar = divide(sample_style("polka"), [slot_of("G"), slot_of("G", break_before: :stop)])
   expect bar?.spans.map(span => span.break_before) == [none, :stop]
 }
 

@@ -1,14 +1,14 @@
-import ./bars { Slot }
-import ./chords
-import ./samples { sample_class, sample_style }
+import ./samples { sample_class, sample_style, slot_of }
 
 // Every word is a chord, or N.C. One that starts with // comes after a break.
 fn song_of(style: Str, text: Str) -> List<Bar> {
   text.split('|').map(bar => {
-    slots = bar.words().map(word => Slot {
-      chord: chords.parse(word.trim_prefix("//")),
-      break_before: if word.starts_with("//") { :stop } else { none },
-    })
+    slots = bar.words().map(
+      word => slot_of(
+        word.trim_prefix("//"),
+        break_before: if word.starts_with("//") { :stop } else { none },
+      )
+    )
 
     bars.divide(sample_style(style), slots) else panic("the test's bars divide evenly")
   })

@@ -3,7 +3,7 @@ part proofs/chart
 
 import unicode
 import ./bars { Bar, Break, Slot }
-import ./chords { Chord }
+import ./chords { Chord, Extended, Extension }
 import ./class { Class }
 import ./lines { Mistake }
 import ./rhythm
@@ -87,7 +87,7 @@ fn Settings.add(edit self, later: Settings) {
 }
 
 // What a bar holds, once its dots and any % are spelled out. There's no chord under N.C.
-type Sign = share(Chord?) | stop
+type Sign = share(Chord?, Extension) | stop
 
 // What carries over from one bar of a song to the next.
 type Progress {
@@ -95,7 +95,6 @@ type Progress {
   key: Key? = none,
   first_key_line: Int? = none,
   last_bar: List<Sign> = [],
-  held: Slot? = none,      // What a dot would hold.
   waiting: Break? = none,  // What's been written since the last slot.
 }
 
@@ -341,9 +340,7 @@ fn Reader.spell_out(edit self, written: [Token]) -> List<Sign> {
     }
 
     if token.kind is :symbol {
-      chord = @chord_for(token.text)
-      @song.held = Slot { chord }
-      signs.push(:share(chord))
+      signs.push(@share_for(token.text, signs))
     } else {
       signs.push(:stop)
     }
@@ -387,7 +384,10 @@ fn Reader.read_bar(edit self, written: [Token], style: Frozen<Style>) -> Bar {
       }
     }
 
-    if sign is :share(chord) { slots.push(Slot { chord, break_before: @song.waiting }) }
+    if sign is :share(chord, extension) {
+      slots.push(Slot { chord, extension, break_before: @song.waiting })
+    }
+
     @song.waiting = if sign is :stop { :stop } else { none }
   }
 
@@ -397,19 +397,25 @@ fn Reader.read_bar(edit self, written: [Token], style: Frozen<Style>) -> Bar {
   }
 }
 
-// Returns none for silence.
-fn Reader.chord_for(self, text: Str) -> Chord? {
+// `earlier` is what the bar has before this symbol.
+fn Reader.share_for(self, text: Str, earlier: [Sign]) -> Sign {
+  claim if succeeds { result is :share(_, _) }
+
   symbol = parse_symbol(text) else fail @mistake("\"{text}\" isn't a chord")
   match symbol {
-    :chord(chord) => chord
-    :silence => none
-    :hold => (@song.held else fail @mistake("a dot has no chord before it to hold")).chord
+    :chord(written) => :share(written.chord, written.extension)
+    :silence => :share(none, :plain)
+    :hold => last_share(earlier)
+      else last_share(@song.last_bar)
+      else fail @mistake("a dot has no chord before it to hold")
     :repeat => fail @mistake("% repeats a whole bar, so it has to stand alone")
   }
 }
 
+fn last_share(signs: [Sign]) -> Sign? { signs.last_where(sign => sign is :share(_, _)) }
+
 // Whatever takes time in a bar.
-type Symbol = chord(Chord) | silence | hold | repeat
+type Symbol = chord(Extended) | silence | hold | repeat
 
 fn parse_symbol(text: Str) -> Symbol? {
   match text {

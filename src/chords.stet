@@ -65,10 +65,10 @@ pub table Suffix    | quality: Quality | extension: Extension | spellings: Str {
   suspended_seventh | :suspended       | :perfect_fourth      | "7sus 7sus4"
 }
 
+// A chord apart from its added notes, so Am and Am6 are the same one.
 pub data Chord {
   root: Note,
   quality: Quality,
-  extension: Extension,
   bass: Note?,     // The note after a slash, unless it's the root again.
   naming: Naming,  // The one that the chart used for the root, which all of its notes follow.
 }
@@ -77,8 +77,6 @@ pub fn Chord.fifth(self) -> Note { @root.up(4, @quality.fifth).simplified() }
 
 pub fn Chord.without_slash(self) -> Chord { Chord { ..self, bass: none } }
 
-pub fn Chord.without_extension(self) -> Chord { Chord { ..self, extension: :plain } }
-
 // The pitches that make a change when they're new. A plain chord's bass is its root.
 pub data Footing { root: Pitch, bass: Pitch }
 
@@ -86,8 +84,11 @@ pub fn Chord.footing(self) -> Footing {
   Footing { root: @root.pitch, bass: (@bass else @root).pitch }
 }
 
+// All that a chord's symbol says.
+pub data Extended { chord: Chord, extension: Extension }
+
 // Reads a symbol such as G, F#m7(b5), Re7 or G/B.
-pub fn parse(symbol: Str) -> Chord? {
+pub fn parse(symbol: Str) -> Extended? {
   (name, after_slash) = symbol.cut('/')
   var bass: Note? = none
   if after_slash is some(written) { bass = try notes.parse(written) }
@@ -97,7 +98,8 @@ pub fn parse(symbol: Str) -> Chord? {
     (root, rest) = notes.parse_start(name, naming) else continue
     suffix = parse_suffix(rest) else continue
     if bass?.pitch == root.pitch { bass = none }
-    return Chord { root, quality: suffix.quality, extension: suffix.extension, bass, naming }
+    chord = Chord { root, quality: suffix.quality, bass, naming }
+    return Extended { chord, extension: suffix.extension }
   }
 
   none

@@ -1,5 +1,5 @@
 fn root_and_fifth(symbol: Str) -> Text? {
-  chord = try parse(symbol)
+  chord = try parse(symbol)?.chord
   "{chord.root.name(chord.naming)} {chord.fifth().name(chord.naming)}"
 }
 
@@ -11,18 +11,18 @@ expect root_and_fifth(each("Faug", "F+", "F7#5")) == "F C#"
 expect root_and_fifth("Fadd9") == "F C"
 expect root_and_fifth(each("Do", "DO7", "Dom7")) == "Do Sol"
 expect root_and_fifth("Fa#dim") == "Fa# Do"
-expect parse("Lam")?.quality == :minor
+expect parse("Lam")?.chord.quality == :minor
 expect parse(each("", "H7", "Gx", "G/", "G/7", "G()", "Dos", "x2")) is none
 
 fn bass_of(symbol: Str) -> Text? {
-  chord = try parse(symbol)
+  chord = try parse(symbol)?.chord
   chord.bass?.name(chord.naming)
 }
 
 expect bass_of(each("G/B", "G7/B", "Em/Si")) == "B"
 expect bass_of(each("Do/E", "Do/Mi", "DO/MI")) == "Mi"
 expect bass_of(each("D/Gb", "D/Sol♭")) == "Gb"
-expect parse("G") is some(Chord { bass: none, .. })
+expect parse("G")?.chord is some(Chord { bass: none, .. })
 expect parse(each("G/G", "G/Sol")) == parse("G")
 expect parse("F#m/Gb") == parse("F#m")
 expect parse(each("G/Bm", "G/B/D", "G//", "/B")) is none
@@ -31,6 +31,6 @@ test "every spelling belongs to one suffix" {
   suffix = each(Suffix.all)
   for spelling in suffix.spellings.words() {
     expect parse_suffix(spelling) == suffix
-    expect parse("C{spelling}")?.quality == suffix.quality
+    expect parse("C{spelling}")?.chord.quality == suffix.quality
   }
 }

@@ -1,6 +1,6 @@
 // Connecting runs: whether one fits before a chord change, and which.
 import ./bars { Span }
-import ./chords { Chord }
+import ./chords { Chord, Extension }
 import ./notes { Note, Pitch }
 import ./parts { Event, Part }
 import ./rhythm { Length }
@@ -34,14 +34,14 @@ pub spec fn lands(part: Part, next: Part?) -> Bool {
       and leads_to(part.events, chord.root))
 }
 
-// The chord that each step starts under, when the run ends the span of this chord.
-spec fn chords_at_steps(run: Run, span: Span, chord: Chord) -> [Chord] {
+// The added notes that each step starts under, when the run ends this span.
+spec fn extensions_at_steps(run: Run, span: Span) -> [Extension] {
   opaque
 
   claim result.size == run.steps.size
 
   range_list(0, run.steps.size)
-    .map(at => bars.chord_in(span, span.length - run.steps[at..].sum()) else chord)
+    .map(at => bars.extension_in(span, span.length - run.steps[at..].sum()))
 }
 
 // The run fits as NOTES.md says: it lies within the part, leaves the chord a note or a mark of its
@@ -56,13 +56,13 @@ spec fn fits(
 ) -> Bool {
   chord = plain.span.chord else return false
   room = plain.span.length - styles.total(run.lead) - run.steps.sum()
-  step_chords = chords_at_steps(run, plain.span, chord)
+  extensions = extensions_at_steps(run, plain.span)
   room >= 0
     and (run.lead.size > 0 or parts.sounds_before(plain.events, room))
-    and scales.note_back(target, run.steps.size, direction, step_chords, key)?.pitch
+    and scales.note_back(target, run.steps.size, direction, chord, extensions, key)?.pitch
       != chord.root.pitch
     and every back in 1..=run.steps.size {
-      scales.note_back(target, back, direction, step_chords, key) is some(note)
+      scales.note_back(target, back, direction, chord, extensions, key) is some(note)
         and known.has(note.pitch)
     }
 }
@@ -124,7 +124,7 @@ pub fn connect(edit part: Part, next: Part?, runs: [Run], key: Key, known: [Pitc
   if target.pitch == chord.root.pitch { return }
 
   for (run, direction) in by_preference(runs, key.spell(chord.root), key.spell(target)) {
-    if with_run(part, run, target, direction, chord, key, known) is some(events) {
+    if with_run(part, run, target, direction, key, known) is some(events) {
       part.events = events
       return
     }
@@ -171,24 +171,24 @@ fn with_run(
   run: Run,
   target: Note,
   direction: Direction,
-  chord: Chord,
   key: Key,
   known: [Pitch],
 ) -> List<Event>? {
   proved require parts.is_part_for(part, part.span, known) and parts.has_no_run(part.events)
-  proved require part.span.chord == chord and styles.is_well_formed(run)
+  proved require styles.is_well_formed(run)
   claim (result is not none) == fits(part, run, target, direction, key, known)
   claim if result is some(events) { ends_with(events, part, run, known) }
   claim if result is some(events) {
     parts.total(events) == part.span.length
       and leads_to(events, target)
-      and every event in events { parts.is_playable(event.sound, chord, known) }
+      and every event in events { parts.is_playable(event.sound, part.span.chord, known) }
   }
 
+  chord = try part.span.chord
   if run.length() > part.span.length { return none }
-  step_chords = chords_over(run.steps, part.span)
-  prove step_chords == chords_at_steps(run, part.span, chord)
-  path = try scales.walk(target, direction, step_chords, key)
+  extensions = extensions_over(run.steps, part.span)
+  prove extensions == extensions_at_steps(run, part.span)
+  path = try scales.walk(target, direction, chord, extensions, key)
   if not path.all(note => known.has(note.pitch)) { return none }
 
   // To strike the old root again isn't a step away from it.
@@ -203,23 +203,22 @@ fn with_run(
   events + steps(path, run.steps, chord.root)
 }
 
-// Returns the chord that each step starts under, if they end the span.
-fn chords_over(lengths: [Length], span: Span) -> List<Chord> {
-  proved require span.chord is not none
+// Returns the added notes that each step starts under, if the steps end the span.
+fn extensions_over(lengths: [Length], span: Span) -> List<Extension> {
   claim result.size == lengths.size
-  claim every at, chord in result {
-    chord == bars.chord_in(span, span.length - lengths[at..].sum())
+  claim every at, extension in result {
+    extension == bars.extension_in(span, span.length - lengths[at..].sum())
   }
 
-  var chords = List<Chord>(), start = span.length - lengths.sum(length => Int(length))
+  var extensions = List<Extension>(), start = span.length - lengths.sum(length => Int(length))
   for at, length in lengths {
-    invariant chords.size == at and start == span.length - lengths[at..].sum()
+    invariant extensions.size == at and start == span.length - lengths[at..].sum()
 
-    chords.push(span.chord_at(start) else panic("the span has a chord"))
+    extensions.push(span.extension_at(start))
     start += length
   }
 
-  chords
+  extensions
 }
 
 // A step on the chord's root is spelled as that is, and any other in its simplest way.

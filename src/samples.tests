@@ -1,4 +1,6 @@
 // A class for the tests to share.
+import ./bars { Break, Slot }
+import ./chords
 import ./class { Class }
 import ./styles { Style }
 
@@ -59,4 +61,10 @@ pub fn sample_class() -> Class { class.parse(class_file) }
 
 pub fn sample_style(name: Str) -> Frozen<Style> {
   Frozen.of(sample_class().style(name) else panic("the sample class has this style"))
+}
+
+// A symbol that isn't a chord stands for N.C.
+pub fn slot_of(symbol: Str, break_before: Break? = none) -> Slot {
+  written = chords.parse(symbol) else return Slot { chord: none, break_before }
+  Slot { chord: written.chord, extension: written.extension, break_before }
 }

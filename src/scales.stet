@@ -1,5 +1,5 @@
 // The notes that a run passes through.
-import ./chords { Chord }
+import ./chords { Chord, Extension }
 import ./notes { Letter, Note }
 
 pub data Key { tonic: Note, is_minor: Bool }
@@ -13,7 +13,7 @@ pub fn key_of(chord: Chord) -> Key {
 
 // Reads a key such as G, Am or Sol.
 pub fn parse_key(text: Str) -> Key? {
-  chord = try chords.parse(text)
+  chord = try chords.parse(text)?.chord
   if chord.quality is :major | :minor { key_of(chord) } else { none }
 }
 
@@ -34,16 +34,16 @@ pub fn Key.spell(self, note: Note) -> Note {
   Note { letter, pitch: note.pitch }
 }
 
-fn chord_tone(chord: Chord, letter: Letter, key: Key) -> Note? {
+fn chord_tone(chord: Chord, extension: Extension, letter: Letter, key: Key) -> Note? {
   root = key.spell(chord.root)
   degree = root.letter.steps_up_to(letter)
   semitones = try match degree {
     0 => 0
-    1 => chord.extension.ninth
+    1 => extension.ninth
     2 => chord.quality.third
-    3 => chord.extension.fourth
+    3 => extension.fourth
     4 => chord.quality.fifth
-    5 => chord.extension.sixth
+    5 => extension.sixth
     6 => chord.quality.seventh
     else => none
   }
@@ -62,16 +62,22 @@ pub spec fn is_step(from: Note, to: Note, direction: Direction) -> Bool {
 }
 
 // Returns the note that leads to `next` while `chord` sounds, or none if there'd be a leap.
-fn note_before(next: Note, direction: Direction, chord: Chord, key: Key) -> Note? {
+fn note_before(
+  next: Note,
+  direction: Direction,
+  chord: Chord,
+  extension: Extension,
+  key: Key,
+) -> Note? {
   claim if result is some(note) { is_step(note, next, direction) }
 
   // The chord's note on the neighboring letter, or else the key's, is taken if it's a step away.
   spec neighbor = next.up(-direction.sign, 0).letter
-  spec plain = chord_tone(chord, neighbor, key) else key.note(neighbor)
+  spec plain = chord_tone(chord, extension, neighbor, key) else key.note(neighbor)
   claim if is_step(plain, next, direction) { result == plain }
 
   letter = next.up(-direction.sign, 0).letter
-  own = chord_tone(chord, letter, key)
+  own = chord_tone(chord, extension, letter, key)
   note = own else key.note(letter)
   match ((next.pitch - note.pitch) * direction.sign).floor_mod(12) {
     1 | 2 => note
@@ -83,50 +89,58 @@ fn note_before(next: Note, direction: Direction, chord: Chord, key: Key) -> Note
 }
 
 // The note that's `count` steps before the target, or none if there'd be a leap on the way.
-// `step_chords` has the chord over each step.
+// `extensions` has the chord's added notes over each step.
 pub spec fn note_back(
   target: Note,
   count: Int,
   direction: Direction,
-  step_chords: [Chord],
+  chord: Chord,
+  extensions: [Extension],
   key: Key,
 ) -> Note? {
-  require count <= step_chords.size
+  require count <= extensions.size
 
   if count <= 0 { return key.spell(target) }
-  next = try note_back(target, count - 1, direction, step_chords, key)
-  note_before(next, direction, step_chords[step_chords.size - count], key)
+  next = try note_back(target, count - 1, direction, chord, extensions, key)
+  note_before(next, direction, chord, extensions[extensions.size - count], key)
 }
 
-// Returns a note under each chord of `step_chords`. They walk to the target, which isn't one of
-// them, and come from the key, except where the chord has its own sharp or flat.
-pub fn walk(target: Note, direction: Direction, step_chords: [Chord], key: Key) -> List<Note>? {
-  spec count = step_chords.size
+// Returns a step under each of the extensions. They walk to the target, which isn't one of them.
+// They come from the key, except on a letter where the chord has a note of its own: its root,
+// third, fifth, seventh or an added note.
+pub fn walk(
+  target: Note,
+  direction: Direction,
+  chord: Chord,
+  extensions: [Extension],
+  key: Key,
+) -> List<Note>? {
+  spec count = extensions.size
   claim if result is some(notes) {
     notes.size == count
       and every at, note in notes { is_step(note, notes.get(at + 1) else target, direction) }
   }
 
   claim (result is not none) == every back in 1..=count {
-    note_back(target, back, direction, step_chords, key) is not none
+    note_back(target, back, direction, chord, extensions, key) is not none
   }
 
   claim if result is some(notes) {
     every back in 1..=count {
-      notes[count - back] == note_back(target, back, direction, step_chords, key)
+      notes[count - back] == note_back(target, back, direction, chord, extensions, key)
     }
   }
 
   landing = key.spell(target)
-  var path = List.filled(step_chords.size, landing)
-  for at in reverse 0..step_chords.size {
+  var path = List.filled(extensions.size, landing)
+  for at in reverse 0..extensions.size {
     invariant every back in 1..=count - at {
-      path[count - back] == note_back(target, back, direction, step_chords, key)
+      path[count - back] == note_back(target, back, direction, chord, extensions, key)
     }
 
-    prove note_back(target, count - at, direction, step_chords, key)
-      == note_before(path.get(at + 1) else landing, direction, step_chords[at], key)
-    path[at] = try note_before(path.get(at + 1) else landing, direction, step_chords[at], key)
+    prove note_back(target, count - at, direction, chord, extensions, key)
+      == note_before(path.get(at + 1) else landing, direction, chord, extensions[at], key)
+    path[at] = try note_before(path.get(at + 1) else landing, direction, chord, extensions[at], key)
   }
 
   path

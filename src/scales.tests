@@ -1,7 +1,7 @@
 fn walked(from: Str, to: Str, direction: Direction, key: Str) -> Text? {
   target = try notes.parse(to)
-  chord = try chords.parse(from)
-  path = try walk(target, direction, [chord, chord], try parse_key(key))
+  chord = try chords.parse(from)?.chord
+  path = try walk(target, direction, chord, [:plain, :plain], try parse_key(key))
   path.map(note => note.name(:english)).join(" ")
 }
 
@@ -39,7 +39,7 @@ test "a note that a chord's name adds outranks the key's, and only the key's ben
   direction = each(Direction.all)
   for suffix in chords.Suffix.all.flat_map(row => row.spellings.words().list()) {
     for root in Letter.all.map(letter => key.note(letter)) {
-      chord = chords.parse(root.name(:english) + suffix) else panic("this is a chord")
+      written = chords.parse(root.name(:english) + suffix) else panic("this is a chord")
       for letters in [1, 3, 5] {
         own = added_by(suffix, letters).map(semitones => root.up(letters, semitones))
         note = own else key.note(root.up(letters, 0).letter)
@@ -48,7 +48,7 @@ test "a note that a chord's name adds outranks the key's, and only the key's ben
           if key.spell(target) != target { continue }
 
           bent = if own is none { note.up(0, direction.sign) } else { none }
-          step = walk(target, direction, [chord], key)?.first()
+          step = walk(target, direction, written.chord, [written.extension], key)?.first()
           expect (suffix, step) == (suffix, if gap == 3 { bent } else { note })
         }
       }
