@@ -1,10 +1,10 @@
 // Connecting runs: whether one fits before a chord change, and which.
 import ./bars { Span }
-import ./chords { Chord, Extension }
+import ./chords { Extension }
 import ./notes { Note, Pitch }
 import ./parts { Event, Part }
 import ./rhythm { Length }
-import ./scales { Direction, Key }
+import ./scales { Direction, Key, Route }
 import ./styles { Run }
 
 spec fn is_neighbor(a: Note, b: Note) -> Bool { (a.pitch - b.pitch).abs() is 1 | 2 | 10 | 11 }
@@ -46,37 +46,35 @@ spec fn extensions_at_steps(run: Run, span: Span) -> [Extension] {
 
 // The run fits as NOTES.md says: it lies within the part, leaves the chord a note or a mark of its
 // own, has only steps that the student knows, and doesn't start them on the old root.
-spec fn fits(
-  plain: Part,
-  run: Run,
-  target: Note,
-  direction: Direction,
-  key: Key,
-  known: [Pitch],
-) -> Bool {
+spec fn fits(plain: Part, run: Run, route: Route, direction: Direction, known: [Pitch]) -> Bool {
   chord = plain.span.chord else return false
   room = plain.span.length - styles.total(run.lead) - run.steps.sum()
   extensions = extensions_at_steps(run, plain.span)
   room >= 0
     and (run.lead.size > 0 or parts.sounds_before(plain.events, room))
-    and scales.note_back(target, run.steps.size, direction, chord, extensions, key)?.pitch
-      != chord.root.pitch
+    and scales.note_back(route, run.steps.size, direction, extensions)?.pitch != chord.root.pitch
     and every back in 1..=run.steps.size {
-      scales.note_back(target, back, direction, chord, extensions, key) is some(note)
-        and known.has(note.pitch)
+      scales.note_back(route, back, direction, extensions) is some(note) and known.has(note.pitch)
     }
 }
 
 // The next part plays a new root right on the change, with no break before it, and the run fits
 // there going up or going down.
 spec fn can_lead(plain: Part, next: Part?, run: Run, key: Key, known: [Pitch]) -> Bool {
+  chord = plain.span.chord else return false
   landing = next else return false
   target = landing.span.chord?.root else return false
+  route = Route {
+    root: key.spell(chord.root),
+    quality: chord.quality,
+    target: key.spell(target),
+    key,
+  }
+
   landing.span.break_before is none
     and landing.events.first()?.sound == :note(target)
-    and plain.span.chord?.root.pitch != target.pitch
-    and (fits(plain, run, target, :rising, key, known)
-      or fits(plain, run, target, :falling, key, known))
+    and chord.root.pitch != target.pitch
+    and (fits(plain, run, route, :rising, known) or fits(plain, run, route, :falling, known))
 }
 
 // The events are the plain ones up to where the run starts, and then in the run's own rhythm.
@@ -123,8 +121,9 @@ pub fn connect(edit part: Part, next: Part?, runs: [Run], key: Key, known: [Pitc
   target = landing_note(next else return) else return
   if target.pitch == chord.root.pitch { return }
 
-  for (run, direction) in by_preference(runs, key.spell(chord.root), key.spell(target)) {
-    if with_run(part, run, target, direction, key, known) is some(events) {
+  route = Route(chord, target, key)
+  for (run, direction) in by_preference(runs, route) {
+    if with_run(part, run, route, direction, known) is some(events) {
       part.events = events
       return
     }
@@ -143,11 +142,11 @@ fn landing_note(part: Part) -> Note? {
 
 // A run that fills the gap between the two roots exactly comes first. The others keep the
 // teacher's order, and each tries the shorter way around before the longer.
-fn by_preference(runs: [Run], from: Note, to: Note) -> List<(Run, Direction)> {
+fn by_preference(runs: [Run], route: Route) -> List<(Run, Direction)> {
   claim every run in runs { result.has((run, :rising)) and result.has((run, :falling)) }
   claim every choice in result { runs.has(choice.0) }
 
-  letters_up = from.letter.steps_up_to(to.letter)
+  letters_up = route.root.letter.steps_up_to(route.target.letter)
   directions: List<Direction> = if letters_up <= 3 {
     [:rising, :falling]
   } else {
@@ -169,18 +168,17 @@ fn by_preference(runs: [Run], from: Note, to: Note) -> List<(Run, Direction)> {
 fn with_run(
   part: Part,
   run: Run,
-  target: Note,
+  route: Route,
   direction: Direction,
-  key: Key,
   known: [Pitch],
 ) -> List<Event>? {
   proved require parts.is_part_for(part, part.span, known) and parts.has_no_run(part.events)
   proved require styles.is_well_formed(run)
-  claim (result is not none) == fits(part, run, target, direction, key, known)
+  claim (result is not none) == fits(part, run, route, direction, known)
   claim if result is some(events) { ends_with(events, part, run, known) }
   claim if result is some(events) {
     parts.total(events) == part.span.length
-      and leads_to(events, target)
+      and leads_to(events, route.target)
       and every event in events { parts.is_playable(event.sound, part.span.chord, known) }
   }
 
@@ -188,7 +186,7 @@ fn with_run(
   if run.length() > part.span.length { return none }
   extensions = extensions_over(run.steps, part.span)
   prove extensions == extensions_at_steps(run, part.span)
-  path = try scales.walk(target, direction, chord, extensions, key)
+  path = try scales.walk(route, direction, extensions)
   if not path.all(note => known.has(note.pitch)) { return none }
 
   // To strike the old root again isn't a step away from it.

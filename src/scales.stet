@@ -1,5 +1,5 @@
 // The notes that a run passes through.
-import ./chords { Chord, Extension }
+import ./chords { Chord, Extension, Quality }
 import ./notes { Letter, Note }
 
 pub data Key { tonic: Note, is_minor: Bool }
@@ -34,21 +34,29 @@ pub fn Key.spell(self, note: Note) -> Note {
   Note { letter, pitch: note.pitch }
 }
 
-fn chord_tone(chord: Chord, extension: Extension, letter: Letter, key: Key) -> Note? {
-  root = key.spell(chord.root)
-  degree = root.letter.steps_up_to(letter)
+// A change of chord, as a run reads it. Its steps go by letters, so both roots are spelled as the
+// key has them: in F, a run treats A# as Bb. A bass note plays no part in it.
+pub data Route { root: Note, quality: Quality, target: Note, key: Key }
+
+pub fn Route.new(chord: Chord, target: Note, key: Key) -> Route {
+  Route { root: key.spell(chord.root), quality: chord.quality, target: key.spell(target), key }
+}
+
+// Returns the old chord's own note on the letter, if it has one.
+fn Route.chord_tone(self, letter: Letter, extension: Extension) -> Note? {
+  degree = @root.letter.steps_up_to(letter)
   semitones = try match degree {
     0 => 0
     1 => extension.ninth
-    2 => chord.quality.third
+    2 => @quality.third
     3 => extension.fourth
-    4 => chord.quality.fifth
+    4 => @quality.fifth
     5 => extension.sixth
-    6 => chord.quality.seventh
+    6 => @quality.seventh
     else => none
   }
 
-  root.up(degree, semitones)
+  @root.up(degree, semitones)
 }
 
 pub table Direction | sign: Int {
@@ -61,24 +69,19 @@ pub spec fn is_step(from: Note, to: Note, direction: Direction) -> Bool {
   ((to.pitch - from.pitch) * direction.sign).floor_mod(12) is 1 | 2
 }
 
-// Returns the note that leads to `next` while `chord` sounds, or none if there'd be a leap.
-fn note_before(
-  next: Note,
-  direction: Direction,
-  chord: Chord,
-  extension: Extension,
-  key: Key,
-) -> Note? {
+// Returns the note that leads to `next` while the old chord sounds with these added notes, or none
+// if there'd be a leap.
+fn note_before(next: Note, route: Route, direction: Direction, extension: Extension) -> Note? {
   claim if result is some(note) { is_step(note, next, direction) }
 
   // The chord's note on the neighboring letter, or else the key's, is taken if it's a step away.
   spec neighbor = next.up(-direction.sign, 0).letter
-  spec plain = chord_tone(chord, extension, neighbor, key) else key.note(neighbor)
+  spec plain = route.chord_tone(neighbor, extension) else route.key.note(neighbor)
   claim if is_step(plain, next, direction) { result == plain }
 
   letter = next.up(-direction.sign, 0).letter
-  own = chord_tone(chord, extension, letter, key)
-  note = own else key.note(letter)
+  own = route.chord_tone(letter, extension)
+  note = own else route.key.note(letter)
   match ((next.pitch - note.pitch) * direction.sign).floor_mod(12) {
     1 | 2 => note
 
@@ -91,56 +94,47 @@ fn note_before(
 // The note that's `count` steps before the target, or none if there'd be a leap on the way.
 // `extensions` has the chord's added notes over each step.
 pub spec fn note_back(
-  target: Note,
+  route: Route,
   count: Int,
   direction: Direction,
-  chord: Chord,
   extensions: [Extension],
-  key: Key,
 ) -> Note? {
   require count <= extensions.size
 
-  if count <= 0 { return key.spell(target) }
-  next = try note_back(target, count - 1, direction, chord, extensions, key)
-  note_before(next, direction, chord, extensions[extensions.size - count], key)
+  if count <= 0 { return route.target }
+  next = try note_back(route, count - 1, direction, extensions)
+  note_before(next, route, direction, extensions[extensions.size - count])
 }
 
 // Returns a step under each of the extensions. They walk to the target, which isn't one of them.
 // They come from the key, except on a letter where the chord has a note of its own: its root,
 // third, fifth, seventh or an added note.
-pub fn walk(
-  target: Note,
-  direction: Direction,
-  chord: Chord,
-  extensions: [Extension],
-  key: Key,
-) -> List<Note>? {
+pub fn walk(route: Route, direction: Direction, extensions: [Extension]) -> List<Note>? {
   spec count = extensions.size
   claim if result is some(notes) {
-    notes.size == count
-      and every at, note in notes { is_step(note, notes.get(at + 1) else target, direction) }
+    notes.size == count and every at, note in notes {
+      is_step(note, notes.get(at + 1) else route.target, direction)
+    }
   }
 
-  claim (result is not none) == every back in 1..=count {
-    note_back(target, back, direction, chord, extensions, key) is not none
-  }
-
+  claim (result is not none)
+    == every back in 1..=count { note_back(route, back, direction, extensions) is not none }
   claim if result is some(notes) {
     every back in 1..=count {
-      notes[count - back] == note_back(target, back, direction, chord, extensions, key)
+      notes[count - back] == note_back(route, back, direction, extensions)
     }
   }
 
-  landing = key.spell(target)
-  var path = List.filled(extensions.size, landing)
+  var path = List.filled(extensions.size, route.target)
   for at in reverse 0..extensions.size {
     invariant every back in 1..=count - at {
-      path[count - back] == note_back(target, back, direction, chord, extensions, key)
+      path[count - back] == note_back(route, back, direction, extensions)
     }
 
-    prove note_back(target, count - at, direction, chord, extensions, key)
-      == note_before(path.get(at + 1) else landing, direction, chord, extensions[at], key)
-    path[at] = try note_before(path.get(at + 1) else landing, direction, chord, extensions[at], key)
+    next = path.get(at + 1) else route.target
+    prove note_back(route, count - at, direction, extensions)
+      == note_before(next, route, direction, extensions[at])
+    path[at] = try note_before(next, route, direction, extensions[at])
   }
 
   path

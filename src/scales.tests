@@ -1,7 +1,7 @@
 fn walked(from: Str, to: Str, direction: Direction, key: Str) -> Text? {
   target = try notes.parse(to)
   chord = try chords.parse(from)?.chord
-  path = try walk(target, direction, chord, [:plain, :plain], try parse_key(key))
+  path = try walk(Route(chord, target, try parse_key(key)), direction, [:plain, :plain])
   path.map(note => note.name(:english)).join(" ")
 }
 
@@ -48,7 +48,7 @@ test "a note that a chord's name adds outranks the key's, and only the key's ben
           if key.spell(target) != target { continue }
 
           bent = if own is none { note.up(0, direction.sign) } else { none }
-          step = walk(target, direction, written.chord, [written.extension], key)?.first()
+          step = walk(Route(written.chord, target, key), direction, [written.extension])?.first()
           expect (suffix, step) == (suffix, if gap == 3 { bent } else { note })
         }
       }
