@@ -5,6 +5,7 @@ import unicode
 import ./bars { Bar, Break, Slot }
 import ./chords { Chord, Extended, Extension }
 import ./class { Class }
+import ./labels
 import ./lines { Mistake }
 import ./rhythm
 import ./scales { Key }
@@ -120,14 +121,14 @@ fn Reader.read_line(edit self, line: Str, class: Class) {
   } else if not lines.is_comment(line) {
     if line.has('|') { return @read_system(tokens.split(line)) }
 
-    words = unicode.words(tokens.without_label(line))
+    text = unicode.trim(line)
+    words = unicode.words(labels.text_after(text))
     if needs_bar_lines(words) {
       fail @mistake("these chords need bar lines (a heading goes in brackets, as in [A])")
     }
 
-    is_break = (not words.is_empty() and words.all(word => word == "//"))
-      or (tokens.certain_label(line) is some(label) and holds_break(label))
-    has_bracket = unicode.trim(line).starts_with("[")
+    is_break = (not words.is_empty() and words.all(word => word == "//")) or has_break_label(text)
+    has_bracket = text.starts_with("[")
 
     // Like a comment, a line such as [Lado B] may stand between a style and its title.
     is_only_heading = has_bracket and words.is_empty() and not is_break
@@ -141,6 +142,13 @@ fn Reader.read_line(edit self, line: Str, class: Class) {
   }
 
   @chart.blocks.push(:text(line))
+}
+
+// A lyric may have a colon too, as in "// Y dijo: adiós //". So on a line with no bar lines, a
+// label only counts as a break if it's in brackets, or is the whole line.
+fn has_break_label(text: Str) -> Bool {
+  label = labels.at_start(text) else return false
+  (label.starts_with("[") or label == text) and holds_break(label)
 }
 
 // Says whether to pass these on as words would drop music unnoticed. "La La La" is sung, though,

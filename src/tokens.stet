@@ -1,5 +1,6 @@
 // Splits a line of bars into its symbols, and says where each one stands on the page.
 import unicode
+import ./labels
 
 pub type Kind =
   | label           // "Intro:" or "[Intro]" at the start of the line.
@@ -37,46 +38,12 @@ pub fn split(written: Str) -> List<Token> {
     if start.is_empty() { return tokens }
 
     column += unicode.display_width(blank)
-    label = if tokens.is_empty() { label_at(start) } else { none }
+    label = if tokens.is_empty() { labels.at_start(start) } else { none }
     text = label else word_at(start)
     tokens.push(Token { kind: if label is none { kind_of(text) } else { :label }, text, column })
     column += unicode.display_width(text)
     rest = start[text.size..]
   }
-}
-
-fn label_at(text: Str) -> Str? {
-  before_bars = text.cut('|').0
-  if text.starts_with("[") {
-    end = (try before_bars.find(']')) + 1
-    return text[..if starts_with_lone_colon(text[end..]) { end + 1 } else { end }]
-  }
-
-  for (at, _) in unicode.char_indices(before_bars) {
-    if starts_with_lone_colon(text[at..]) { return text[..at + 1] }
-  }
-
-  none
-}
-
-// With a space after it, a colon can't be part of :|.
-fn starts_with_lone_colon(text: Str) -> Bool {
-  text.strip_prefix(":") is some(rest) and rest.chars.first() is some(c) and c.is_space()
-}
-
-// For a line with no bar lines. A colon there can't be part of :|, so it needs no space after it.
-pub fn without_label(line: Str) -> Str {
-  text = unicode.trim(line)
-  after = if text.starts_with("[") { text.cut(']').1 } else { text.cut(':').1 }
-  after?.trim_prefix(":") else text
-}
-
-// For a line with no bar lines. Returns its label only if that's in brackets or nothing follows it,
-// since a lyric may have a colon too, as in "Y dijo: adiós".
-pub fn certain_label(line: Str) -> Str? {
-  text = unicode.trim(line)
-  if text.starts_with("[") { return label_at(text) }
-  if text.ends_with(":") and label_at(text) is none { text } else { none }
 }
 
 // A bar line needs no spaces around it.
