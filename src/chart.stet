@@ -1,15 +1,15 @@
 // Reads a chord chart into songs, and keeps how it was written so that it can be printed again.
 part proofs/chart
 
-import unicode
 import ./bars { Bar, Break, Slot }
-import ./chords { Chord, Extended, Extension }
+import ./chords { Chord, Extension }
 import ./class { Class }
-import ./labels
+import ./line_kinds { Setting }
 import ./lines { Mistake }
 import ./rhythm
 import ./scales { Key }
 import ./styles { Style }
+import ./symbols { parse_symbol }
 import ./tokens { Token }
 
 pub data Chart { blocks: List<Block> = [], songs: List<Song> = [] }
@@ -45,13 +45,6 @@ pub data System {
   tokens: List<Token>,
   symbol_counts: List<Size>,  // How many of the symbols belong to each bar.
   lyrics: List<Text> = [],
-}
-
-table Setting | names: Str {
-  title       | "title título titulo"
-  style       | "style estilo"
-  key         | "key tono"
-  meter       | "meter time compás compas"
 }
 
 // `default_style` is for songs that don't name one.
@@ -114,55 +107,52 @@ fn Reader.read_line(edit self, line: Str, class: Class) {
   // A break waits for the next bar, whatever words and settings come first.
   claim if not line.has('|') { includes(@song.waiting, old @song.waiting) }
 
-  if setting_of(line) is some((setting, value)) {
-    @read_setting(setting, value, class)
-  } else if unicode.trim(line).is_empty() {
-    if @settings.has_title { @settle() }
-  } else if not lines.is_comment(line) {
-    if line.has('|') { return @read_system(tokens.split(line)) }
-
-    text = unicode.trim(line)
-    words = unicode.words(labels.text_after(text))
-    if needs_bar_lines(words) {
-      fail @mistake("these chords need bar lines (a heading goes in brackets, as in [A])")
+  match take line_kinds.of(line) {
+    :bars(written) => @read_system(written)
+    :setting(setting, value) => {
+      @read_setting(setting, value, class)
+      @add_text(line)
     }
-
-    is_break = (not words.is_empty() and words.all(word => word == "//")) or has_break_label(text)
-    has_bracket = text.starts_with("[")
-
-    // Like a comment, a line such as [Lado B] may stand between a style and its title.
-    is_only_heading = has_bracket and words.is_empty() and not is_break
-    if @is_in_song() and not is_only_heading { @settle() }
-
-    if is_break {
+    :blank => {
+      if @settings.has_title { @settle() }
+      @add_text(line)
+    }
+    :comment | :heading => @add_text(line)
+    :remark => {
+      @pass_words()
+      @add_text(line)
+    }
+    :stop => {
+      @pass_words()
       @song.waiting = :stop
-    } else if not has_bracket and edit @chart.blocks.last() is some(:system(system)) {
-      return system.lyrics.push(tokens.expand_tabs(line))
+      @add_text(line)
+    }
+    :words => {
+      @pass_words()
+      @add_lyrics_or_text(line)
+    }
+    :unbarred_chords =>
+      fail @mistake("these chords need bar lines (a heading goes in brackets, as in [A])")
+    :chords_in_label => {
+      advice = "write :| for a repeat, or [A B] for a label"
+      fail @mistake("a colon makes these chords a label: {advice}")
     }
   }
-
-  @chart.blocks.push(:text(line))
 }
 
-// A lyric may have a colon too, as in "// Y dijo: adiós //". So on a line with no bar lines, a
-// label only counts as a break if it's in brackets, or is the whole line.
-fn has_break_label(text: Str) -> Bool {
-  label = labels.at_start(text) else return false
-  (label.starts_with("[") or label == text) and holds_break(label)
+// The line is printed as it is, and ends any lyrics above it.
+fn Reader.add_text(edit self, line: Str) { @chart.blocks.push(:text(line)) }
+
+fn Reader.add_lyrics_or_text(edit self, line: Str) {
+  if edit @chart.blocks.last() is some(:system(system)) {
+    system.lyrics.push(tokens.expand_tabs(line))
+  } else {
+    @add_text(line)
+  }
 }
 
-// Says whether to pass these on as words would drop music unnoticed. "La La La" is sung, though,
-// and dots and slashes alone have nothing to play.
-fn needs_bar_lines(words: [Str]) -> Bool {
-  words.all(word => is_chart_symbol(word))
-    and words.any(word => word.lower_ascii() is not "la" | "." | "//")
-}
-
-fn is_chart_symbol(word: Str) -> Bool { word == "//" or parse_symbol(word) is not none }
-
-fn setting_of(line: Str) -> (Setting, Str)? {
-  (name, value) = try lines.field(line)
-  (try Setting.all.first_where(setting => setting.names.words().has(name)), value)
+fn Reader.pass_words(edit self) {
+  if @is_in_song() { @settle() }
 }
 
 fn Reader.read_setting(edit self, setting: Setting, value: Str, class: Class) {
@@ -219,11 +209,6 @@ fn Reader.apply_settings(edit self) -> Frozen<Style> {
 }
 
 fn Reader.read_system(edit self, take written: List<Token>) {
-  if written.any(token => token.kind is :label and hides_chords(token.text)) {
-    advice = "write :| for a repeat, or [A B] for a label"
-    fail @mistake("a colon makes these chords a label: {advice}")
-  }
-
   style = @apply_settings()
   found = @read_bars(written, style)
   edit song = @chart.songs.last() else panic("the first line of bars starts a song")
@@ -236,18 +221,6 @@ fn Reader.read_system(edit self, take written: List<Token>) {
   }
 
   @chart.blocks.push(:system(System { line: @line, tokens: written, symbol_counts }))
-}
-
-// "A:" and "// A:" name a section, but "C . D7:", "La :" and "D7 //:" are music.
-fn hides_chords(label: Str) -> Bool {
-  words = unicode.words(label.trim_suffix(":"))
-  if not words.all(word => is_chart_symbol(word)) { return false }
-
-  match words.filter(word => word != "//") {
-    [] => false
-    [name] if parse_symbol(name) is :chord(_) | :silence => not label.ends_with("{name}:")
-    else => true
-  }
 }
 
 // A bar, and how many symbols it was written with.
@@ -290,7 +263,7 @@ fn Reader.read_bars(edit self, written: [Token], style: Frozen<Style>) -> List<F
     }
 
     is_bar_line = token.kind is :plain_bar_line | :break_line
-    if token.kind is :label and holds_break(token.text) { @song.waiting = :stop }
+    if token.kind is :label and line_kinds.holds_break(token.text) { @song.waiting = :stop }
     if token.kind is :symbol | :break_sign { bar.push(token) }
     if not is_bar_line and at < written.size - 1 { continue }
 
@@ -310,12 +283,6 @@ fn Reader.read_bars(edit self, written: [Token], style: Frozen<Style>) -> List<F
   }
 
   found
-}
-
-// A label is all that comes before its colon, so in "// Coro: | G |" it has taken in a break.
-fn holds_break(label: Str) -> Bool {
-  words = unicode.split_where(label, c => c != '.' and not unicode.is_letter(c))
-  label.contains("//") or words.any(word => parse_symbol(word.trim_chars(".")) is :silence)
 }
 
 fn Reader.spell_out(edit self, written: [Token]) -> List<Sign> {
@@ -421,15 +388,3 @@ fn Reader.share_for(self, text: Str, earlier: [Sign]) -> Sign {
 }
 
 fn last_share(signs: [Sign]) -> Sign? { signs.last_where(sign => sign is :share(_, _)) }
-
-// Whatever takes time in a bar.
-type Symbol = chord(Extended) | silence | hold | repeat
-
-fn parse_symbol(text: Str) -> Symbol? {
-  match text {
-    "N.C." | "N.C" | "NC" => :silence
-    "." => :hold
-    "%" => :repeat
-    else => :chord(try chords.parse(text))
-  }
-}

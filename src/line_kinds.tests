@@ -32,7 +32,7 @@ const plain_labels: List<Text> = [
   "", "  ", "Intro: ", "Intro:", "\tCanción 2:\t", "[A] ", " [Puente: 2 veces]", "[Intro]: ",
 ]
 
-const labels = plain_labels + break_labels
+const all_labels = plain_labels + break_labels
 
 const spaces: List<Text> = [" ", "\t", " \u{a0}"]
 
@@ -69,7 +69,7 @@ fn expect_read_rightly(label: Str, scribbles: [Scribble], space: Str) {
 }
 
 test "every short line with no bar lines is music, a break or words" {
-  label = each(labels)
+  label = each(all_labels)
   expect_read_rightly(label, [], " ")
   for first in Scribble.all {
     expect_read_rightly(label, [first], " ")
@@ -78,7 +78,7 @@ test "every short line with no bar lines is music, a break or words" {
 }
 
 test "any line with no bar lines is music, a break or words" (scribbles: List<Scribble>) {
-  expect_read_rightly(sim.one_of(labels), scribbles, sim.one_of(spaces))
+  expect_read_rightly(sim.one_of(all_labels), scribbles, sim.one_of(spaces))
 }
 
 test "a row of chords that has lost its bar lines is always reported" (unknown: List<Pitch>) {
@@ -89,7 +89,7 @@ test "a row of chords that has lost its bar lines is always reported" (unknown: 
 
   // Rule 8 lets off a sung "La", and dots alone have no chord.
   if unicode.words(symbols).all(word => word is "La" | "." | "//") { return }
-  expect reading_of(sim.one_of(labels) + symbols) == :refused
+  expect reading_of(sim.one_of(all_labels) + symbols) == :refused
 }
 
 test "a colon never makes a label of several chords" (unknown: List<Pitch>) {
