@@ -4,10 +4,10 @@ part proofs/chart
 import ./bars { Bar, Break, Slot }
 import ./chords { Chord, Extension }
 import ./class { Class }
-import ./line_kinds { Setting }
+import ./line_kinds
 import ./lines { Mistake }
-import ./rhythm
 import ./scales { Key }
+import ./song_settings { Pending }
 import ./styles { Style }
 import ./symbols { parse_symbol }
 import ./tokens { Token }
@@ -62,24 +62,6 @@ pub fn parse(text: Str, class: Class, default_style: Style?) -> Chart {
   take reader.chart
 }
 
-// The settings since the last line of bars. They apply together at the next one, so that their
-// order doesn't matter.
-type Settings {
-  has_title: Bool = false,
-  style: Frozen<Style>? = none,
-  key: Key? = none,
-  first_key_line: Int? = none,
-  meter: rhythm.Meter? = none,
-}
-
-fn Settings.add(edit self, later: Settings) {
-  @has_title = @has_title or later.has_title
-  @style = later.style else @style
-  @key = later.key else @key
-  @first_key_line = @first_key_line else later.first_key_line
-  @meter = later.meter else @meter
-}
-
 // What a bar holds, once its dots and any % are spelled out. There's no chord under N.C.
 type Sign = share(Chord?, Extension) | stop
 
@@ -96,8 +78,7 @@ type Reader {
   default_style: Frozen<Style>?,
   chart: Chart = Chart {},
   line: Int = 0,
-  settled: Settings = Settings {},   // These belong to this song, even if it has no more bars.
-  settings: Settings = Settings {},  // These came later, and may yet belong to a title below them.
+  settings: Pending = Pending(),
   song: Progress = Progress { style: none },
 }
 
@@ -110,11 +91,11 @@ fn Reader.read_line(edit self, line: Str, class: Class) {
   match take line_kinds.of(line) {
     :bars(written) => @read_system(written)
     :setting(setting, value) => {
-      @read_setting(setting, value, class)
+      @settings.read(setting, value, @line, class)
       @add_text(line)
     }
     :blank => {
-      if @settings.has_title { @settle() }
+      @settings.pass_blank_line()
       @add_text(line)
     }
     :comment | :heading => @add_text(line)
@@ -152,43 +133,12 @@ fn Reader.add_lyrics_or_text(edit self, line: Str) {
 }
 
 fn Reader.pass_words(edit self) {
-  if @is_in_song() { @settle() }
+  @settings.pass_words(is_below_bars: not @chart.songs.is_empty())
 }
-
-fn Reader.read_setting(edit self, setting: Setting, value: Str, class: Class) {
-  match setting {
-    :title => {
-      // What the song before didn't use ends with it.
-      if @settings.has_title { @settings = Settings {} }
-      @settled = Settings {}
-      @settings.has_title = true
-    }
-    :style => {
-      style = class.style(value) else fail @mistake(class.no_such_style(value))
-      @settings.style = Frozen.of(style)
-    }
-    :key => {
-      key = scales.parse_key(value) else fail @mistake("\"{value}\" isn't a key such as G or Am")
-      @settings.key = key
-      @settings.first_key_line = @settings.first_key_line else @line
-    }
-    :meter => {
-      meter = rhythm.parse_meter(value) else fail @mistake("\"{value}\" isn't a meter such as 3/4")
-      @settings.meter = meter
-    }
-  }
-}
-
-fn Reader.is_in_song(self) -> Bool {
-  @settings.has_title or @settled.has_title or not @chart.songs.is_empty()
-}
-
-fn Reader.settle(edit self) { @settled.add(replace(edit @settings, Settings {})) }
 
 // Returns the style for the bars that follow.
 fn Reader.apply_settings(edit self) -> Frozen<Style> {
-  @settle()
-  settings = replace(edit @settled, Settings {})
+  settings = @settings.take_all()
   if settings.has_title or @chart.songs.is_empty() {
     @chart.songs.push(Song {})
     @song = Progress { style: @default_style }
