@@ -1,15 +1,12 @@
 // Reads a chord chart into songs, and keeps how it was written so that it can be printed again.
-part proofs/chart
-
-import ./bars { Bar, Break, Slot }
-import ./chords { Chord, Extension }
+import ./bar_reader { BarReader }
+import ./bars { Bar }
 import ./class { Class }
 import ./line_kinds
 import ./lines { Mistake }
 import ./scales { Key }
 import ./song_settings { Pending }
 import ./styles { Style }
-import ./symbols { parse_symbol }
 import ./tokens { Token }
 
 pub data Chart { blocks: List<Block> = [], songs: List<Song> = [] }
@@ -62,16 +59,12 @@ pub fn parse(text: Str, class: Class, default_style: Style?) -> Chart {
   take reader.chart
 }
 
-// What a bar holds, once its dots and any % are spelled out. There's no chord under N.C.
-type Sign = share(Chord?, Extension) | stop
-
-// What carries over from one bar of a song to the next.
+// What carries over from one line of a song to the next.
 type Progress {
   style: Frozen<Style>?,
   key: Key? = none,
   first_key_line: Int? = none,
-  last_bar: List<Sign> = [],
-  waiting: Break? = none,  // What's been written since the last slot.
+  bars: BarReader = BarReader(),
 }
 
 type Reader {
@@ -86,7 +79,9 @@ fn Reader.mistake(self, reason: Str) -> Mistake { Mistake { line: @line, reason 
 
 fn Reader.read_line(edit self, line: Str, class: Class) {
   // A break waits for the next bar, whatever words and settings come first.
-  claim if not line.has('|') { includes(@song.waiting, old @song.waiting) }
+  claim if not line.has('|') {
+    bar_reader.includes(@song.bars.waiting, old @song.bars.waiting)
+  }
 
   match take line_kinds.of(line) {
     :bars(written) => @read_system(written)
@@ -105,7 +100,7 @@ fn Reader.read_line(edit self, line: Str, class: Class) {
     }
     :stop => {
       @pass_words()
-      @song.waiting = :stop
+      @song.bars.add_stop()
       @add_text(line)
     }
     :words => {
@@ -160,7 +155,7 @@ fn Reader.apply_settings(edit self) -> Frozen<Style> {
 
 fn Reader.read_system(edit self, take written: List<Token>) {
   style = @apply_settings()
-  found = @read_bars(written, style)
+  found = @song.bars.read_bars(written, style, @song.key) catch e { fail @mistake(e.reason) }
   edit song = @chart.songs.last() else panic("the first line of bars starts a song")
   symbol_counts = found.map(each => each.symbol_count)
   for each in take found {
@@ -172,169 +167,3 @@ fn Reader.read_system(edit self, take written: List<Token>) {
 
   @chart.blocks.push(:system(System { line: @line, tokens: written, symbol_counts }))
 }
-
-// A bar, and how many symbols it was written with.
-type Found { bar: Bar, symbol_count: Size }
-
-fn Reader.read_bars(edit self, written: [Token], style: Frozen<Style>) -> List<Found> {
-  // Every //, ||, |] and :| is a break just where it's written, and so is one left from before.
-  // A stop stays a stop, whatever bar lines are beside it.
-  claim if succeeds {
-    every at, token in written {
-      if token.kind is :break_sign | :break_line {
-        includes(break_in(result, place_after(written[..at + 1]), @song.waiting), break_of(token))
-      }
-    }
-  }
-
-  claim if succeeds {
-    includes(break_before(result, 0, @song.waiting), old @song.waiting)
-  }
-
-  var found = List<Found>(), bar = List<Token>(), is_open = false
-  for at, token in written {
-    invariant if at < written.size {
-      place_after(written[..at]).bars == found.size
-        and place_after(written[..at]).symbols == symbols_in(bar)
-    }
-
-    invariant at < written.size or bar.size == 0
-    invariant includes(break_before(found, 0, @song.waiting), old @song.waiting)
-    invariant every done in 0..at {
-      if written[done].kind is :break_sign | :break_line {
-        is_kept(
-          break_of(written[done]),
-          place_after(written[..done + 1]),
-          found,
-          bar,
-          @song.waiting,
-        )
-      }
-    }
-
-    is_bar_line = token.kind is :plain_bar_line | :break_line
-    if token.kind is :label and line_kinds.holds_break(token.text) { @song.waiting = :stop }
-    if token.kind is :symbol | :break_sign { bar.push(token) }
-    if not is_bar_line and at < written.size - 1 { continue }
-
-    // The bar lines at the ends of a line are optional, so there may be no bar outside them.
-    symbol_count = bar.count(each => each.kind is :symbol)
-    if symbol_count > 0 {
-      found.push(Found { bar: @read_bar(bar, style), symbol_count })
-    } else if is_open and is_bar_line {
-      fail @mistake("a bar is empty: write % to repeat the one before, or N.C. for silence")
-    } else if not bar.is_empty() {
-      @song.waiting = :stop
-    }
-
-    if token.kind is :break_line and @song.waiting is none { @song.waiting = :break_line }
-    bar.clear()
-    is_open = true
-  }
-
-  found
-}
-
-fn Reader.spell_out(edit self, written: [Token]) -> List<Sign> {
-  claim @song.waiting == old @song.waiting
-  claim if succeeds {
-    if symbols_in(written) == 1 {
-      (not has_sign_after(written, 0) or result.first() == :stop)
-        and (not has_sign_after(written, 1) or result.last() == :stop)
-    } else {
-      result.size == written.size
-        and every at, token in written { (result[at] is :stop) == (token.kind is not :symbol) }
-    }
-  }
-
-  proof signs_at_ends(written)
-  symbols = written.filter(token => token.kind is :symbol)
-  if symbols.size == 1 and symbols[0].text == "%" {
-    if @song.last_bar.is_empty() { fail @mistake("% has no bar before it to repeat") }
-    var repeated = @song.last_bar
-    if written[0].kind is not :symbol { repeated.insert(0, :stop) }
-    if written[written.size - 1].kind is not :symbol { repeated.push(:stop) }
-    return repeated
-  }
-
-  var signs = List<Sign>()
-  for at, token in written {
-    invariant signs.size == at and @song.waiting == old @song.waiting
-    invariant every done in 0..at {
-      (signs[done] is :stop) == (written[done].kind is not :symbol)
-    }
-
-    if token.kind is :symbol {
-      signs.push(@share_for(token.text, signs))
-    } else {
-      signs.push(:stop)
-    }
-  }
-
-  @song.last_bar = signs
-  signs
-}
-
-fn Reader.read_bar(edit self, written: [Token], style: Frozen<Style>) -> Bar {
-  spec count = symbols_in(written)
-  claim if succeeds { includes(bars.break_at(result.spans, 0), old @song.waiting) }
-  claim if succeeds and count > 0 {
-    every symbols: Int {
-      if has_sign_after(written, symbols) {
-        if symbols == count {
-          @song.waiting == :stop
-        } else {
-          break_after(result, symbols, count) == :stop
-        }
-      }
-    }
-  }
-
-  signs = @spell_out(written)
-  var slots = List<Slot>()
-  for at, sign in signs {
-    invariant slots.size == signs[..at].count(each => each is not :stop)
-    invariant includes(break_before_slot(slots, 0, @song.waiting), old @song.waiting)
-    invariant if at > 0 and signs[0] is :stop {
-      break_before_slot(slots, 0, @song.waiting) == :stop
-    }
-
-    invariant if at > 0 and signs[at - 1] is :stop { @song.waiting == :stop }
-    invariant if count != 1 { slots.size == symbols_in(written[..at]) }
-    invariant if count != 1 {
-      every symbols: Int {
-        if has_sign_after(written[..at], symbols) {
-          0 <= symbols <= slots.size and break_before_slot(slots, symbols, @song.waiting) == :stop
-        }
-      }
-    }
-
-    if sign is :share(chord, extension) {
-      slots.push(Slot { chord, extension, break_before: @song.waiting })
-    }
-
-    @song.waiting = if sign is :stop { :stop } else { none }
-  }
-
-  bars.divide(style, slots, @song.key) else {
-    uneven = "{slots.size} symbols don't divide a bar of {style.meter.name()}"
-    fail @mistake("{uneven}: write one for each beat, with a dot to hold a chord, as in G . D7")
-  }
-}
-
-// `earlier` is what the bar has before this symbol.
-fn Reader.share_for(self, text: Str, earlier: [Sign]) -> Sign {
-  claim if succeeds { result is :share(_, _) }
-
-  symbol = parse_symbol(text) else fail @mistake("\"{text}\" isn't a chord")
-  match symbol {
-    :chord(written) => :share(written.chord, written.extension)
-    :silence => :share(none, :plain)
-    :hold => last_share(earlier)
-      else last_share(@song.last_bar)
-      else fail @mistake("a dot has no chord before it to hold")
-    :repeat => fail @mistake("% repeats a whole bar, so it has to stand alone")
-  }
-}
-
-fn last_share(signs: [Sign]) -> Sign? { signs.last_where(sign => sign is :share(_, _)) }

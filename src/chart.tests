@@ -1,3 +1,5 @@
+import ./bars { Break }
+import ./chords { Chord }
 import ./drawn_chart { Harmony, Scale, Share, draw_chart }
 import ./drawn_class { Tone, draw_class, resaved }
 import ./handouts { parse_under, refusal_under }

@@ -1,5 +1,5 @@
 // Where a line of bars has its breaks written, and what it means for them to be found there.
-part of chart
+part of bar_reader
 
 spec fn symbols_in(written: [Token]) -> Int { written.count(token => token.kind is :symbol) }
 
@@ -24,11 +24,6 @@ spec fn place_after(written: [Token]) -> Place {
 // The break that a //, ||, |] or :| is written for.
 spec fn break_of(token: Token) -> Break {
   if token.kind is :break_sign { :stop } else { :break_line }
-}
-
-// What's written isn't lost. A stop is all that a bar line's break is, and more.
-spec fn includes(found: Break?, written: Break?) -> Bool {
-  written is none or found == written or found == :stop
 }
 
 // The bar's break after so many of its symbols.
