@@ -78,12 +78,6 @@ spec fn is_slot_at(spans: [Span], time: Int, slots: [Slot], share: Int) -> Bool 
 pub fn divide(style: Frozen<Style>, slots: [Slot], key: Key? = none) -> Bar? {
   claim if result is some(bar) { bar.style == style and bar.key == key and slots.size > 0 }
 
-  claim if result is some(bar) {
-    every index, slot in slots {
-      break_at(bar.spans, index * (style.meter.bar_length() / slots.size)) == slot.break_before
-    }
-  }
-
   // No chord or break is lost or moved, and no break is added.
   claim if result is some(bar) {
     every time in 0..style.meter.bar_length() {

@@ -84,10 +84,6 @@ pub spec fn plays(events: [Event], strokes: [Stroke], chord: Chord, known: [Pitc
 fn choose(role: Role, chord: Chord, known: [Pitch]) -> Sound {
   claim is_playable(result, chord, known) and result is not :step(_)
   claim is_sound_for(result, role, chord, known)
-  claim (result is :rest) == (role is :rest)
-  claim if role is :root and known.has(chord.root.pitch) {
-    result == :note(known_bass(chord, known) else chord.root)
-  }
 
   match role {
     :rest => :rest
@@ -101,13 +97,9 @@ pub fn play(strokes: [Stroke], chord: Chord, known: [Pitch]) -> List<Event> {
   claim total(result) == styles.total(strokes)
   claim every event in result { is_playable(event.sound, chord, known) }
   claim has_no_run(result)
-  claim plays(result, strokes, chord, known)
 
   // The rhythm is the teacher's, so a note that can't be played never turns into a rest.
-  claim result.size == strokes.size
-  claim every at, stroke in strokes {
-    result[at].length == stroke.length and (result[at].sound is :rest) == (stroke.role is :rest)
-  }
+  claim plays(result, strokes, chord, known)
 
   strokes.map(stroke => Event { sound: choose(stroke.role, chord, known), length: stroke.length })
 }

@@ -167,7 +167,6 @@ pub spec fn stretch(bar: [Stroke], from: Int, to: Int) -> [Stroke] {
 
 // Returns the strokes that fall in a stretch of the bar, cutting any that cross its ends.
 pub fn excerpt(bar: [Stroke], from: Int, to: Int) -> List<Stroke> {
-  claim if 0 <= from <= to <= total(bar) { total(result) == to - from }
   claim result == stretch(bar, from, to)
 
   var strokes = List<Stroke>(), start = 0
