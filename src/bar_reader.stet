@@ -60,21 +60,22 @@ pub fn BarReader.read_bars(
 
     invariant at < written.size or bar.size == 0
     invariant includes(break_before(found, 0, @waiting), old @waiting)
-    invariant every done in 0..at {
-      if written[done].kind is :break_sign | :break_line {
-        is_kept(break_of(written[done]), place_after(written[..done + 1]), found, bar, @waiting)
-      }
-    }
+    invariant are_kept(written, at, found, bar, @waiting)
 
     is_bar_line = token.kind is :plain_bar_line | :break_line
     if token.kind is :label and line_kinds.holds_break(token.text) { @waiting = :stop }
     if token.kind is :symbol | :break_sign { bar.push(token) }
+    spec seen = if token.kind is :break_line { at } else { at + 1 }
+    prove are_kept(written, seen, found, bar, @waiting)
     if not is_bar_line and at < written.size - 1 { continue }
 
     // The bar lines at the ends of a line are optional, so there may be no bar outside them.
     symbol_count = bar.count(each => each.kind is :symbol)
     if symbol_count > 0 {
-      found.push(Found { bar: @read_bar(bar, style, key), symbol_count })
+      spec waited = @waiting
+      next = Found { bar: @read_bar(bar, style, key), symbol_count }
+      proof closing_keeps_breaks(written, seen, found, bar, waited, next, @waiting)
+      found.push(next)
     } else if is_open and is_bar_line {
       fail Invalid {
         reason: "a bar is empty: write % to repeat the one before, or N.C. for silence",
@@ -83,6 +84,7 @@ pub fn BarReader.read_bars(
       @waiting = :stop
     }
 
+    prove are_kept(written, seen, found, [], @waiting)
     if token.kind is :break_line and @waiting is none { @waiting = :break_line }
     bar.clear()
     is_open = true

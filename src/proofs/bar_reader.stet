@@ -71,6 +71,49 @@ spec fn is_kept(
       or (place.bars == found.size and has_sign_after(open, place.symbols)))
 }
 
+// The same, for every break among the first `count` tokens.
+spec fn are_kept(
+  written: [Token],
+  count: Int,
+  found: [Found],
+  open: [Token],
+  waiting: Break?,
+) -> Bool {
+  require 0 <= count <= written.size
+
+  every done in 0..count {
+    if written[done].kind is :break_sign | :break_line {
+      is_kept(break_of(written[done]), place_after(written[..done + 1]), found, open, waiting)
+    }
+  }
+}
+
+// Once the open bar is read as `next`, what was waiting is at its start, and each of its own breaks
+// is in it or waits for the bar after.
+proof fn closing_keeps_breaks(
+  written: [Token],
+  count: Int,
+  found: [Found],
+  open: [Token],
+  waited: Break?,
+  next: Found,
+  waiting: Break?,
+) {
+  require 0 <= count <= written.size, are_kept(written, count, found, open, waited)
+  require next.symbol_count > 0, includes(bars.break_at(next.bar.spans, 0), waited)
+  require every symbols: Int {
+    if has_sign_after(open, symbols) {
+      if symbols == next.symbol_count {
+        waiting == :stop
+      } else {
+        break_after(next.bar, symbols, next.symbol_count) == :stop
+      }
+    }
+  }
+
+  claim are_kept(written, count, found + [next], [], waiting)
+}
+
 // A // with no symbol before it, or none after it, is at that end of the bar or next to another.
 proof fn signs_at_ends(written: [Token]) {
   claim if has_sign_after(written, 0) { written.size > 0 and written[0].kind is not :symbol }
