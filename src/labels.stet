@@ -15,8 +15,10 @@ pub fn at_start(text: Str) -> Str? {
     return text[..if has_closing_colon(text, end) { end + 1 } else { end }]
   }
 
-  for at in 0..before_bars.size {
-    if has_closing_colon(text, at) { return text[..at + 1] }
+  var end = 0
+  while before_bars[end..].find(':') is some(skipped) {
+    end += skipped + 1
+    if has_closing_colon(text, end - 1) { return text[..end] }
   }
 
   none

@@ -32,7 +32,7 @@ pub fn of(line: Str) -> LineKind {
     :setting(setting, value)
   } else if text.is_empty() {
     :blank
-  } else if lines.is_comment(line) {
+  } else if lines.is_comment(text) {
     :comment
   } else if line.has('|') {
     written = tokens.split(line)
@@ -92,8 +92,11 @@ fn is_chart_symbol(word: Str) -> Bool { word == "//" or parse_symbol(word) is no
 // A lyric may have a colon too, as in "// Y dijo: adiós //". So on a line with no bar lines, a
 // label only counts as a break if it's in brackets, or is the whole line.
 fn has_break_label(text: Str) -> Bool {
-  label = labels.at_start(text) else return false
-  (label.starts_with("[") or label == text) and holds_break(label)
+  if text.starts_with("[") {
+    return labels.at_start(text) is some(label) and holds_break(label)
+  }
+
+  text.ends_with(":") and labels.at_start(text) == text and holds_break(text)
 }
 
 // A label is all that comes before its colon, so in "// Coro: | G |" it has taken in a break.
