@@ -17,32 +17,33 @@
 14. In a song whose roots are all in its key, writing A# for Bb throughout, or the like, changes no pitch or rhythm, so long as each pitch has one name.
 
 ## Other rules that a user would notice
-- A written break is `//`, `N.C.`, a double or final bar line, a closing repeat sign, or the end of a song. A new line, a blank line or a heading such as `[Coro]` isn't one, so a run can lead into the next verse.
-- An unknown fifth gives way to the root. An unknown root is marked wherever it's to be played, even if the student knows the fifth. So a stop on Em/G is marked for one who knows G but not E.
-- Notes have no octave: a student who knows G knows every G, and one who knows F# knows Gb.
-- A bass note goes by its pitch, so `F#/Gb` is plain F#, and `D/F# D/Gb` isn't a change. A new root over the same bass note, as in `G/B Bm`, is one.
-- A pattern starts over at the first bar line on or after a new root or bass note, a break or a new style. G to G7 isn't a new root.
-- Unless a bass note is played, the first note after a change or a break is the root, and a song's last chord has no fifths in its last bar, whatever the pattern has there, and even if N.C. follows it. Only a stop or an ending puts a fifth there. After a `//` in that bar, only what follows is the last chord.
+
+### Notes and patterns
+- Notes have no octave, and go by their pitch. A student who knows G knows every G, and one who knows F# knows Gb. `F#/Gb` is plain F#, and `D/F# D/Gb` isn't a change.
+- An unknown root is marked wherever it's to be played, even if the student knows the fifth. So a stop on Em/G is marked for one who knows G but not E.
+- A song's first chord, a chord after N.C., and a new root over the same bass note, as in `G/B Bm`, are all changes. The pattern starts over at the first bar line on or after a change, a break or a new style.
 - A change in the middle of a bar cuts a long note, and the new chord takes the rest of it.
-- A chord's part goes on through dots and the same chord written again, so `G . G/G` is one part. It also goes on through a chord that differs only in an added sixth, ninth or fourth, as in `D7 . D9` or `Am . Am6`, and each step of a run there goes by the chord that it starts under. A `//` or any other chord starts a new one, so in `G . G7 //` or `G . G/B //` the stop has to fit the last beat.
-- A song's first chord, and a chord after N.C., is a new root. The root that's added on a change is that chord's first note, so a fifth may come next. A run may land on it, follow it, cut it short or replace it.
-- If no stop fits, the pattern plays up to the silence, even if it ends on a fifth or a bass note. So a song that ends on G/B with no figure ends on B, if the student knows it.
-- A song has one ending, on its last written chord, even if that's inside a repeat. A `|]` with chords of the same song after it gets none.
-- The time that a figure leaves over is a rest of its own, even after a rest of the figure.
+- The root that's added on a change is that chord's first note, so a fifth may come next. A run may land on it, follow it, cut it short or replace it.
+- A chord's part goes on through dots and the same chord written again, as in `G . G/G`. A `//` starts a new one, and so does any chord that differs in more than an added sixth, ninth or fourth, so in `G . G7 //` or `G . G/B //` the stop has to fit the last beat.
+
+### Stops and endings
+- A song has one ending, on its last written chord, even if that's inside a repeat or N.C. follows it. After a `//` in the last bar, only what follows is the last chord. A `|]` with chords of the same song after it gets no ending.
+- If no figure fits, the pattern plays up to the silence, even if it ends on a bass note or, before the last chord's last part, on a fifth. So a song that ends on G/B with no figure ends on B, if the student knows it.
+
+### Runs
+- A new line, a blank line or a heading such as `[Coro]` isn't a break, so a run can lead into the next verse. Repeats aren't written out, and a run may lead into `|:`.
 - A run fits if it lies within the old chord's part of one bar, leaves that chord a note (or a mark) of its own, has only steps that the student knows, and doesn't start its steps on the old root. They may start on its bass note, so `G/B | C` can get `B:q -:q >B:q`.
-- There's no run between chords with the same root, or where the bass rests on the change. So a style that rests on beat 1 has no runs into a bar line, unless the new chord gets its root there from a figure, from its own run or because its part has only rests.
+- There's no run where the bass rests on the change. So a style that rests on beat 1 has no runs into a bar line, unless the new chord gets its root there from a figure, from its own run or because its part has only rests.
 - A run that fills the gap between the two roots exactly is chosen first. Otherwise the teacher's first that fits is, by the shorter way around if it can be.
-- A run's notes come from the key, except where the old chord has its own: its root, third, fifth, seventh or an added note. A note of the key bends to avoid a step and a half, as F does in E F# G# A.
+- A run's notes come from the key, except where the old chord has its own: its root, third, fifth, seventh or an added note. Each step goes by the added notes that it starts under. A note of the key bends to avoid a step and a half, as F does in E F# G# A.
 - A minor key's notes are those of its natural scale, so G# is outside Am. At a change of key, a run reads both roots in the key of its own bar.
 - With no `key:`, the key is the song's last chord, or the major key that it leads to if it's a dominant seventh with a third and a perfect fifth, such as D7, D9 or D7b9.
-- A `style:`, `key:` or `meter:` may stand above its song's title, with only blank lines, comments or other settings between them, or anywhere above the first song's. One that's in the same paragraph as an earlier title stays with that song, even if it has no bars. In all of this, a line with only a heading in brackets, such as `[Lado B]` or `[Lado B]:`, counts as a comment, but a break such as `[N.C.]` counts as words.
+
+### Reading and printing
+- A setting above a title belongs to that song if only blank lines, comments, headings or other settings are between them, or if it's the first song. One that's in the same paragraph as an earlier title stays with that song, even if it has no bars. A heading may have a colon after it, as in `[Lado B]:`, but a break such as `[N.C.]` isn't a heading.
+- A label is what's in brackets at the start of a line, with or without a colon after them, or else all up to the first colon that ends a word, as in `1:30 (N.C.):` or `N.C. :`. Before bars, it's refused if it has only chart symbols before its colon, as in `C . D7 : |`, `La : |` or `. . . : |`, unless they're only `//`, or one chord name or N.C. with the colon right after it and only `//` before it, as in `La:` or `// A:`. On a line with no bar lines, what's left after the label starts at any first colon, so `Intro:G D7` is refused.
 - A bar is refused, and not guessed at, if it's empty or its symbols don't divide its beats, like two chords in 3/4. So is a chart with no bars.
-- On a line with no bar lines, the label is what's in brackets at its start, with or without a colon after them, or else all up to its first colon. So `Intro:G D7` is refused too. `// //` is a break, as `//` is.
-- `N.C. :` or `D7 N.C.:` on a line of its own is a break, like any label with `N.C.` in it, though it's refused before bars.
-- A label with an inner colon and no space after that, like `1:30 (N.C.):`, is a break on a line of its own, just as it is before bars.
-- On a line of bars, a label that has only chart symbols before its colon is refused, as in `C . D7 : |`, `La : |` or `. . . : |`. It may still be only `//`, or one chord name or N.C. with the colon right after it and only `//` before it, as in `La:` or `// A:`.
 - `%` repeats the last bar that's written out, with the chords that its dots held and any `//` inside it. So in `| G | . . D7 | % |` it's G G D7.
-- Repeats aren't written out, and a run may lead into `|:`.
 - Where the notes need more room, chords and lyrics are widened together, and a word that's split gets hyphens. Punctuation and quotes, though not a dash, stay with their word, even if a chord is written right above a closing mark or right after an opening one. Tabs there stop every 8 columns. Long lines aren't wrapped.
 - A line also ends at a lone CR or a word processor's line break, and a byte order mark at its start is dropped.
 - The names of styles and students match in any case, but accents count.
